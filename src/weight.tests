@@ -1,0 +1,21 @@
+test "a weight is read in tonnes, kilograms or grams" {
+  expect parse("1.5t") == 1_500_000
+  expect parse("25kg") == 25_000
+  expect parse("0.001kg") == 1
+  expect parse("500g") == 500
+  expect parse("0kg") == 0
+}
+
+test "anything else is refused" {
+  expect parse(each("", "25", "kg", "-1kg", "+1kg", "1.kg", ".5kg", "1.-5kg", "1,5kg", "5lb"))
+    is none
+  expect parse(each("0.5g", "0.0005kg", "1 kg", "1.2.3t", "9223372036854775808g")) is none
+}
+
+test "kilograms are written without needless zeros" {
+  expect [0, 1, 1500, 100_000].map(grams => kilograms(grams)) == ["0", "0.001", "1.5", "100"]
+}
+
+test "what's written reads back the same" (grams: Grams) {
+  expect parse("{kilograms(grams)}kg") == grams
+}
