@@ -1,0 +1,10 @@
+// Until it reaches a mixer, material stays in layers of one lot each.
+import ./blend { Lot }
+import ./exposure { Exposure }
+import ./weight { Grams }
+
+pub data Layer { lot: Lot, grams: Grams, exposure: Exposure } where grams > 0
+
+pub spec fn grams_in(layers: [Layer], lot: Str) -> Int {
+  layers.sum(layer => if layer.lot == lot { layer.grams } else { 0 })
+}
