@@ -1,0 +1,43 @@
+// A mixer blends all that it's given, and keeps back a residue of each batch.
+import ./blend { Blend, Lot }
+import ./exposure { Exposure }
+import ./layer { Layer }
+import ./weight { Grams }
+
+pub type Mixer {
+  pub readonly residue: Grams,
+  pub readonly contents: Blend = Blend(),
+  // This outlasts the bad lot's last whole gram, since a trace stays until the mixer is cleaned.
+  pub readonly exposure: Exposure = :unexposed,
+}
+
+pub fn Mixer.new(residue: Grams) -> Mixer { Mixer { residue } }
+
+pub fn Mixer.charge(edit self, layer: Layer) {
+  claim @exposure == (old @exposure).combined(layer.exposure)
+
+  @contents.add(layer.lot, layer.grams)
+  @exposure = @exposure.combined(layer.exposure)
+}
+
+pub fn Mixer.has_batch(self) -> Bool { @contents.grams > @residue }
+
+// Returns all but the residue. The batch has the mixer's exposure.
+pub fn Mixer.discharge(edit self) -> Blend {
+  require @has_batch()
+
+  claim @contents.grams == @residue and @exposure == old @exposure
+  claim every lot: Lot {
+    @contents.grams_of(lot) + result.grams_of(lot) == (old @contents).grams_of(lot)
+  }
+
+  @contents.scoop(@contents.grams - @residue)
+}
+
+// Returns all that was in the mixer.
+pub fn Mixer.clean(edit self) -> Blend {
+  claim @contents.grams == 0 and @exposure == :unexposed
+
+  @exposure = :unexposed
+  replace(edit @contents, Blend())
+}
