@@ -2,6 +2,9 @@
 
 pub type Grams = Int where it >= 0
 
+// What `parse` accepts, in words for an error message.
+pub const description = "a weight in whole grams, such as 500g, 25kg or 1.5t"
+
 // The suffixes are tried in this order, so "kg" has to come before "g".
 table Unit | decimal_places: Int {
   t        | 6

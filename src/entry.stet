@@ -1,0 +1,134 @@
+// What a line of the plant's log can say, and how it's read. Whether it can be true is for the
+// plant to decide.
+import time
+import ./belt { TravelTime }
+import ./blend { Lot }
+import ./weight { Grams }
+
+pub type Name = Text
+pub type Amount = Grams where it > 0
+pub type BagNumber = Int where it >= 0
+
+pub data BagRange { first: BagNumber, last: BagNumber } where first <= last
+
+// What one batch gives to each bag of a range.
+pub data Portion { batch: Name, grams: Amount }
+
+pub type Equipment = silo | belt(travel_time: TravelTime, destination: Name) | mixer(residue: Grams)
+
+pub type Event =
+  | fill(silo: Name, lot: Lot, grams: Amount)
+  | draw(silo: Name, destination: Name, grams: Amount)
+  | start(belt: Name)
+  | stop(belt: Name)
+  | batch(name: Name, mixer: Name)
+  | bag(numbers: BagRange, portions: List<Portion>)
+  | scrap(batch: Name, grams: Amount)
+  | clean(equipment: Name)
+
+pub type Entry = declaration(Name, Equipment) | event(Moment, Event)
+
+// Why a line can't be read, or can't be true.
+pub data Refusal { reason: Text }
+
+pub fn refusal(reason: Str) -> Refusal { Refusal { reason } }
+
+// How each kind of line is written, for the message about one that isn't.
+table Keyword | form: Str {
+  silo        | "silo NAME"
+  belt        | "belt NAME takes DURATION to PLACE"
+  mixer       | "mixer NAME keeps WEIGHT"
+  fill        | "TIME fill SILO with WEIGHT of LOT"
+  draw        | "TIME draw WEIGHT from SILO to PLACE"
+  start       | "TIME start BELT"
+  stop        | "TIME stop BELT"
+  batch       | "TIME batch NAME from MIXER"
+  bag         | "TIME bag NUMBERS with WEIGHT of BATCH [and WEIGHT of BATCH]..."
+  scrap       | "TIME scrap WEIGHT of BATCH"
+  clean       | "TIME clean EQUIPMENT"
+}
+
+// Returns none for a line that's blank, or only a comment.
+pub fn parse(line: [u8]) -> Entry? {
+  text = line.utf8() else fail refusal("the line isn't UTF-8")
+  all_words = text.words().list()
+  words = all_words[..(all_words.find_where(word => word.starts_with("#")) else all_words.size)]
+  if words.is_empty() { return none }
+
+  // Names are printed in the report, so they mustn't be able to disguise it.
+  if words.any(word => word.chars.any(char => char.is_unsafe_to_print())) {
+    fail refusal("the line has a control character")
+  }
+
+  if words[0][0].is_digit() { return :event(parse_time(words[0]), parse_event(words[1..])) }
+  match words {
+    ["silo", name] => :declaration(name, :silo)
+    ["belt", name, "takes", duration, "to", place] =>
+      :declaration(name, :belt(parse_travel_time(duration), place))
+    ["mixer", name, "keeps", residue] => :declaration(name, :mixer(parse_weight(residue)))
+    else => fail malformed(words, "expected silo, belt, mixer, or the time of an event")
+  }
+}
+
+fn parse_event(words: [Str]) -> Event {
+  match words {
+    ["fill", silo, "with", amount, "of", lot] => :fill(silo, lot, parse_amount(amount))
+    ["draw", amount, "from", silo, "to", place] => :draw(silo, place, parse_amount(amount))
+    ["start", name] => :start(name)
+    ["stop", name] => :stop(name)
+    ["batch", name, "from", mixer] => :batch(name, mixer)
+    ["bag", numbers, "with", ..] => :bag(parse_bag_range(numbers), parse_portions(words[3..]))
+    ["scrap", amount, "of", batch] => :scrap(batch, parse_amount(amount))
+    ["clean", name] => :clean(name)
+    else => fail malformed(words, "expected fill, draw, start, stop, batch, bag, scrap or clean")
+  }
+}
+
+// Shows the right form if the first word is a keyword.
+fn malformed(words: [Str], otherwise: Str) -> Refusal {
+  if words.first() is some(word) and Keyword.from_name(word) is some(keyword) {
+    return refusal("expected: {keyword.form}")
+  }
+
+  refusal(otherwise)
+}
+
+fn parse_portions(words: [Str]) -> List<Portion> {
+  var portions = List<Portion>()
+  for part in words.split_where(word => word == "and") {
+    [amount, "of", batch] = part else fail refusal("expected: {Keyword.bag.form}")
+    portions.push(Portion { batch, grams: parse_amount(amount) })
+  }
+
+  portions
+}
+
+fn parse_time(word: Str) -> Moment {
+  time.parse(word) else fail refusal("{word} isn't a time, such as 2027-01-04T08:30:00Z")
+}
+
+fn parse_travel_time(word: Str) -> TravelTime {
+  if time.parse_duration(word) is some(duration) and duration > 0s { return duration }
+  fail refusal("{word} isn't a travel time, such as 90s or 2m30s")
+}
+
+fn parse_weight(word: Str) -> Grams {
+  weight.parse(word) else fail refusal("{word} isn't {weight.description}")
+}
+
+fn parse_amount(word: Str) -> Amount {
+  Amount.of(parse_weight(word)) else fail refusal("the weight has to be more than 0")
+}
+
+fn parse_bag_range(word: Str) -> BagRange {
+  (from, to) = word.cut('-')
+  if parse_bag_number(from) is some(first)
+      and parse_bag_number(to else from) is some(last)
+      and first <= last {
+    return BagRange { first, last }
+  }
+
+  fail refusal("{word} isn't a bag number or a rising range, such as 1001-1040")
+}
+
+fn parse_bag_number(digits: Str) -> BagNumber? { BagNumber.of(try digits.parse_digits(10)) }

@@ -1,0 +1,62 @@
+const noon = "1970-01-01T12:00:00Z"
+
+fn event(words: Str) -> Event? {
+  if parse("{noon} {words}") is some(:event(_, found)) { found } else { none }
+}
+
+fn reason(line: [u8]) -> Text {
+  _ = parse(line) catch e { return e.reason }
+  "accepted"
+}
+
+test "equipment is declared" {
+  expect parse("silo S") == :declaration("S", :silo)
+  expect parse("belt C takes 1m30s to M") == :declaration("C", :belt(90s, "M"))
+  expect parse("mixer M keeps 4kg") == :declaration("M", :mixer(4000))
+}
+
+test "each kind of event is read" {
+  expect event("fill S with 2t of K#1") == :fill("S", "K#1", 2_000_000)
+  expect event("draw 5kg from S to C") == :draw("S", "C", 5000)
+  expect event("start C") == :start("C")
+  expect event("stop C") == :stop("C")
+  expect event("batch B from M") == :batch("B", "M")
+  expect event("scrap 1g of B") == :scrap("B", 1)
+  expect event("clean M") == :clean("M")
+  expect event("bag 7-9 with 2g of B")
+    == :bag(BagRange { first: 7, last: 9 }, [Portion { batch: "B", grams: 2 }])
+  expect event("bag 007 with 2g of A and 3g of B") == :bag(BagRange { first: 7, last: 7 }, [
+    Portion { batch: "A", grams: 2 },
+    Portion { batch: "B", grams: 3 },
+  ])
+}
+
+test "a time's offset counts" {
+  expect parse("1970-01-01T02:00:00+01:00 stop C") == :event(Moment.epoch() + 1h, :stop("C"))
+}
+
+test "blank lines and comments are skipped" {
+  expect parse(each("", " \t", "# silo S", "  #")) is none
+  expect parse("\tsilo   S  # the tall one") == :declaration("S", :silo)
+}
+
+test "a line that can't be read is refused with a reason" {
+  expect reason([0xff]) == "the line isn't UTF-8"
+  expect reason("silo \u{1b}[2J") == "the line has a control character"
+  expect reason("hopper H") == "expected silo, belt, mixer, or the time of an event"
+  expect reason("start C") == "expected: TIME start BELT"
+  expect reason("silo S T") == "expected: silo NAME"
+  expect reason("belt C takes 0s to M") == "0s isn't a travel time, such as 90s or 2m30s"
+  expect reason("08:00 start C") == "08:00 isn't a time, such as 2027-01-04T08:30:00Z"
+  expect reason(noon) == "expected fill, draw, start, stop, batch, bag, scrap or clean"
+  expect reason("{noon} scrap 0kg of B") == "the weight has to be more than 0"
+  expect reason("{noon} scrap 5 of B").starts_with("5 isn't a weight")
+}
+
+test "a bag line needs rising numbers and whole portions" {
+  numbers = each("9-7", "-7", "7-", "1-2-3", "x", "9223372036854775808")
+  expect reason("{noon} bag {numbers} with 1g of B").starts_with("{numbers} isn't a bag number")
+
+  portions = each("", "1g", "1g of B and", "and 1g of B", "1g of B 1g of A")
+  expect reason("{noon} bag 1 with {portions}").starts_with("expected: TIME bag")
+}
