@@ -1,0 +1,177 @@
+// The plant's floor: its silos, belts and mixers, how they're connected, and its waste bin.
+import ./belt { Belt }
+import ./blend { Blend, Lot }
+import ./entry { Equipment, Name, refusal }
+import ./exposure { Exposure }
+import ./layer { Layer, grams_in }
+import ./mixer { Mixer }
+import ./silo { Silo }
+import ./weight { Grams }
+
+// Where material can be sent. A unit is known by its position in the floor's list.
+pub type Place = unit(Size) | waste
+
+pub type Unit = silo(Silo) | belt(Belt, Place) | mixer(Mixer)
+
+pub type Floor {
+  pub readonly units: List<Unit> = [],
+  pub readonly waste: Blend = Blend(),
+  positions: Map<Name, Size> = Map(),
+}
+
+spec fn Unit.grams_of(self, lot: Str) -> Int {
+  match self {
+    :silo(silo) => grams_in(silo.layers, lot)
+    :belt(belt, _) => belt.grams_of(lot)
+    :mixer(mixer) => mixer.contents.grams_of(lot)
+  }
+}
+
+// How much of a lot is in the equipment or has gone to waste.
+pub spec fn Floor.grams_of(self, lot: Str) -> Int {
+  @units.sum(unit => unit.grams_of(lot)) + @waste.grams_of(lot)
+}
+
+pub fn Floor.new() -> Floor { Floor {} }
+
+// A belt's destination has to be declared before it, so belts can't form a ring.
+pub fn Floor.declare(edit self, name: Str, equipment: Equipment) {
+  claim every lot: Lot { @grams_of(lot) == (old self).grams_of(lot) }
+
+  if name == "waste" or @positions.has(name) { fail refusal("the name {name} is taken") }
+  unit: Unit = match equipment {
+    :silo => :silo(Silo())
+    :belt(travel_time, destination) => :belt(Belt(travel_time), @place(destination))
+    :mixer(residue) => :mixer(Mixer(residue))
+  }
+
+  @positions[name] = @units.size
+  @units.push(unit)
+}
+
+pub fn Floor.fill(edit self, name: Str, layer: Layer) {
+  claim every lot: Lot {
+    @grams_of(lot) == (old self).grams_of(lot) + if succeeds { grams_in([layer], lot) } else { 0 }
+  }
+
+  at = @position(name)
+  if @units[at] is not :silo(_) { fail refusal("{name} isn't a silo") }
+  @send([layer], :unit(at))
+}
+
+pub fn Floor.draw(edit self, name: Str, destination: Str, grams: Grams) {
+  claim every lot: Lot { @grams_of(lot) == (old self).grams_of(lot) }
+
+  at = @position(name)
+  place = @place(destination)
+  :silo(silo) = edit @units[at] else fail refusal("{name} isn't a silo")
+  if grams > silo.grams() {
+    fail refusal("{name} holds only {weight.kilograms(silo.grams())} kg")
+  }
+
+  drawn = silo.draw(grams)
+  @send(drawn, place)
+}
+
+// A second start or stop means that a line is missing, and so the belt's running time is unknown.
+pub fn Floor.set_running(edit self, name: Str, is_running: Bool) {
+  claim every lot: Lot { @grams_of(lot) == (old self).grams_of(lot) }
+
+  at = @position(name)
+  :belt(belt, _) = edit @units[at] else fail refusal("{name} isn't a belt")
+  if belt.is_running == is_running {
+    fail refusal("{name} is already {if is_running { "running" } else { "stopped" }}")
+  }
+
+  belt.set_running(is_running)
+}
+
+// Returns a batch's ingredients and its exposure.
+pub fn Floor.discharge(edit self, name: Str) -> (Blend, Exposure) {
+  claim every lot: Lot {
+    @grams_of(lot) + (if succeeds { result.0.grams_of(lot) } else { 0 }) == (old self).grams_of(lot)
+  }
+
+  at = @position(name)
+  :mixer(mixer) = edit @units[at] else fail refusal("{name} isn't a mixer")
+  if not mixer.has_batch() {
+    held = weight.kilograms(mixer.contents.grams)
+    fail refusal("{name} holds {held} kg, which is no more than the residue that it keeps")
+  }
+
+  (mixer.discharge(), mixer.exposure)
+}
+
+// Sends all that's in a silo or a mixer, or on a belt, to waste.
+pub fn Floor.clean(edit self, name: Str) {
+  claim every lot: Lot { @grams_of(lot) == (old self).grams_of(lot) }
+
+  at = @position(name)
+  match edit @units[at] {
+    :silo(silo) => @send(silo.draw(silo.grams()), :waste)
+    :belt(belt, _) => @send(belt.sweep(), :waste)
+    :mixer(mixer) => @waste.add_all(mixer.clean())
+  }
+}
+
+// Lets time pass. It stops at each arrival, so that layers land in the right order, and one that
+// drops onto another belt starts along it at the right time.
+pub fn Floor.run_for(edit self, duration: Duration) {
+  claim every lot: Lot { @grams_of(lot) == (old self).grams_of(lot) }
+
+  var time_left = duration
+  while time_left > 0s {
+    step = min(time_left, @time_to_next_arrival() else time_left)
+
+    // A belt comes after its destination, so what it drops isn't moved again in the same step.
+    for at in 0..@units.size { @advance(at, step) }
+    time_left -= step
+  }
+}
+
+fn Floor.time_to_next_arrival(self) -> Duration? {
+  @units
+    .filter_map(unit => if unit is :belt(belt, _) { belt.time_to_next_arrival() } else { none })
+    .min()
+}
+
+fn Floor.advance(edit self, at: Size, elapsed: Duration) {
+  claim every lot: Lot { @grams_of(lot) == (old self).grams_of(lot) }
+
+  :belt(belt, destination) = edit @units[at] else return
+  arrived = belt.advance(elapsed)
+  @send(arrived, destination)
+}
+
+fn Floor.send(edit self, layers: [Layer], place: Place) {
+  claim every lot: Lot {
+    @grams_of(lot) == (old self).grams_of(lot) + grams_in(layers, lot)
+  }
+
+  for layer in layers {
+    match place {
+      :unit(at) => @units[at].receive(layer)
+      :waste => @waste.add(layer.lot, layer.grams)
+    }
+  }
+}
+
+fn Unit.receive(edit self, layer: Layer) {
+  claim every lot: Lot {
+    @grams_of(lot) == (old self).grams_of(lot) + grams_in([layer], lot)
+  }
+
+  match edit self {
+    :silo(silo) => silo.fill(layer)
+    :belt(belt, _) => belt.load(layer)
+    :mixer(mixer) => mixer.charge(layer)
+  }
+}
+
+fn Floor.position(self, name: Str) -> Size {
+  @positions.get(name) else fail refusal("{name} hasn't been declared")
+}
+
+fn Floor.place(self, name: Str) -> Place {
+  if name == "waste" { :waste } else { :unit(@position(name)) }
+}
