@@ -1,0 +1,87 @@
+// The register of filled bags. It keeps them in ranges, as the log does.
+import ./entry { BagNumber, BagRange, refusal }
+import ./finding { Finding, Verdict }
+import ./weight { Grams }
+
+pub data Run { numbers: BagRange, finding: Finding }
+
+pub type Bags { pub readonly runs: List<Run> = [] }
+  // The runs are in order, and no bag is in two of them.
+  claim every later in 0..@runs.size {
+    every earlier in 0..later { @runs[earlier].numbers.last < @runs[later].numbers.first }
+  }
+
+pub spec fn includes(ranges: [BagRange], bag: Int) -> Bool {
+  any range in ranges { range.first <= bag <= range.last }
+}
+
+spec fn has_verdict(runs: [Run], bag: Int, verdict: Verdict, allowance: Grams) -> Bool {
+  any run in runs {
+    run.numbers.first <= bag <= run.numbers.last and run.finding.verdict(allowance) == verdict
+  }
+}
+
+pub fn Bags.new() -> Bags { Bags {} }
+
+pub fn Bags.add(edit self, numbers: BagRange, finding: Finding) {
+  at = @runs.partition_point(run => run.numbers.last < numbers.first)
+  if at < @runs.size and @runs[at].numbers.first <= numbers.last {
+    fail refusal("bag {max(numbers.first, @runs[at].numbers.first)} was already filled")
+  }
+
+  @runs.insert(at, Run { numbers, finding })
+}
+
+// Lists the bags that get this verdict, in rising order, with neighbors joined into one range.
+pub fn Bags.list(self, verdict: Verdict, allowance: Grams) -> List<BagRange> {
+  claim every bag: BagNumber {
+    includes(result, bag) == has_verdict(@runs, bag, verdict, allowance)
+  }
+
+  var ranges = List<BagRange>()
+  for at, run in @runs {
+    invariant every bag: BagNumber {
+      includes(ranges, bag) == has_verdict(@runs[..at], bag, verdict, allowance)
+    }
+
+    if run.finding.verdict(allowance) == verdict { append(edit ranges, run.numbers) }
+  }
+
+  ranges
+}
+
+fn append(edit ranges: List<BagRange>, next: BagRange) {
+  claim every bag: BagNumber {
+    includes(ranges, bag) == (includes(old ranges, bag) or next.first <= bag <= next.last)
+  }
+
+  if edit ranges.last() is some(previous) and previous.last == next.first - 1 {
+    previous.last = next.last
+  } else {
+    ranges.push(next)
+  }
+}
+
+pub proof fn more_mingling_never_shortens_the_suspect_list(
+  bags: Bags,
+  bag: BagNumber,
+  less: Grams,
+  more: Grams,
+) {
+  require less <= more
+
+  claim includes(bags.list(:affected, less), bag) == includes(bags.list(:affected, more), bag)
+  claim if includes(bags.list(:possibly_affected, less), bag) {
+    includes(bags.list(:possibly_affected, more), bag)
+  }
+}
+
+pub proof fn each_filled_bag_gets_one_verdict(bags: Bags, bag: BagNumber, allowance: Grams) {
+  spec is_filled = any run in bags.runs { run.numbers.first <= bag <= run.numbers.last }
+  spec is_affected = includes(bags.list(:affected, allowance), bag)
+  spec is_possible = includes(bags.list(:possibly_affected, allowance), bag)
+  spec is_clear = includes(bags.list(:clear, allowance), bag)
+  claim is_filled == (is_affected or is_possible or is_clear)
+  claim not (is_affected and is_possible)
+  claim not (is_clear and (is_affected or is_possible))
+}

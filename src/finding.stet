@@ -1,0 +1,34 @@
+// What the trace found out about a batch or a bag, and the verdict that an allowance makes of it.
+import ./exposure { Exposure }
+import ./weight { Grams }
+
+pub table Verdict   | label: Str {
+  affected          | "affected"
+  possibly_affected | "possibly affected"
+  clear             | "clear"
+}
+
+pub data Finding {
+  is_likely: Bool = false,  // Whether the likely ingredients include the bad lot.
+  exposure: Exposure = :unexposed,
+}
+
+pub fn Finding.verdict(self, allowance: Grams) -> Verdict {
+  if @is_likely {
+    :affected
+  } else if @exposure.is_suspect(allowance) {
+    :possibly_affected
+  } else {
+    :clear
+  }
+}
+
+// The finding for a bag that's filled from two batches.
+pub fn Finding.combined(self, other: Finding) -> Finding {
+  claim every allowance: Grams {
+    (result.verdict(allowance) == :clear)
+      == (@verdict(allowance) == :clear and other.verdict(allowance) == :clear)
+  }
+
+  Finding { is_likely: @is_likely or other.is_likely, exposure: @exposure.combined(other.exposure) }
+}
