@@ -1,0 +1,122 @@
+// Replays a log, one entry at a time, following one bad lot from its delivery to the bags.
+import time
+import ./bags { Bags }
+import ./blend { Blend, Lot }
+import ./entry { Amount, BagRange, Entry, Event, Name, Portion, refusal }
+import ./finding { Finding }
+import ./floor { Floor }
+import ./layer { Layer }
+import ./weight { Grams }
+
+pub data Batch {
+  mixer: Name,
+  made_at: Moment,
+  ingredients: Blend,
+  unbagged: Blend,
+  finding: Finding,
+}
+
+pub type Plant {
+  pub readonly bad_lot: Lot,
+  pub readonly floor: Floor = Floor(),
+  pub readonly batches: Map<Name, Batch> = Map(),
+  pub readonly bags: Bags = Bags(),
+  pub readonly delivered: Blend = Blend(),
+  pub readonly bagged: Blend = Blend(),
+  pub readonly scrapped: Blend = Blend(),
+  now: Moment? = none,
+  // The sum of all fills and draws. No other count of grams can be larger, so none can overflow.
+  weighed: Grams = 0,
+}
+  // Every gram delivered is on the floor or in its waste bin, waiting in a batch, bagged or
+  // scrapped.
+  claim every lot: Lot {
+    @delivered.grams_of(lot)
+      == @floor.grams_of(lot)
+        + @batches.values().sum(batch => batch.unbagged.grams_of(lot))
+        + @bagged.grams_of(lot)
+        + @scrapped.grams_of(lot)
+  }
+
+pub fn Plant.new(bad_lot: Str) -> Plant { Plant { bad_lot } }
+
+// A refused entry may have been partly applied, so the replay has to stop there.
+pub fn Plant.apply(edit self, entry: Entry) {
+  match entry {
+    :declaration(name, equipment) => @floor.declare(name, equipment)
+    :event(moment, event) => {
+      @run_until(moment)
+      @record(moment, event)
+    }
+  }
+}
+
+fn Plant.run_until(edit self, moment: Moment) {
+  previous = @now else moment
+  if moment < previous {
+    fail refusal("the time goes backward, from {time.Timestamp.of(previous)}")
+  }
+
+  @floor.run_for(moment - previous)
+  @now = moment
+}
+
+fn Plant.record(edit self, moment: Moment, event: Event) {
+  match event {
+    :fill(silo, lot, grams) => @fill(silo, lot, grams)
+    :draw(silo, destination, grams) => {
+      @weigh(grams)
+      @floor.draw(silo, destination, grams)
+    }
+    :start(belt) => @floor.set_running(belt, true)
+    :stop(belt) => @floor.set_running(belt, false)
+    :batch(name, mixer) => @make_batch(name, mixer, moment)
+    :bag(numbers, portions) => @bag(numbers, portions)
+    :scrap(batch, grams) => @scrapped.add_all(scoop(edit @batches, batch, grams))
+    :clean(equipment) => @floor.clean(equipment)
+  }
+}
+
+fn Plant.weigh(edit self, grams: Grams) {
+  @weighed = @weighed.checked_add(grams) else fail refusal("the weights are too large to add up")
+}
+
+fn Plant.fill(edit self, silo: Str, lot: Str, grams: Amount) {
+  @weigh(grams)
+  @floor.fill(silo, Layer {
+    lot,
+    grams,
+    exposure: if lot == @bad_lot { :from_mingling(0) } else { :unexposed },
+  })
+
+  @delivered.add(lot, grams)
+}
+
+fn Plant.make_batch(edit self, name: Str, mixer: Str, made_at: Moment) {
+  if @batches.has(name) { fail refusal("batch {name} was already made") }
+  (ingredients, exposure) = @floor.discharge(mixer)
+  finding = Finding { is_likely: ingredients.grams_of(@bad_lot) > 0, exposure }
+  @batches[name] = Batch { mixer, made_at, ingredients, unbagged: ingredients, finding }
+}
+
+// A batch is mixed evenly, so each of its bags shares its finding.
+fn Plant.bag(edit self, numbers: BagRange, portions: [Portion]) {
+  var finding = Finding {}
+  for portion in portions {
+    grams = (i128(numbers.last - numbers.first) + 1) * portion.grams
+    @bagged.add_all(scoop(edit @batches, portion.batch, grams))
+    finding = finding.combined(@batches[portion.batch].finding)
+  }
+
+  @bags.add(numbers, finding)
+}
+
+// Takes from what's left of a batch. A range of bags can ask for more grams than an Int holds.
+fn scoop(edit batches: Map<Name, Batch>, name: Str, grams: i128) -> Blend {
+  edit batch = batches.get(name) else fail refusal("batch {name} hasn't been made")
+  if grams > batch.unbagged.grams {
+    fail refusal("batch {name} has only {weight.kilograms(batch.unbagged.grams)} kg left")
+  }
+
+  batch.unbagged.scoop(Int(grams))
+}

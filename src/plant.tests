@@ -1,0 +1,98 @@
+import ./entry { Refusal }
+import ./finding { Verdict }
+
+// Silo S feeds mixer M, directly or by belt C. Each event begins with its minute.
+fn replay(events: [Str]) -> Plant {
+  var plant = Plant("bad")
+  var lines: List<Text> = ["silo S", "mixer M keeps 10g", "belt C takes 2m to M"]
+  for event in events { lines.push("2027-01-04T08:{event[..2]}:00Z{event[2..]}") }
+  for line in lines {
+    plant.apply(entry.parse(line) else panic("the line isn't blank"))
+  }
+
+  plant
+}
+
+fn reason(events: [Str]) -> Text {
+  _ = replay(events) catch e { return e.reason }
+  "accepted"
+}
+
+fn Plant.verdicts(self, allowance: Grams) -> List<Verdict> {
+  @batches.map((_, batch) => batch.finding.verdict(allowance))
+}
+
+test "what a stop holds up on the belt goes into the next batch" {
+  plant = replay([
+    "00 fill S with 1kg of good",
+    "00 fill S with 1kg of bad",
+    "00 start C",
+    "00 draw 900g from S to C",
+    "01 draw 1kg from S to C",
+    "02 stop C",
+    "10 batch B1 from M",
+    "20 start C",
+    "21 batch B2 from M",
+  ])
+
+  expect plant.batches["B1"].ingredients.by_lot == Map.of_pairs([("good", 890)])
+  expect plant.batches["B2"].ingredients.by_lot == Map.of_pairs([("good", 109), ("bad", 891)])
+  expect plant.verdicts(100) == [:clear, :affected]
+  expect plant.verdicts(101) == [:possibly_affected, :affected]
+}
+
+test "batches stay suspect until the mixer is cleaned" {
+  plant = replay([
+    "00 fill S with 1kg of bad",
+    "00 draw 1kg from S to M",
+    "00 batch B1 from M",
+    "01 fill S with 9kg of good",
+    "01 draw 2kg from S to M",
+    "01 batch B2 from M",
+    "02 draw 2kg from S to M",
+    "02 batch B3 from M",
+    "03 clean M",
+    "04 draw 2kg from S to M",
+    "04 batch B4 from M",
+  ])
+
+  expect plant.verdicts(0) == [:affected, :affected, :possibly_affected, :clear]
+}
+
+test "a bag that's topped up from a second batch gets the worse verdict" {
+  plant = replay([
+    "00 fill S with 1kg of good",
+    "00 draw 1kg from S to M",
+    "00 batch B1 from M",
+    "01 fill S with 990g of bad",
+    "01 draw 990g from S to M",
+    "01 batch B2 from M",
+    "02 bag 1-9 with 100g of B1",
+    "02 bag 10 with 10g of B2 and 90g of B1",
+    "03 scrap 980g of B2",
+  ])
+
+  expect plant.bags.list(:clear, 0) == [BagRange { first: 1, last: 9 }]
+  expect plant.bags.list(:affected, 0) == [BagRange { first: 10, last: 10 }]
+  expect (plant.bagged.grams, plant.scrapped.grams) == (1000, 980)
+}
+
+test "a log that can't be true is refused" {
+  made = "00 fill S with 1kg of a,00 draw 1kg from S to M,00 batch B from M".split(',').list()
+  expect reason(made + ["00 batch B from M"]) == "batch B was already made"
+  expect reason(made + ["00 scrap 1g of X"]) == "batch X hasn't been made"
+  expect reason(made + ["00 bag 1-10 with 100g of B"]) == "batch B has only 0.99 kg left"
+  expect reason(["01 start C", "00 stop C"]) == "the time goes backward, from 2027-01-04T08:01:00Z"
+}
+
+test "huge numbers are refused, and don't overflow" {
+  most = Int.max_value()
+  expect reason(["00 fill S with {most}g of a", "00 draw 1g from S to S"])
+    == "the weights are too large to add up"
+  expect reason([
+    "00 fill S with 1kg of a",
+    "00 draw 1kg from S to M",
+    "00 batch B from M",
+    "00 bag 0-{most} with {most}g of B",
+  ]) == "batch B has only 0.99 kg left"
+}
