@@ -34,6 +34,26 @@ pub spec fn Floor.grams_of(self, lot: Str) -> Int {
 
 pub fn Floor.new() -> Floor { Floor {} }
 
+// All that's in the silos and mixers, and on the belts.
+pub fn Floor.contents(self) -> Blend {
+  claim every lot: Lot {
+    result.grams_of(lot) + @waste.grams_of(lot) == @grams_of(lot)
+  }
+
+  var total = Blend()
+  for unit in @units {
+    match unit {
+      :silo(silo) => for layer in silo.layers { total.add(layer.lot, layer.grams) }
+      :belt(belt, _) => for parcel in belt.parcels {
+        total.add(parcel.layer.lot, parcel.layer.grams)
+      }
+      :mixer(mixer) => total.add_all(mixer.contents)
+    }
+  }
+
+  total
+}
+
 // A belt's destination has to be declared before it, so belts can't form a ring.
 pub fn Floor.declare(edit self, name: Str, equipment: Equipment) {
   claim every lot: Lot { @grams_of(lot) == (old self).grams_of(lot) }

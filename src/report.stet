@@ -1,0 +1,111 @@
+// The report: which bags are suspect, what went into each batch, and where each lot is now.
+import time
+import unicode
+import ./blend { Blend, Lot }
+import ./entry { BagRange }
+import ./finding { Finding, Verdict }
+import ./plant { Batch, Plant }
+import ./weight { Grams, kilograms }
+
+pub fn render(plant: Plant, allowance: Grams) -> Text {
+  [
+    "Lot {plant.bad_lot}, allowing {kilograms(allowance)} kg of mingling in each silo\n",
+    bag_section(plant, allowance),
+    batch_section(plant, allowance),
+    balance_section(plant),
+  ].join("\n")
+}
+
+fn bag_section(plant: Plant, allowance: Grams) -> Text {
+  var rows: List<List<Text>> = [["Verdict", "Bags", "Numbers"]]
+  for verdict in Verdict.all {
+    ranges = plant.bags.list(verdict, allowance)
+    count = ranges.sum(range => range.last - range.first + 1)
+    rows.push([verdict.label, "{count}", ranges.map(range_text).join(", ")])
+  }
+
+  unicode.format_table(rows, [:left, :right])
+}
+
+fn range_text(range: BagRange) -> Text {
+  if range.first == range.last { "{range.first}" } else { "{range.first}-{range.last}" }
+}
+
+fn batch_section(plant: Plant, allowance: Grams) -> Text {
+  if plant.batches.is_empty() { return "No batches were made.\n" }
+  plant.batches.map((name, batch) => batch_text(name, batch, allowance)).join("\n")
+}
+
+fn batch_text(name: Str, batch: Batch, allowance: Grams) -> Text {
+  whole = batch.ingredients.grams
+  var rows = List<List<Text>>()
+  for (lot, grams) in batch.ingredients.by_lot.map((lot, grams) => (lot, grams)).sorted() {
+    rows.push(["  {lot}", "{kilograms(grams)} kg", percentage(grams, whole)])
+  }
+
+  "Batch {name}: {verdict_text(batch.finding, allowance)}\n"
+    + "  {kilograms(whole)} kg from {batch.mixer} at {time.Timestamp.of(batch.made_at)}\n"
+    + unicode.format_table(rows, [:left, :right, :right])
+}
+
+// Nobody knows the mingling exactly, so this says how much the verdict depends on it.
+fn verdict_text(finding: Finding, allowance: Grams) -> Text {
+  match (finding.verdict(allowance), finding.exposure) {
+    (:possibly_affected, :from_mingling(0)) => "possibly affected, by a trace of mixer residue"
+    (:possibly_affected, :from_mingling(least)) =>
+      "possibly affected, if mingling reaches {kilograms(least)} kg"
+    (:clear, :from_mingling(least)) => "clear, unless mingling reaches {kilograms(least)} kg"
+    (verdict, _) => verdict.label
+  }
+}
+
+fn percentage(part: Grams, whole: Grams) -> Text {
+  percent = 100.0 * F64(part) / F64(whole)
+  if percent < 0.1 { "<0.1%" } else { "{percent.to_fixed(1)}%" }
+}
+
+data Balance { delivered: Blend, in_equipment: Blend, unbagged: Blend, bagged: Blend, waste: Blend }
+
+fn balance_of(plant: Plant) -> Balance {
+  claim every lot: Lot {
+    result.delivered.grams_of(lot)
+      == result.in_equipment.grams_of(lot)
+        + result.unbagged.grams_of(lot)
+        + result.bagged.grams_of(lot)
+        + result.waste.grams_of(lot)
+  }
+
+  var unbagged = Blend(), waste = plant.floor.waste
+  batches = plant.batches.values()
+  for at, batch in batches {
+    invariant every lot: Lot {
+      unbagged.grams_of(lot) == batches[..at].sum(each => each.unbagged.grams_of(lot))
+    }
+
+    unbagged.add_all(batch.unbagged)
+  }
+
+  waste.add_all(plant.scrapped)
+  Balance {
+    delivered: plant.delivered,
+    in_equipment: plant.floor.contents(),
+    unbagged,
+    bagged: plant.bagged,
+    waste,
+  }
+}
+
+fn balance_section(plant: Plant) -> Text {
+  Balance { delivered, in_equipment, unbagged, bagged, waste } = balance_of(plant)
+  columns = [delivered, in_equipment, unbagged, bagged, waste]
+
+  var rows: List<List<Text>> = [
+    ["Lot (kg)", "Delivered", "In equipment", "Unbagged", "Bagged", "Waste"],
+  ]
+  for lot, _ in delivered.by_lot {
+    rows.push([lot] + columns.map(column => kilograms(column.grams_of(lot))))
+  }
+
+  rows.push(["All lots"] + columns.map(column => kilograms(column.grams)))
+  unicode.format_table(rows, [:left, :right, :right, :right, :right, :right])
+}
