@@ -24,6 +24,9 @@ spec fn has_verdict(runs: [Run], bag: Int, verdict: Verdict, allowance: Grams) -
 pub fn Bags.new() -> Bags { Bags {} }
 
 pub fn Bags.add(edit self, numbers: BagRange, finding: Finding) {
+  claim if succeeds { @runs.has(Run { numbers, finding }) }
+  claim every run in old @runs { @runs.has(run) }
+
   at = @runs.partition_point(run => run.numbers.last < numbers.first)
   if at < @runs.size and @runs[at].numbers.first <= numbers.last {
     fail refusal("bag {max(numbers.first, @runs[at].numbers.first)} was already filled")

@@ -16,7 +16,7 @@ pub type Unit = silo(Silo) | belt(Belt, Place) | mixer(Mixer)
 pub type Floor {
   pub readonly units: List<Unit> = [],
   pub readonly waste: Blend = Blend(),
-  positions: Map<Name, Size> = Map(),
+  pub readonly positions: Map<Name, Size> = Map(),
 }
 
 spec fn Unit.grams_of(self, lot: Str) -> Int {
@@ -30,6 +30,38 @@ spec fn Unit.grams_of(self, lot: Str) -> Int {
 // How much of a lot is in the equipment or has gone to waste.
 pub spec fn Floor.grams_of(self, lot: Str) -> Int {
   @units.sum(unit => unit.grams_of(lot)) + @waste.grams_of(lot)
+}
+
+// Says whether the unit at this position is a mixer that could hold some of the bad lot.
+pub spec fn Floor.is_suspect_mixer(self, at: Int, allowance: Grams) -> Bool {
+  0 <= at < @units.size and @units[at] is :mixer(mixer) and mixer.exposure.is_suspect(allowance)
+}
+
+pub spec fn Floor.keeps_residue_of(self, before: Floor) -> Bool {
+  every at in 0..before.units.size {
+    every allowance: Grams {
+      if before.is_suspect_mixer(at, allowance) { @is_suspect_mixer(at, allowance) }
+    }
+  }
+}
+
+// More may have been loaded on a stopped belt, but what was on it is just where it was.
+spec fn Unit.stood_still_since(self, before: Unit) -> Bool {
+  :belt(earlier, _) = before else return true
+  earlier.is_running
+    or self is :belt(belt, _)
+      and not belt.is_running
+      and belt.parcels.size >= earlier.parcels.size
+      and belt.parcels[..earlier.parcels.size] == earlier.parcels
+}
+
+pub spec fn Floor.stopped_belts_stood_still_since(self, before: Floor) -> Bool {
+  @units.size >= before.units.size
+    and every at in 0..before.units.size { @units[at].stood_still_since(before.units[at]) }
+}
+
+spec fn Floor.differs_only_in(self, name: Str, before: Floor) -> Bool {
+  every at, unit in before.units { @positions.get(name) == at or identical(@units[at], unit) }
 }
 
 pub fn Floor.new() -> Floor { Floor {} }
@@ -95,6 +127,7 @@ pub fn Floor.draw(edit self, name: Str, destination: Str, grams: Grams) {
 
 // A second start or stop means that a line is missing, and so the belt's running time is unknown.
 pub fn Floor.set_running(edit self, name: Str, is_running: Bool) {
+  claim @differs_only_in(name, old self)
   claim every lot: Lot { @grams_of(lot) == (old self).grams_of(lot) }
 
   at = @position(name)
@@ -124,6 +157,7 @@ pub fn Floor.discharge(edit self, name: Str) -> (Blend, Exposure) {
 
 // Sends all that's in a silo or a mixer, or on a belt, to waste.
 pub fn Floor.clean(edit self, name: Str) {
+  claim @differs_only_in(name, old self)
   claim every lot: Lot { @grams_of(lot) == (old self).grams_of(lot) }
 
   at = @position(name)
@@ -137,6 +171,8 @@ pub fn Floor.clean(edit self, name: Str) {
 // Lets time pass. It stops at each arrival, so that layers land in the right order, and one that
 // drops onto another belt starts along it at the right time.
 pub fn Floor.run_for(edit self, duration: Duration) {
+  claim @keeps_residue_of(old self)
+  claim @stopped_belts_stood_still_since(old self)
   claim every lot: Lot { @grams_of(lot) == (old self).grams_of(lot) }
 
   var time_left = duration
@@ -156,6 +192,8 @@ fn Floor.time_to_next_arrival(self) -> Duration? {
 }
 
 fn Floor.advance(edit self, at: Size, elapsed: Duration) {
+  claim @keeps_residue_of(old self)
+  claim @stopped_belts_stood_still_since(old self)
   claim every lot: Lot { @grams_of(lot) == (old self).grams_of(lot) }
 
   :belt(belt, destination) = edit @units[at] else return
@@ -164,6 +202,8 @@ fn Floor.advance(edit self, at: Size, elapsed: Duration) {
 }
 
 fn Floor.send(edit self, layers: [Layer], place: Place) {
+  claim @keeps_residue_of(old self)
+  claim @stopped_belts_stood_still_since(old self)
   claim every lot: Lot {
     @grams_of(lot) == (old self).grams_of(lot) + grams_in(layers, lot)
   }

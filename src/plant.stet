@@ -42,6 +42,11 @@ pub fn Plant.new(bad_lot: Str) -> Plant { Plant { bad_lot } }
 
 // A refused entry may have been partly applied, so the replay has to stop there.
 pub fn Plant.apply(edit self, entry: Entry) {
+  claim if entry is not :event(_, :clean(_)) { @floor.keeps_residue_of(old @floor) }
+  claim if entry is not :event(_, :clean(_) | :start(_)) {
+    @floor.stopped_belts_stood_still_since(old @floor)
+  }
+
   match entry {
     :declaration(name, equipment) => @floor.declare(name, equipment)
     :event(moment, event) => {
@@ -93,6 +98,12 @@ fn Plant.fill(edit self, silo: Str, lot: Str, grams: Amount) {
 }
 
 fn Plant.make_batch(edit self, name: Str, mixer: Str, made_at: Moment) {
+  claim every allowance: Grams {
+    if succeeds and (old @floor).is_suspect_mixer(@floor.positions[mixer], allowance) {
+      @batches[name].finding.verdict(allowance) != :clear
+    }
+  }
+
   if @batches.has(name) { fail refusal("batch {name} was already made") }
   (ingredients, exposure) = @floor.discharge(mixer)
   finding = Finding { is_likely: ingredients.grams_of(@bad_lot) > 0, exposure }
