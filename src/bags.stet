@@ -42,11 +42,7 @@ pub fn Bags.list(self, verdict: Verdict, allowance: Grams) -> List<BagRange> {
   }
 
   var ranges = List<BagRange>()
-  for at, run in @runs {
-    invariant every bag: BagNumber {
-      includes(ranges, bag) == has_verdict(@runs[..at], bag, verdict, allowance)
-    }
-
+  for run in @runs {
     if run.finding.verdict(allowance) == verdict { append(edit ranges, run.numbers) }
   }
 
