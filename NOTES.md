@@ -19,3 +19,19 @@ SPEC.md is a brief, so these were decided without asking. Each is the owner's to
 4. Allowing more mingling never shortens the suspect list.
 5. A bag that could hold the bad lot, within the stated allowance, is never called clear.
 6. A log that can't be true, or a lot that was never delivered, gets an error and no report.
+
+## Other rules
+- A draw happens in an instant, and goes along a belt as one heap. A belt doesn't mingle anything.
+- What reaches the end of a belt at the very time of a line lands before that line takes effect.
+  Heaps that land at once do so in the order their belts were declared. Lines with the same time
+  take effect in the order they're written.
+- The trace ends at the log's last event, even if a belt is still running.
+- When a draw goes into another silo, each of its layers is suspect as a whole if any part of it is.
+  That can only lengthen the suspect list. Logging a long transfer as several draws narrows it.
+- A mixer that `keeps 0g` still carries a trace until it's cleaned.
+- A mixer's shares are rounded to whole grams, each by less than a gram.
+- A log is refused if it draws, bags or scraps more than there is, makes a batch of no more than the
+  residue, starts a running belt or stops a stopped one, goes back in time, or uses an equipment
+  name, a batch name or a bag number twice. So is one whose fills and draws add up to 2^63 grams.
+- Names are single words, and are compared exactly, so `bc-102` isn't `BC-102`.
+- Bag numbers are numbers, so `007` is bag 7. The report gives times in UTC.
