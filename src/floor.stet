@@ -37,10 +37,12 @@ pub spec fn Floor.is_suspect_mixer(self, at: Int, allowance: Grams) -> Bool {
   0 <= at < @units.size and @units[at] is :mixer(mixer) and mixer.exposure.is_suspect(allowance)
 }
 
-pub spec fn Floor.keeps_residue_of(self, before: Floor) -> Bool {
+pub spec fn Floor.keeps_residue_of(self, before: Floor, exempt: Size?) -> Bool {
   every at in 0..before.units.size {
     every allowance: Grams {
-      if before.is_suspect_mixer(at, allowance) { @is_suspect_mixer(at, allowance) }
+      if exempt != at and before.is_suspect_mixer(at, allowance) {
+        @is_suspect_mixer(at, allowance)
+      }
     }
   }
 }
@@ -55,9 +57,10 @@ spec fn Unit.stood_still_since(self, before: Unit) -> Bool {
       and belt.parcels[..earlier.parcels.size] == earlier.parcels
 }
 
-pub spec fn Floor.stopped_belts_stood_still_since(self, before: Floor) -> Bool {
-  @units.size >= before.units.size
-    and every at in 0..before.units.size { @units[at].stood_still_since(before.units[at]) }
+pub spec fn Floor.stopped_belts_stood_still_since(self, before: Floor, exempt: Size?) -> Bool {
+  @units.size >= before.units.size and every at in 0..before.units.size {
+    exempt == at or @units[at].stood_still_since(before.units[at])
+  }
 }
 
 spec fn Floor.differs_only_in(self, name: Str, before: Floor) -> Bool {
@@ -171,8 +174,8 @@ pub fn Floor.clean(edit self, name: Str) {
 // Lets time pass. It stops at each arrival, so that layers land in the right order, and one that
 // drops onto another belt starts along it at the right time.
 pub fn Floor.run_for(edit self, duration: Duration) {
-  claim @keeps_residue_of(old self)
-  claim @stopped_belts_stood_still_since(old self)
+  claim @keeps_residue_of(old self, exempt: none)
+  claim @stopped_belts_stood_still_since(old self, exempt: none)
   claim every lot: Lot { @grams_of(lot) == (old self).grams_of(lot) }
 
   var time_left = duration
@@ -192,8 +195,8 @@ fn Floor.time_to_next_arrival(self) -> Duration? {
 }
 
 fn Floor.advance(edit self, at: Size, elapsed: Duration) {
-  claim @keeps_residue_of(old self)
-  claim @stopped_belts_stood_still_since(old self)
+  claim @keeps_residue_of(old self, exempt: none)
+  claim @stopped_belts_stood_still_since(old self, exempt: none)
   claim every lot: Lot { @grams_of(lot) == (old self).grams_of(lot) }
 
   :belt(belt, destination) = edit @units[at] else return
@@ -202,8 +205,8 @@ fn Floor.advance(edit self, at: Size, elapsed: Duration) {
 }
 
 fn Floor.send(edit self, layers: [Layer], place: Place) {
-  claim @keeps_residue_of(old self)
-  claim @stopped_belts_stood_still_since(old self)
+  claim @keeps_residue_of(old self, exempt: none)
+  claim @stopped_belts_stood_still_since(old self, exempt: none)
   claim every lot: Lot {
     @grams_of(lot) == (old self).grams_of(lot) + grams_in(layers, lot)
   }

@@ -42,9 +42,28 @@ pub fn Plant.new(bad_lot: Str) -> Plant { Plant { bad_lot } }
 
 // A refused entry may have been partly applied, so the replay has to stop there.
 pub fn Plant.apply(edit self, entry: Entry) {
-  claim if entry is not :event(_, :clean(_)) { @floor.keeps_residue_of(old @floor) }
-  claim if entry is not :event(_, :clean(_) | :start(_)) {
-    @floor.stopped_belts_stood_still_since(old @floor)
+  spec cleaned = if entry is :event(_, :clean(name)) {
+    (old @floor).positions.get(name)
+  } else {
+    none
+  }
+
+  spec started = if entry is :event(_, :start(name)) {
+    (old @floor).positions.get(name)
+  } else {
+    none
+  }
+
+  claim @floor.keeps_residue_of(old @floor, exempt: cleaned)
+  claim @floor.stopped_belts_stood_still_since(old @floor, exempt: cleaned else started)
+  claim every lot: Lot {
+    @delivered.grams_of(lot)
+      == (old @delivered).grams_of(lot)
+        + if succeeds and entry is :event(_, :fill(_, filled, grams)) and filled == lot {
+          grams
+        } else {
+          0
+        }
   }
 
   match entry {
