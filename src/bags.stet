@@ -21,11 +21,19 @@ spec fn has_verdict(runs: [Run], bag: Int, verdict: Verdict, allowance: Grams) -
   }
 }
 
+pub spec fn Bags.has_any_of(self, numbers: BagRange) -> Bool {
+  any run in @runs {
+    run.numbers.first <= numbers.last and numbers.first <= run.numbers.last
+  }
+}
+
 pub fn Bags.new() -> Bags { Bags {} }
 
 pub fn Bags.add(edit self, numbers: BagRange, finding: Finding) {
   claim if succeeds { @runs.has(Run { numbers, finding }) }
   claim every run in old @runs { @runs.has(run) }
+  claim every run in @runs { (old @runs).has(run) or run == Run { numbers, finding } }
+  claim fails == (old self).has_any_of(numbers)
 
   at = @runs.partition_point(run => run.numbers.last < numbers.first)
   if at < @runs.size and @runs[at].numbers.first <= numbers.last {

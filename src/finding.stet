@@ -14,6 +14,9 @@ pub data Finding {
 }
 
 pub fn Finding.verdict(self, allowance: Grams) -> Verdict {
+  claim (result == :affected) == @is_likely
+  claim (result == :clear) == (not @is_likely and not @exposure.is_suspect(allowance))
+
   if @is_likely {
     :affected
   } else if @exposure.is_suspect(allowance) {
@@ -23,11 +26,16 @@ pub fn Finding.verdict(self, allowance: Grams) -> Verdict {
   }
 }
 
-// The finding for a bag that's filled from two batches.
+// The finding for a bag that's filled from two batches. It gets the worse of their verdicts.
 pub fn Finding.combined(self, other: Finding) -> Finding {
   claim every allowance: Grams {
     (result.verdict(allowance) == :clear)
       == (@verdict(allowance) == :clear and other.verdict(allowance) == :clear)
+  }
+
+  claim every allowance: Grams {
+    (result.verdict(allowance) == :affected)
+      == (@verdict(allowance) == :affected or other.verdict(allowance) == :affected)
   }
 
   Finding { is_likely: @is_likely or other.is_likely, exposure: @exposure.combined(other.exposure) }

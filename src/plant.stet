@@ -33,7 +33,7 @@ pub type Plant {
   claim every lot: Lot {
     @delivered.grams_of(lot)
       == @floor.grams_of(lot)
-        + @batches.values().sum(batch => batch.unbagged.grams_of(lot))
+        + unbagged_grams(@batches, lot)
         + @bagged.grams_of(lot)
         + @scrapped.grams_of(lot)
   }
@@ -129,10 +129,39 @@ fn Plant.make_batch(edit self, name: Str, mixer: Str, made_at: Moment) {
   @batches[name] = Batch { mixer, made_at, ingredients, unbagged: ingredients, finding }
 }
 
+spec fn unbagged_grams(batches: Map<Name, Batch>, lot: Str) -> Int {
+  batches.values().sum(batch => batch.unbagged.grams_of(lot))
+}
+
+spec fn keeps_findings(batches: Map<Name, Batch>, before: Map<Name, Batch>) -> Bool {
+  every name: Name { batches.get(name)?.finding == before.get(name)?.finding }
+}
+
+// Says whether this finding gets the worst of the verdicts on these portions' batches.
+spec fn is_worst_of(finding: Finding, portions: [Portion], batches: Map<Name, Batch>) -> Bool {
+  finding.is_likely == (any portion in portions {
+    batches.get(portion.batch) is some(batch) and batch.finding.is_likely
+  })
+    and every allowance: Grams {
+      finding.exposure.is_suspect(allowance) == any portion in portions {
+        batches.get(portion.batch) is some(batch) and batch.finding.exposure.is_suspect(allowance)
+      }
+    }
+}
+
 // A batch is mixed evenly, so each of its bags shares its finding.
 fn Plant.bag(edit self, numbers: BagRange, portions: [Portion]) {
+  claim if succeeds {
+    any run in @bags.runs {
+      run.numbers == numbers and is_worst_of(run.finding, portions, old @batches)
+    }
+  }
+
   var finding = Finding {}
-  for portion in portions {
+  for at, portion in portions {
+    invariant keeps_findings(@batches, old @batches)
+    invariant is_worst_of(finding, portions[..at], old @batches)
+
     grams = (i128(numbers.last - numbers.first) + 1) * portion.grams
     @bagged.add_all(scoop(edit @batches, portion.batch, grams))
     finding = finding.combined(@batches[portion.batch].finding)
@@ -143,6 +172,12 @@ fn Plant.bag(edit self, numbers: BagRange, portions: [Portion]) {
 
 // Takes from what's left of a batch. A range of bags can ask for more grams than an Int holds.
 fn scoop(edit batches: Map<Name, Batch>, name: Str, grams: i128) -> Blend {
+  claim keeps_findings(batches, old batches)
+  claim every lot: Lot {
+    unbagged_grams(batches, lot) + (if succeeds { result.grams_of(lot) } else { 0 })
+      == unbagged_grams(old batches, lot)
+  }
+
   edit batch = batches.get(name) else fail refusal("batch {name} hasn't been made")
   if grams > batch.unbagged.grams {
     fail refusal("batch {name} has only {weight.kilograms(batch.unbagged.grams)} kg left")

@@ -78,6 +78,29 @@ test "a bag that's topped up from a second batch gets the worse verdict" {
   expect (plant.bagged.grams, plant.scrapped.grams) == (1000, 980)
 }
 
+test "a top-up counts wherever it comes on the line" {
+  plant = replay([
+    "00 fill S with 1kg of good",
+    "00 fill S with 1kg of bad",
+    "00 draw 500g from S to M",
+    "00 batch far from M",
+    "00 draw 500g from S to M",
+    "00 batch near from M",
+    "00 draw 500g from S to M",
+    "00 batch hit from M",
+    "01 bag 1 with 9g of far and 1g of hit",
+    "01 bag 2 with 9g of near and 1g of hit and 9g of far",
+    "01 bag 3 with 9g of hit and 1g of near",
+    "01 bag 4 with 9g of far and 1g of near",
+    "01 bag 5 with 9g of near and 1g of far",
+    "01 bag 6 with 9g of far and 1g of far",
+  ])
+
+  expect plant.bags.list(:affected, 1) == [BagRange { first: 1, last: 3 }]
+  expect plant.bags.list(:possibly_affected, 1) == [BagRange { first: 4, last: 5 }]
+  expect plant.bags.list(:clear, 1) == [BagRange { first: 6, last: 6 }]
+}
+
 test "a log that can't be true is refused" {
   made = "00 fill S with 1kg of a,00 draw 1kg from S to M,00 batch B from M".split(',').list()
   expect reason(made + ["00 batch B from M"]) == "batch B was already made"
