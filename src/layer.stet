@@ -8,3 +8,5 @@ pub data Layer { lot: Lot, grams: Grams, exposure: Exposure } where grams > 0
 pub spec fn grams_in(layers: [Layer], lot: Str) -> Int {
   layers.sum(layer => if layer.lot == lot { layer.grams } else { 0 })
 }
+
+pub spec fn total_grams(layers: [Layer]) -> Int { layers.sum(layer => layer.grams) }

@@ -2,7 +2,7 @@
 // came.
 import ./blend { Lot }
 import ./exposure { Exposure }
-import ./layer { Layer, grams_in }
+import ./layer { Layer, grams_in, total_grams }
 import ./weight { Grams }
 
 // The grams that pass through a silo are numbered in the order they came in. A Span is those from
@@ -27,17 +27,20 @@ pub type Silo {
   drawn: Grams = 0,
   sources: List<Source> = [],
 }
-  claim @filled - @drawn == @layers.sum(layer => layer.grams)
+  claim @filled - @drawn == total_grams(@layers)
+  claim are_remembered(@layers, @drawn, @sources)
+  claim if @layers.is_empty() { @sources.is_empty() }
 
 pub fn Silo.new() -> Silo { Silo {} }
 
 pub fn Silo.grams(self) -> Grams { @filled - @drawn }
 
 pub fn Silo.fill(edit self, layer: Layer) {
-  claim @layers == old @layers + [layer]
+  claim @has_received([layer], old self)
 
   span = Span { start: @filled, end: @filled + layer.grams }
   if layer.exposure is not :unexposed { @sources.push(Source { span, exposure: layer.exposure }) }
+  proof one_more_is_remembered(@layers, layer, @drawn, old @sources, @sources)
   @layers.push(layer)
   @filled = span.end
 }
@@ -46,7 +49,16 @@ pub fn Silo.fill(edit self, layer: Layer) {
 pub fn Silo.draw(edit self, wanted: Grams) -> List<Layer> {
   require wanted <= @grams()
 
-  claim result.sum(layer => layer.grams) == wanted
+  claim total_grams(result) == wanted
+  claim @has_given(result, old self)
+
+  // However it's drawn, a suspect layer comes out suspect.
+  claim every at, piece in result {
+    every allowance: Grams {
+      if (old @layers)[at].exposure.is_suspect(allowance) { piece.exposure.is_suspect(allowance) }
+    }
+  }
+
   claim every lot: Lot {
     grams_in(@layers, lot) + grams_in(result, lot) == grams_in(old @layers, lot)
   }
@@ -54,6 +66,16 @@ pub fn Silo.draw(edit self, wanted: Grams) -> List<Layer> {
   var pieces = List<Layer>()
   end = @drawn + wanted
   while @drawn < end {
+    invariant @drawn == old @drawn + total_grams(pieces)
+    invariant are_remembered(@layers, @drawn, @sources)
+    invariant is_cut_from(old @layers, pieces, @layers)
+    invariant @drawn == end
+      or pieces.is_empty()
+      or pieces[pieces.size - 1].grams == (old @layers)[pieces.size - 1].grams
+    invariant every at, piece in pieces {
+      has_exposure_at(piece, old @drawn + total_grams(pieces[..at]), @sources)
+    }
+
     bottom = @layers.remove(0)
     grams = min(bottom.grams, end - @drawn)
     if grams < bottom.grams {
@@ -85,4 +107,84 @@ fn exposure_at(span: Span, sources: [Source]) -> Exposure {
   }
 
   exposure
+}
+
+// These layers have been put on top, in order. Each of their grams is remembered if it's suspect,
+// and nothing has been forgotten.
+pub spec fn Silo.has_received(self, layers: [Layer], before: Silo) -> Bool {
+  @layers == before.layers + layers
+    and @drawn == before.drawn
+    and before.sources.is_prefix_of(@sources)
+}
+
+// These pieces have been drawn from the bottom. Nothing has been forgotten, unless that emptied the
+// silo.
+pub spec fn Silo.has_given(self, pieces: [Layer], before: Silo) -> Bool {
+  is_cut_from(before.layers, pieces, @layers)
+    and @filled == before.filled
+    and (@layers.is_empty() or @sources == before.sources)
+    and every at, piece in pieces {
+      has_exposure_at(piece, before.drawn + total_grams(pieces[..at]), before.sources)
+    }
+}
+
+// The piece whose first gram has the number `start` is suspect just if a suspect layer, even one
+// that's already been drawn, comes within the allowance of it.
+spec fn has_exposure_at(piece: Layer, start: Int, sources: [Source]) -> Bool {
+  every allowance: Grams {
+    piece.exposure.is_suspect(allowance) == any source in sources {
+      source.exposure.is_suspect(allowance)
+        and source.span.start < start + piece.grams + allowance
+        and source.span.end > start - allowance
+    }
+  }
+}
+
+// Says whether cutting `whole` in two gives `bottom` and `top`. The cut may go through a layer.
+spec fn is_cut_from(whole: [Layer], bottom: [Layer], top: [Layer]) -> Bool {
+  if bottom.size > whole.size { return false }
+  if bottom.is_empty() { return top == whole }
+
+  last = bottom.size - 1
+  left_over = whole[last].grams - bottom[last].grams
+  (every at in 0..bottom.size { bottom[at].lot == whole[at].lot })
+    and (every at in 0..last { bottom[at].grams == whole[at].grams })
+    and left_over >= 0
+    and if left_over == 0 {
+      top == whole[bottom.size..]
+    } else {
+      top == [Layer { ..whole[last], grams: left_over }] + whole[bottom.size..]
+    }
+}
+
+// Each exposed layer has a source that covers it, where the bottom gram has the number `start`.
+spec fn are_remembered(layers: [Layer], start: Int, sources: [Source]) -> Bool {
+  bottom = layers.first() else return true
+  is_remembered(bottom, start, sources)
+    and are_remembered(layers[1..], start + bottom.grams, sources)
+}
+
+spec fn is_remembered(layer: Layer, start: Int, sources: [Source]) -> Bool {
+  layer.exposure is :unexposed or any source in sources {
+    source.exposure == layer.exposure
+      and source.span.start <= start
+      and source.span.end == start + layer.grams
+  }
+}
+
+proof fn one_more_is_remembered(
+  layers: [Layer],
+  top: Layer,
+  start: Int,
+  before: [Source],
+  sources: [Source],
+) {
+  require are_remembered(layers, start, before), before.is_prefix_of(sources)
+  require is_remembered(top, start + total_grams(layers), sources)
+
+  claim are_remembered(layers + [top], start, sources)
+
+  if layers.first() is some(bottom) {
+    one_more_is_remembered(layers[1..], top, start + bottom.grams, before, sources)
+  }
 }
