@@ -1,7 +1,7 @@
 // A mixer blends all that it's given, and keeps back a residue of each batch.
 import ./blend { Blend, Lot }
 import ./exposure { Exposure }
-import ./layer { Layer }
+import ./layer { Layer, grams_in }
 import ./weight { Grams }
 
 pub type Mixer {
@@ -11,10 +11,24 @@ pub type Mixer {
   pub readonly exposure: Exposure = :unexposed,
 }
 
+// These layers have been added, and all that was in the mixer is still there.
+pub spec fn Mixer.has_received(self, layers: [Layer], before: Mixer) -> Bool {
+  @residue == before.residue
+    and (every lot: Lot {
+      @contents.grams_of(lot) == before.contents.grams_of(lot) + grams_in(layers, lot)
+    })
+    and every allowance: Grams {
+      @exposure.is_suspect(allowance)
+        == (before.exposure.is_suspect(allowance)
+          or any layer in layers { layer.exposure.is_suspect(allowance) })
+    }
+}
+
 pub fn Mixer.new(residue: Grams) -> Mixer { Mixer { residue } }
 
 pub fn Mixer.charge(edit self, layer: Layer) {
   claim @exposure == (old @exposure).combined(layer.exposure)
+  claim @has_received([layer], old self)
 
   @contents.add(layer.lot, layer.grams)
   @exposure = @exposure.combined(layer.exposure)
@@ -37,6 +51,7 @@ pub fn Mixer.discharge(edit self) -> Blend {
 // Returns all that was in the mixer.
 pub fn Mixer.clean(edit self) -> Blend {
   claim @contents.grams == 0 and @exposure == :unexposed
+  claim identical(result, old @contents)
 
   @exposure = :unexposed
   replace(edit @contents, Blend())
