@@ -5,7 +5,7 @@ import ./belt { Belt }
 import ./blend { Blend, Lot }
 import ./entry { Equipment, Name, refusal }
 import ./exposure { Exposure }
-import ./layer { Layer, grams_in }
+import ./layer { Layer, grams_in, total_grams }
 import ./mixer { Mixer }
 import ./silo { Silo }
 import ./weight { Grams }
@@ -20,6 +20,7 @@ pub type Floor {
   pub readonly waste: Blend = Blend(),
   pub readonly positions: Map<Name, Size> = Map(),
 }
+  claim every name, at in @positions { name != "waste" and at < @units.size }
 
 pub fn Floor.new() -> Floor { Floor {} }
 
@@ -45,6 +46,7 @@ pub fn Floor.contents(self) -> Blend {
 
 // A belt's destination has to be declared before it, so belts can't form a ring.
 pub fn Floor.declare(edit self, name: Str, equipment: Equipment) {
+  claim if succeeds { @has_declared(name, equipment, old self) } else { identical(self, old self) }
   claim every lot: Lot { @grams_of(lot) == (old self).grams_of(lot) }
 
   if name == "waste" or @positions.has(name) { fail refusal("the name {name} is taken") }
@@ -59,6 +61,7 @@ pub fn Floor.declare(edit self, name: Str, equipment: Equipment) {
 }
 
 pub fn Floor.fill(edit self, name: Str, layer: Layer) {
+  claim if succeeds { @has_filled(name, layer, old self) } else { identical(self, old self) }
   claim every lot: Lot {
     @grams_of(lot) == (old self).grams_of(lot) + if succeeds { grams_in([layer], lot) } else { 0 }
   }
@@ -69,6 +72,12 @@ pub fn Floor.fill(edit self, name: Str, layer: Layer) {
 }
 
 pub fn Floor.draw(edit self, name: Str, destination: Str, grams: Grams) {
+  claim if succeeds {
+    @has_drawn(name, destination, grams, old self)
+  } else {
+    identical(self, old self)
+  }
+
   claim every lot: Lot { @grams_of(lot) == (old self).grams_of(lot) }
 
   at = @position(name)
@@ -79,11 +88,13 @@ pub fn Floor.draw(edit self, name: Str, destination: Str, grams: Grams) {
   }
 
   drawn = silo.draw(grams)
+  prove @has_given(drawn, name, old self)
   @send(drawn, place)
 }
 
 // A second start or stop means that a line is missing, and so the belt's running time is unknown.
 pub fn Floor.set_running(edit self, name: Str, is_running: Bool) {
+  claim if succeeds { @has_switched(name, is_running, old self) } else { identical(self, old self) }
   claim @differs_only_in(name, old self)
   claim every lot: Lot { @grams_of(lot) == (old self).grams_of(lot) }
 
@@ -98,6 +109,12 @@ pub fn Floor.set_running(edit self, name: Str, is_running: Bool) {
 
 // Returns a batch's ingredients and its exposure.
 pub fn Floor.discharge(edit self, name: Str) -> (Blend, Exposure) {
+  claim if succeeds {
+    @has_discharged(name, result.0, result.1, old self)
+  } else {
+    identical(self, old self)
+  }
+
   claim every lot: Lot {
     @grams_of(lot) + (if succeeds { result.0.grams_of(lot) } else { 0 }) == (old self).grams_of(lot)
   }
@@ -114,6 +131,7 @@ pub fn Floor.discharge(edit self, name: Str) -> (Blend, Exposure) {
 
 // Sends all that's in a silo or a mixer, or on a belt, to waste.
 pub fn Floor.clean(edit self, name: Str) {
+  claim if succeeds { @has_cleaned(name, old self) } else { identical(self, old self) }
   claim @differs_only_in(name, old self)
   claim every lot: Lot { @grams_of(lot) == (old self).grams_of(lot) }
 
@@ -159,13 +177,16 @@ fn Floor.advance(edit self, at: Size, elapsed: Duration) {
 }
 
 fn Floor.send(edit self, layers: [Layer], place: Place) {
+  claim @has_received(layers, place, old self)
   claim @keeps_residue_of(old self, exempt: none)
   claim @stopped_belts_stood_still_since(old self, exempt: none)
   claim every lot: Lot {
     @grams_of(lot) == (old self).grams_of(lot) + grams_in(layers, lot)
   }
 
-  for layer in layers {
+  for done, layer in layers {
+    invariant @has_received(layers[..done], place, old self)
+
     match place {
       :unit(at) => @units[at].receive(layer)
       :waste => @waste.add(layer.lot, layer.grams)
@@ -174,6 +195,7 @@ fn Floor.send(edit self, layers: [Layer], place: Place) {
 }
 
 fn Unit.receive(edit self, layer: Layer) {
+  claim @has_received([layer], old self)
   claim every lot: Lot {
     @grams_of(lot) == (old self).grams_of(lot) + grams_in([layer], lot)
   }

@@ -45,6 +45,155 @@ pub spec fn Floor.stopped_belts_stood_still_since(self, before: Floor, exempt: S
   }
 }
 
+spec fn Floor.has_layout_of(self, before: Floor) -> Bool {
+  @units.size == before.units.size and identical(@positions, before.positions)
+}
+
 spec fn Floor.differs_only_in(self, name: Str, before: Floor) -> Bool {
-  every at, unit in before.units { @positions.get(name) == at or identical(@units[at], unit) }
+  @has_layout_of(before)
+    and every at, unit in before.units { @positions.get(name) == at or identical(@units[at], unit) }
+}
+
+pub spec fn Floor.unit(self, name: Str) -> Unit? {
+  if @positions.get(name) is some(at) and at < @units.size { @units[at] } else { none }
+}
+
+spec fn Floor.place_named(self, name: Str) -> Place? {
+  if name == "waste" { :waste } else if @positions.get(name) is some(at) { :unit(at) } else { none }
+}
+
+spec fn Unit.has_received(self, layers: [Layer], before: Unit) -> Bool {
+  match before {
+    :silo(earlier) => self is :silo(silo) and silo.has_received(layers, earlier)
+    :belt(earlier, end) =>
+      self is :belt(belt, to) and to == end and belt.has_received(layers, earlier)
+    :mixer(earlier) => self is :mixer(mixer) and mixer.has_received(layers, earlier)
+  }
+}
+
+// These layers have landed in this place, and nothing else has changed.
+spec fn Floor.has_received(self, layers: [Layer], place: Place, before: Floor) -> Bool {
+  @has_layout_of(before)
+    and (every at, unit in before.units {
+      if place is :unit(to) and to == at {
+        @units[at].has_received(layers, unit)
+      } else {
+        identical(@units[at], unit)
+      }
+    })
+    and every lot: Lot {
+      @waste.grams_of(lot)
+        == before.waste.grams_of(lot) + if place is :waste { grams_in(layers, lot) } else { 0 }
+    }
+}
+
+// What each of the log's lines does. In each case, nothing else has changed.
+
+pub spec fn Floor.has_declared(self, name: Str, equipment: Equipment, before: Floor) -> Bool {
+  @units.size == before.units.size + 1
+    and (every at, unit in before.units { identical(@units[at], unit) })
+    and identical(@waste, before.waste)
+    and @positions.get(name) == before.units.size
+    and (every other: Name {
+      other == name or @positions.get(other) == before.positions.get(other)
+    })
+    and @units[before.units.size].is_empty()
+    and match @units[before.units.size] {
+      :silo(_) => equipment is :silo
+      :belt(belt, place) => equipment is :belt(travel_time, destination)
+        and belt.travel_time == travel_time
+        and before.place_named(destination) == place
+        and not belt.is_running
+      :mixer(mixer) => equipment is :mixer(residue) and mixer.residue == residue
+    }
+}
+
+spec fn Unit.is_empty(self) -> Bool {
+  match self {
+    :silo(silo) => silo.layers.is_empty()
+    :belt(belt, _) => belt.parcels.is_empty()
+    :mixer(mixer) => mixer.contents.grams == 0 and mixer.exposure is :unexposed
+  }
+}
+
+pub spec fn Floor.has_filled(self, name: Str, layer: Layer, before: Floor) -> Bool {
+  before.place_named(name) is some(place) and @has_received([layer], place, before)
+}
+
+pub spec fn Floor.has_drawn(
+  self,
+  name: Str,
+  destination: Str,
+  grams: Grams,
+  before: Floor,
+) -> Bool {
+  before.place_named(destination) is some(place) and any pieces: List<Layer> {
+    any between: Floor {
+      total_grams(pieces) == grams
+        and between.has_given(pieces, name, before)
+        and @has_received(pieces, place, between)
+    }
+  }
+}
+
+spec fn Floor.has_given(self, pieces: [Layer], name: Str, before: Floor) -> Bool {
+  @differs_only_in(name, before)
+    and identical(@waste, before.waste)
+    and before.unit(name) is some(:silo(earlier))
+    and @unit(name) is some(:silo(silo))
+    and silo.has_given(pieces, earlier)
+}
+
+pub spec fn Floor.has_switched(self, name: Str, is_running: Bool, before: Floor) -> Bool {
+  @differs_only_in(name, before)
+    and identical(@waste, before.waste)
+    and before.unit(name) is some(:belt(earlier, end))
+    and @unit(name) is some(:belt(belt, to))
+    and belt.is_running == is_running
+    and belt.parcels == earlier.parcels
+    and belt.travel_time == earlier.travel_time
+    and to == end
+}
+
+// The batch has the mixer's exposure, and all of its contents but for the residue.
+pub spec fn Floor.has_discharged(
+  self,
+  name: Str,
+  batch: Blend,
+  exposure: Exposure,
+  before: Floor,
+) -> Bool {
+  @differs_only_in(name, before)
+    and identical(@waste, before.waste)
+    and before.unit(name) is some(:mixer(earlier))
+    and @unit(name) is some(:mixer(mixer))
+    and exposure == earlier.exposure
+    and mixer.exposure == earlier.exposure
+    and mixer.residue == earlier.residue
+    and mixer.contents.grams == earlier.residue
+    and every lot: Lot {
+      mixer.contents.grams_of(lot) + batch.grams_of(lot) == earlier.contents.grams_of(lot)
+    }
+}
+
+pub spec fn Floor.has_cleaned(self, name: Str, before: Floor) -> Bool {
+  @differs_only_in(name, before)
+    and before.unit(name) is some(earlier)
+    and @unit(name) is some(unit)
+    and unit.is_empty()
+    and unit.has_settings_of(earlier)
+    and every lot: Lot {
+      @waste.grams_of(lot) == before.waste.grams_of(lot) + earlier.grams_of(lot)
+    }
+}
+
+spec fn Unit.has_settings_of(self, before: Unit) -> Bool {
+  match before {
+    :silo(_) => self is :silo(_)
+    :belt(earlier, end) => self is :belt(belt, to)
+      and to == end
+      and belt.travel_time == earlier.travel_time
+      and belt.is_running == earlier.is_running
+    :mixer(earlier) => self is :mixer(mixer) and mixer.residue == earlier.residue
+  }
 }
