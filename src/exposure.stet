@@ -12,6 +12,13 @@ pub fn Exposure.is_suspect(self, allowance: Grams) -> Bool {
   self is :from_mingling(least) and least <= allowance
 }
 
+// Says whether this is suspect whenever the other is.
+pub spec fn Exposure.covers(self, other: Exposure) -> Bool {
+  every allowance: Grams {
+    if other.is_suspect(allowance) { @is_suspect(allowance) }
+  }
+}
+
 // The exposure of two materials once they're put together.
 pub fn Exposure.combined(self, other: Exposure) -> Exposure {
   claim every allowance: Grams {

@@ -1,7 +1,7 @@
 // The plant's floor: its silos, belts and mixers, how they're connected, and its waste bin.
-part floor_rules
+part floor_rules, floor_lemmas
 
-import ./belt { Belt }
+import ./belt { Belt, Parcel }
 import ./blend { Blend, Lot }
 import ./entry { Equipment, Name, refusal }
 import ./exposure { Exposure }
@@ -21,6 +21,10 @@ pub type Floor {
   pub readonly positions: Map<Name, Size> = Map(),
 }
   claim every name, at in @positions { name != "waste" and at < @units.size }
+  // A belt's destination has to be declared before it, so belts can't form a ring.
+  claim every at, unit in @units {
+    if unit is :belt(_, :unit(destination)) { destination < at }
+  }
 
 pub fn Floor.new() -> Floor { Floor {} }
 
@@ -44,7 +48,6 @@ pub fn Floor.contents(self) -> Blend {
   total
 }
 
-// A belt's destination has to be declared before it, so belts can't form a ring.
 pub fn Floor.declare(edit self, name: Str, equipment: Equipment) {
   claim if succeeds { @has_declared(name, equipment, old self) } else { identical(self, old self) }
   claim every lot: Lot { @grams_of(lot) == (old self).grams_of(lot) }
@@ -146,29 +149,65 @@ pub fn Floor.clean(edit self, name: Str) {
 // Lets time pass. It stops at each arrival, so that layers land in the right order, and one that
 // drops onto another belt starts along it at the right time.
 pub fn Floor.run_for(edit self, duration: Duration) {
+  require duration >= 0s
+
+  claim @has_run_for(duration, old self)
   claim @keeps_residue_of(old self, exempt: none)
   claim @stopped_belts_stood_still_since(old self, exempt: none)
   claim every lot: Lot { @grams_of(lot) == (old self).grams_of(lot) }
 
   var time_left = duration
   while time_left > 0s {
-    step = min(time_left, @time_to_next_arrival() else time_left)
+    invariant 0s <= time_left <= duration and @has_run_for(duration - time_left, old self)
 
-    // A belt comes after its destination, so what it drops isn't moved again in the same step.
-    for at in 0..@units.size { @advance(at, step) }
+    spec before = self
+    step = min(time_left, @time_to_next_arrival() else time_left)
+    @advance_all(step)
+    proof runs_add_up(old self, before, self, duration - time_left, step)
     time_left -= step
   }
 }
 
+fn Floor.advance_all(edit self, step: Duration) {
+  proved require step > 0s and every unit in @units { unit.can_run_for(step) }
+
+  claim @has_run_for(step, old self)
+  claim every lot: Lot { @grams_of(lot) == (old self).grams_of(lot) }
+
+  // A belt comes after its destination, so what it drops isn't moved again in the same step.
+  for at in 0..@units.size {
+    invariant @has_layout_of(old self)
+    invariant every done in 0..at { @has_run_at(done, step, old self) }
+    invariant every later in at..@units.size { identical(@units[later], (old @units)[later]) }
+
+    spec before = self
+    @advance(at, step)
+    prove every done in 0..at { @has_run_at(done, step, old self) } by {
+      stays_run(old self, before, self, done, step)
+    }
+  }
+}
+
 fn Floor.time_to_next_arrival(self) -> Duration? {
+  claim if result is some(wait) { wait > 0s }
+  claim every unit in @units {
+    every step: Duration {
+      if step <= (result else step) { unit.can_run_for(step) }
+    }
+  }
+
   @units
     .filter_map(unit => if unit is :belt(belt, _) { belt.time_to_next_arrival() } else { none })
     .min()
 }
 
 fn Floor.advance(edit self, at: Size, elapsed: Duration) {
-  claim @keeps_residue_of(old self, exempt: none)
-  claim @stopped_belts_stood_still_since(old self, exempt: none)
+  proved require at < @units.size and elapsed > 0s and @units[at].can_run_for(elapsed)
+
+  claim @has_layout_of(old self) and @has_run_at(at, elapsed, old self)
+  claim every earlier in 0..at { @units[earlier].keeps_all_of((old @units)[earlier]) }
+  claim every later in at + 1..@units.size { identical(@units[later], (old @units)[later]) }
+  claim every lot: Lot { @waste.grams_of(lot) >= (old @waste).grams_of(lot) }
   claim every lot: Lot { @grams_of(lot) == (old self).grams_of(lot) }
 
   :belt(belt, destination) = edit @units[at] else return

@@ -197,3 +197,65 @@ spec fn Unit.has_settings_of(self, before: Unit) -> Bool {
     :mixer(earlier) => self is :mixer(mixer) and mixer.residue == earlier.residue
   }
 }
+
+// What time does.
+
+// Running belts have carried their loads on for this long, and nothing has left any other place.
+pub spec fn Floor.has_run_for(self, elapsed: Duration, before: Floor) -> Bool {
+  @has_layout_of(before)
+    and (every at in 0..before.units.size { @has_run_at(at, elapsed, before) })
+    and every lot: Lot { @waste.grams_of(lot) >= before.waste.grams_of(lot) }
+}
+
+spec fn Floor.has_run_at(self, at: Int, elapsed: Duration, before: Floor) -> Bool {
+  if not (0 <= at < @units.size and at < before.units.size) { return false }
+  if before.units[at] is :belt(belt, _) and belt.is_running {
+    @units[at].has_settings_of(before.units[at])
+      and every parcel in belt.parcels { @has_carried(at, parcel, elapsed) }
+  } else {
+    @units[at].keeps_all_of(before.units[at])
+  }
+}
+
+// Says whether a parcel that was on the belt at this position is just where it should be after this
+// long. If it dropped off the end, it's followed along any later belts.
+spec fn Floor.has_carried(self, at: Int, parcel: Parcel, elapsed: Duration) -> Bool {
+  decreases at
+
+  if not 0 <= at < @units.size { return false }
+  :belt(belt, destination) = @units[at] else return false
+  if not belt.is_running { return belt.parcels.has(parcel) }
+  if elapsed < parcel.time_left {
+    return belt.parcels.has(Parcel { ..parcel, time_left: parcel.time_left - elapsed })
+  }
+
+  :unit(next) = destination else return true
+  next < at and match @units[next] {
+    :silo(silo) => silo.layers.has(parcel.layer)
+    :belt(next_belt, _) => @has_carried(
+      next,
+      Parcel { ..parcel, time_left: next_belt.travel_time },
+      elapsed - parcel.time_left,
+    )
+    :mixer(mixer) => mixer.exposure.covers(parcel.layer.exposure)
+  }
+}
+
+// More may have landed here, but nothing has moved, left or been forgotten.
+spec fn Unit.keeps_all_of(self, before: Unit) -> Bool {
+  @has_settings_of(before) and match before {
+    :silo(earlier) => self is :silo(silo) and silo.keeps_all_of(earlier)
+    :belt(earlier, _) => self is :belt(belt, _) and earlier.parcels.is_prefix_of(belt.parcels)
+    :mixer(earlier) => self is :mixer(mixer)
+      and mixer.exposure.covers(earlier.exposure)
+      and every lot: Lot {
+        mixer.contents.grams_of(lot) >= earlier.contents.grams_of(lot)
+      }
+  }
+}
+
+// Nothing on this unit would drop off its end in less than this time.
+spec fn Unit.can_run_for(self, elapsed: Duration) -> Bool {
+  :belt(belt, _) = self else return true
+  not belt.is_running or every parcel in belt.parcels { elapsed <= parcel.time_left }
+}

@@ -117,6 +117,10 @@ pub spec fn Silo.has_received(self, layers: [Layer], before: Silo) -> Bool {
     and before.sources.is_prefix_of(@sources)
 }
 
+pub spec fn Silo.keeps_all_of(self, before: Silo) -> Bool {
+  before.layers.is_prefix_of(@layers) and @has_received(@layers[before.layers.size..], before)
+}
+
 // These pieces have been drawn from the bottom. Nothing has been forgotten, unless that emptied the
 // silo.
 pub spec fn Silo.has_given(self, pieces: [Layer], before: Silo) -> Bool {
