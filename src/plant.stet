@@ -1,4 +1,6 @@
 // Replays a log, one entry at a time, following one bad lot from its delivery to the bags.
+part plant_rules
+
 import time
 import ./bags { Bags }
 import ./blend { Blend, Lot }
@@ -37,6 +39,7 @@ pub type Plant {
         + @bagged.grams_of(lot)
         + @scrapped.grams_of(lot)
   }
+  claim every method { @bad_lot == old @bad_lot }
 
 pub fn Plant.new(bad_lot: Str) -> Plant { Plant { bad_lot } }
 
@@ -52,6 +55,17 @@ pub fn Plant.apply(edit self, entry: Entry) {
     (old @floor).positions.get(name)
   } else {
     none
+  }
+
+  // The belts run until the time of the line, and then it takes effect.
+  claim if succeeds {
+    match entry {
+      :declaration(name, equipment) =>
+        @now == old @now and @floor.has_declared(name, equipment, old @floor)
+      :event(moment, event) => @now == moment and any ready: Plant {
+        ready.has_waited_until(moment, old self) and @has_changed_floor(event, ready.floor)
+      }
+    }
   }
 
   claim @floor.keeps_residue_of(old @floor, exempt: cleaned)
@@ -76,6 +90,10 @@ pub fn Plant.apply(edit self, entry: Entry) {
 }
 
 fn Plant.run_until(edit self, moment: Moment) {
+  claim if succeeds { @has_waited_until(moment, old self) } else { identical(self, old self) }
+  claim @floor.keeps_residue_of(old @floor, exempt: none)
+  claim @floor.stopped_belts_stood_still_since(old @floor, exempt: none)
+
   previous = @now else moment
   if moment < previous {
     fail refusal("the time goes backward, from {time.Timestamp.of(previous)}")
@@ -86,6 +104,8 @@ fn Plant.run_until(edit self, moment: Moment) {
 }
 
 fn Plant.record(edit self, moment: Moment, event: Event) {
+  claim if succeeds { @has_changed_floor(event, old @floor) } else { identical(@floor, old @floor) }
+
   match event {
     :fill(silo, lot, grams) => @fill(silo, lot, grams)
     :draw(silo, destination, grams) => {
@@ -127,26 +147,6 @@ fn Plant.make_batch(edit self, name: Str, mixer: Str, made_at: Moment) {
   (ingredients, exposure) = @floor.discharge(mixer)
   finding = Finding { is_likely: ingredients.grams_of(@bad_lot) > 0, exposure }
   @batches[name] = Batch { mixer, made_at, ingredients, unbagged: ingredients, finding }
-}
-
-spec fn unbagged_grams(batches: Map<Name, Batch>, lot: Str) -> Int {
-  batches.values().sum(batch => batch.unbagged.grams_of(lot))
-}
-
-spec fn keeps_findings(batches: Map<Name, Batch>, before: Map<Name, Batch>) -> Bool {
-  every name: Name { batches.get(name)?.finding == before.get(name)?.finding }
-}
-
-// Says whether this finding gets the worst of the verdicts on these portions' batches.
-spec fn is_worst_of(finding: Finding, portions: [Portion], batches: Map<Name, Batch>) -> Bool {
-  finding.is_likely == (any portion in portions {
-    batches.get(portion.batch) is some(batch) and batch.finding.is_likely
-  })
-    and every allowance: Grams {
-      finding.exposure.is_suspect(allowance) == any portion in portions {
-        batches.get(portion.batch) is some(batch) and batch.finding.exposure.is_suspect(allowance)
-      }
-    }
 }
 
 // A batch is mixed evenly, so each of its bags shares its finding.
