@@ -10,6 +10,14 @@ pub fn Blend.new() -> Blend { Blend {} }
 
 pub fn Blend.grams_of(self, lot: Str) -> Grams { @by_lot.get(lot) else 0 }
 
+// Says whether this has each lot in the proportion that `whole` has, to within a gram.
+pub spec fn Blend.is_share_of(self, whole: Blend) -> Bool {
+  every lot: Lot {
+    whole.grams == 0
+      or (@grams_of(lot) * whole.grams - whole.grams_of(lot) * @grams).abs() < whole.grams
+  }
+}
+
 pub fn Blend.add(edit self, lot: Str, grams: Grams) {
   claim @grams == old @grams + grams
   claim every other: Lot {
@@ -34,7 +42,8 @@ pub fn Blend.add_all(edit self, other: Blend) {
 pub fn Blend.scoop(edit self, wanted: Grams) -> Blend {
   require wanted <= @grams
 
-  claim result.grams == wanted
+  claim result.grams == wanted and @grams == old @grams - wanted
+  claim result.is_share_of(old self)
   claim every lot: Lot {
     @grams_of(lot) + result.grams_of(lot) == (old self).grams_of(lot)
   }
@@ -50,6 +59,11 @@ pub fn Blend.scoop(edit self, wanted: Grams) -> Blend {
     invariant scooped.grams + kept.grams == @by_lot.values()[..at].sum()
     invariant 0 <= carry < whole
     invariant scooped.grams * whole + carry == (scooped.grams + kept.grams) * wanted + whole - 1
+    invariant every done in lots[..at] {
+      (scooped.grams_of(done) * whole - @grams_of(done) * wanted).abs() < whole
+    }
+
+    invariant every other: Lot { lots[..at].has(other) or scooped.grams_of(other) == 0 }
 
     grams = @by_lot[lot]
     due = i128(grams) * wanted + carry

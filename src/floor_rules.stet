@@ -29,6 +29,28 @@ pub spec fn Floor.keeps_residue_of(self, before: Floor, exempt: Size?) -> Bool {
   }
 }
 
+// No gram has left a mixer, but for a batch, which leaves the residue behind.
+spec fn Unit.keeps_grams_of(self, before: Unit, made_batch: Bool) -> Bool {
+  :mixer(earlier) = before else return true
+  :mixer(mixer) = self else return false
+  mixer.contents.grams >= min(earlier.contents.grams, earlier.residue)
+    and mixer.residue == earlier.residue
+    and (made_batch or every lot: Lot {
+      mixer.contents.grams_of(lot) >= earlier.contents.grams_of(lot)
+    })
+}
+
+pub spec fn Floor.mixers_keep_grams_of(
+  self,
+  before: Floor,
+  exempt: Size?,
+  discharged: Size?,
+) -> Bool {
+  @units.size >= before.units.size and every at in 0..before.units.size {
+    exempt == at or @units[at].keeps_grams_of(before.units[at], discharged == at)
+  }
+}
+
 // More may have been loaded on a stopped belt, but what was on it is just where it was.
 spec fn Unit.stood_still_since(self, before: Unit) -> Bool {
   :belt(earlier, _) = before else return true
@@ -171,6 +193,7 @@ pub spec fn Floor.has_discharged(
     and mixer.exposure == earlier.exposure
     and mixer.residue == earlier.residue
     and mixer.contents.grams == earlier.residue
+    and batch.is_share_of(earlier.contents)
     and every lot: Lot {
       mixer.contents.grams_of(lot) + batch.grams_of(lot) == earlier.contents.grams_of(lot)
     }
@@ -248,6 +271,7 @@ spec fn Unit.keeps_all_of(self, before: Unit) -> Bool {
     :belt(earlier, _) => self is :belt(belt, _) and earlier.parcels.is_prefix_of(belt.parcels)
     :mixer(earlier) => self is :mixer(mixer)
       and mixer.exposure.covers(earlier.exposure)
+      and mixer.contents.grams >= earlier.contents.grams
       and every lot: Lot {
         mixer.contents.grams_of(lot) >= earlier.contents.grams_of(lot)
       }

@@ -1,7 +1,7 @@
 // A mixer blends all that it's given, and keeps back a residue of each batch.
 import ./blend { Blend, Lot }
 import ./exposure { Exposure }
-import ./layer { Layer, grams_in }
+import ./layer { Layer, grams_in, total_grams }
 import ./weight { Grams }
 
 pub type Mixer {
@@ -14,6 +14,7 @@ pub type Mixer {
 // These layers have been added, and all that was in the mixer is still there.
 pub spec fn Mixer.has_received(self, layers: [Layer], before: Mixer) -> Bool {
   @residue == before.residue
+    and @contents.grams == before.contents.grams + total_grams(layers)
     and (every lot: Lot {
       @contents.grams_of(lot) == before.contents.grams_of(lot) + grams_in(layers, lot)
     })
@@ -41,6 +42,7 @@ pub fn Mixer.discharge(edit self) -> Blend {
   require @has_batch()
 
   claim @contents.grams == @residue and @exposure == old @exposure
+  claim result.is_share_of(old @contents)
   claim every lot: Lot {
     @contents.grams_of(lot) + result.grams_of(lot) == (old @contents).grams_of(lot)
   }

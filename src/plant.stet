@@ -57,6 +57,12 @@ pub fn Plant.apply(edit self, entry: Entry) {
     none
   }
 
+  spec discharged = if entry is :event(_, :batch(_, name)) {
+    (old @floor).positions.get(name)
+  } else {
+    none
+  }
+
   // The belts run until the time of the line, and then it takes effect.
   claim if succeeds {
     match entry {
@@ -69,6 +75,7 @@ pub fn Plant.apply(edit self, entry: Entry) {
   }
 
   claim @floor.keeps_residue_of(old @floor, exempt: cleaned)
+  claim @floor.mixers_keep_grams_of(old @floor, exempt: cleaned, discharged)
   claim @floor.stopped_belts_stood_still_since(old @floor, exempt: cleaned else started)
   claim every lot: Lot {
     @delivered.grams_of(lot)
