@@ -27,12 +27,17 @@ pub spec fn Bags.has_any_of(self, numbers: BagRange) -> Bool {
   }
 }
 
+// These bags are now in the register with this finding, and no other bag's has changed.
+pub spec fn Bags.has_added(self, numbers: BagRange, finding: Finding, before: Bags) -> Bool {
+  @runs.has(Run { numbers, finding })
+    and (every run in before.runs { @runs.has(run) })
+    and every run in @runs { before.runs.has(run) or run == Run { numbers, finding } }
+}
+
 pub fn Bags.new() -> Bags { Bags {} }
 
 pub fn Bags.add(edit self, numbers: BagRange, finding: Finding) {
-  claim if succeeds { @runs.has(Run { numbers, finding }) }
-  claim every run in old @runs { @runs.has(run) }
-  claim every run in @runs { (old @runs).has(run) or run == Run { numbers, finding } }
+  claim if succeeds { @has_added(numbers, finding, old self) } else { @runs == old @runs }
   claim fails == (old self).has_any_of(numbers)
 
   at = @runs.partition_point(run => run.numbers.last < numbers.first)

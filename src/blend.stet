@@ -31,11 +31,16 @@ pub fn Blend.add(edit self, lot: Str, grams: Grams) {
 }
 
 pub fn Blend.add_all(edit self, other: Blend) {
+  claim @grams == old @grams + other.grams
   claim every lot: Lot {
     @grams_of(lot) == (old self).grams_of(lot) + other.grams_of(lot)
   }
 
-  for lot, grams in other.by_lot { @add(lot, grams) }
+  for lot, grams in other.by_lot {
+    invariant @grams + _rest.entry_list().sum(entry => entry.value) == old @grams + other.grams
+
+    @add(lot, grams)
+  }
 }
 
 // Removes so many grams, with each lot in proportion to within a gram, and returns them.

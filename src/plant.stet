@@ -74,6 +74,15 @@ pub fn Plant.apply(edit self, entry: Entry) {
     }
   }
 
+  claim if succeeds {
+    match entry {
+      :declaration(_, _) => @has_books_of(old self)
+      :event(moment, event) => @has_changed_batches(moment, event, old @batches)
+        and @has_changed_bags(event, old self)
+        and @has_changed_scrap(event, old @scrapped)
+    }
+  }
+
   claim @floor.keeps_residue_of(old @floor, exempt: cleaned)
   claim @floor.mixers_keep_grams_of(old @floor, exempt: cleaned, discharged)
   claim @floor.stopped_belts_stood_still_since(old @floor, exempt: cleaned else started)
@@ -112,6 +121,10 @@ fn Plant.run_until(edit self, moment: Moment) {
 
 fn Plant.record(edit self, moment: Moment, event: Event) {
   claim if succeeds { @has_changed_floor(event, old @floor) } else { identical(@floor, old @floor) }
+  claim if succeeds { @has_changed_batches(moment, event, old @batches) }
+  claim if succeeds {
+    @has_changed_bags(event, old self) and @has_changed_scrap(event, old @scrapped)
+  }
 
   match event {
     :fill(silo, lot, grams) => @fill(silo, lot, grams)
@@ -158,15 +171,25 @@ fn Plant.make_batch(edit self, name: Str, mixer: Str, made_at: Moment) {
 
 // A batch is mixed evenly, so each of its bags shares its finding.
 fn Plant.bag(edit self, numbers: BagRange, portions: [Portion]) {
+  claim if succeeds { @has_bagged(numbers, portions, old self) }
   claim if succeeds {
-    any run in @bags.runs {
-      run.numbers == numbers and is_worst_of(run.finding, portions, old @batches)
+    every name: Name {
+      has_lost(@batches.get(name), bagged_from(name, numbers, portions), (old @batches).get(name))
     }
   }
 
   var finding = Finding {}
   for at, portion in portions {
-    invariant keeps_findings(@batches, old @batches)
+    invariant every name: Name {
+      has_lost(
+        @batches.get(name),
+        bagged_from(name, numbers, portions[..at]),
+        (old @batches).get(name),
+      )
+    }
+
+    invariant @bagged.grams
+      == old @bagged.grams + portions[..at].sum(each => portion_total(each, numbers))
     invariant is_worst_of(finding, portions[..at], old @batches)
 
     grams = (i128(numbers.last - numbers.first) + 1) * portion.grams
@@ -179,7 +202,20 @@ fn Plant.bag(edit self, numbers: BagRange, portions: [Portion]) {
 
 // Takes from what's left of a batch. A range of bags can ask for more grams than an Int holds.
 fn scoop(edit batches: Map<Name, Batch>, name: Str, grams: i128) -> Blend {
-  claim keeps_findings(batches, old batches)
+  proved require grams > 0
+
+  claim if succeeds {
+    result.grams == grams and result.is_share_of((old batches)[name].unbagged)
+  }
+
+  claim every other: Name {
+    has_lost(
+      batches.get(other),
+      if succeeds and other == name { grams } else { 0 },
+      (old batches).get(other),
+    )
+  }
+
   claim every lot: Lot {
     unbagged_grams(batches, lot) + (if succeeds { result.grams_of(lot) } else { 0 })
       == unbagged_grams(old batches, lot)

@@ -5,7 +5,12 @@ part of plant
 spec fn Plant.has_waited_until(self, moment: Moment, before: Plant) -> Bool {
   @floor.has_run_for(moment - (before.now else moment), before.floor)
     and @now == moment
-    and @bad_lot == before.bad_lot
+    and @has_books_of(before)
+}
+
+// All that's recorded about the lots, the batches and the bags is unchanged.
+spec fn Plant.has_books_of(self, before: Plant) -> Bool {
+  @bad_lot == before.bad_lot
     and @weighed == before.weighed
     and identical(@batches, before.batches)
     and identical(@bags, before.bags)
@@ -33,12 +38,82 @@ spec fn Plant.has_changed_floor(self, event: Event, before: Floor) -> Bool {
   }
 }
 
-spec fn unbagged_grams(batches: Map<Name, Batch>, lot: Str) -> Int {
-  batches.values().sum(batch => batch.unbagged.grams_of(lot))
+// A batch keeps its ingredients and its finding for good, and loses just the weight that's logged.
+spec fn Plant.has_changed_batches(
+  self,
+  moment: Moment,
+  event: Event,
+  before: Map<Name, Batch>,
+) -> Bool {
+  every name: Name {
+    if event is :batch(made, mixer) and made == name {
+      not before.has(name)
+        and @batches.get(name) is some(batch)
+        and batch.mixer == mixer
+        and batch.made_at == moment
+        and identical(batch.unbagged, batch.ingredients)
+    } else {
+      has_lost(@batches.get(name), taken_from(name, event), before.get(name))
+    }
+  }
 }
 
-spec fn keeps_findings(batches: Map<Name, Batch>, before: Map<Name, Batch>) -> Bool {
-  every name: Name { batches.get(name)?.finding == before.get(name)?.finding }
+spec fn has_lost(now: Batch?, grams: Int, before: Batch?) -> Bool {
+  earlier = before else return now is none
+  batch = now else return false
+  identical(batch, Batch { ..earlier, unbagged: batch.unbagged })
+    and batch.unbagged.grams == earlier.unbagged.grams - grams
+    and (grams != 0 or identical(batch, earlier))
+    and every lot: Lot {
+      batch.unbagged.grams_of(lot) <= earlier.unbagged.grams_of(lot)
+    }
+}
+
+spec fn taken_from(batch: Str, event: Event) -> Int {
+  match event {
+    :bag(numbers, portions) => bagged_from(batch, numbers, portions)
+    :scrap(name, grams) if name == batch => grams
+    else => 0
+  }
+}
+
+spec fn bagged_from(batch: Str, numbers: BagRange, portions: [Portion]) -> Int {
+  portions.sum(portion => if portion.batch == batch { portion_total(portion, numbers) } else { 0 })
+}
+
+spec fn portion_total(portion: Portion, numbers: BagRange) -> Int {
+  claim result > 0
+
+  (numbers.last - numbers.first + 1) * portion.grams
+}
+
+spec fn Plant.has_changed_bags(self, event: Event, before: Plant) -> Bool {
+  if event is :bag(numbers, portions) {
+    @has_bagged(numbers, portions, before)
+  } else {
+    identical(@bags, before.bags) and identical(@bagged, before.bagged)
+  }
+}
+
+// The bags weigh what the line says, and get the findings of all their batches.
+spec fn Plant.has_bagged(self, numbers: BagRange, portions: [Portion], before: Plant) -> Bool {
+  @bagged.grams == before.bagged.grams + portions.sum(portion => portion_total(portion, numbers))
+    and any finding: Finding {
+      is_worst_of(finding, portions, before.batches)
+        and @bags.has_added(numbers, finding, before.bags)
+    }
+}
+
+spec fn Plant.has_changed_scrap(self, event: Event, before: Blend) -> Bool {
+  if event is :scrap(_, grams) {
+    @scrapped.grams == before.grams + grams
+  } else {
+    identical(@scrapped, before)
+  }
+}
+
+spec fn unbagged_grams(batches: Map<Name, Batch>, lot: Str) -> Int {
+  batches.values().sum(batch => batch.unbagged.grams_of(lot))
 }
 
 // Says whether this finding gets the worst of the verdicts on these portions' batches.

@@ -67,6 +67,16 @@ fn percentage(part: Grams, whole: Grams) -> Text {
 data Balance { delivered: Blend, in_equipment: Blend, unbagged: Blend, bagged: Blend, waste: Blend }
 
 fn balance_of(plant: Plant) -> Balance {
+  // Each gram is in the right column.
+  claim identical(result.delivered, plant.delivered) and identical(result.bagged, plant.bagged)
+  claim every lot: Lot {
+    result.waste.grams_of(lot) == plant.floor.waste.grams_of(lot) + plant.scrapped.grams_of(lot)
+      and result.unbagged.grams_of(lot)
+        == plant.batches.values().sum(batch => batch.unbagged.grams_of(lot))
+      and result.in_equipment.grams_of(lot)
+        == plant.floor.grams_of(lot) - plant.floor.waste.grams_of(lot)
+  }
+
   claim every lot: Lot {
     result.delivered.grams_of(lot)
       == result.in_equipment.grams_of(lot)
