@@ -34,6 +34,12 @@ pub spec fn Bags.has_added(self, numbers: BagRange, finding: Finding, before: Ba
     and every run in @runs { before.runs.has(run) or run == Run { numbers, finding } }
 }
 
+pub spec fn Bags.are_affected(self, numbers: BagRange) -> Bool {
+  every bag in numbers.first..=numbers.last {
+    every allowance: Grams { has_verdict(@runs, bag, :affected, allowance) }
+  }
+}
+
 pub fn Bags.new() -> Bags { Bags {} }
 
 pub fn Bags.add(edit self, numbers: BagRange, finding: Finding) {

@@ -81,6 +81,10 @@ pub fn Floor.draw(edit self, name: Str, destination: Str, grams: Grams) {
     identical(self, old self)
   }
 
+  claim every lot: Lot {
+    if (old self).suspects_all_of(lot) { @suspects_all_of(lot) }
+  }
+
   claim every lot: Lot { @grams_of(lot) == (old self).grams_of(lot) }
 
   at = @position(name)
@@ -152,6 +156,10 @@ pub fn Floor.run_for(edit self, duration: Duration) {
   require duration >= 0s
 
   claim @has_run_for(duration, old self)
+  claim every lot: Lot {
+    if (old self).suspects_all_of(lot) { @suspects_all_of(lot) }
+  }
+
   claim @keeps_residue_of(old self, exempt: none)
   claim @stopped_belts_stood_still_since(old self, exempt: none)
   claim every lot: Lot { @grams_of(lot) == (old self).grams_of(lot) }
@@ -172,6 +180,10 @@ fn Floor.advance_all(edit self, step: Duration) {
   proved require step > 0s and every unit in @units { unit.can_run_for(step) }
 
   claim @has_run_for(step, old self)
+  claim every lot: Lot {
+    if (old self).suspects_all_of(lot) { @suspects_all_of(lot) }
+  }
+
   claim every lot: Lot { @grams_of(lot) == (old self).grams_of(lot) }
 
   // A belt comes after its destination, so what it drops isn't moved again in the same step.
@@ -205,6 +217,10 @@ fn Floor.advance(edit self, at: Size, elapsed: Duration) {
   proved require at < @units.size and elapsed > 0s and @units[at].can_run_for(elapsed)
 
   claim @has_layout_of(old self) and @has_run_at(at, elapsed, old self)
+  claim every lot: Lot {
+    if (old self).suspects_all_of(lot) { @suspects_all_of(lot) }
+  }
+
   claim every earlier in 0..at { @units[earlier].keeps_all_of((old @units)[earlier]) }
   claim every later in at + 1..@units.size { identical(@units[later], (old @units)[later]) }
   claim every lot: Lot { @waste.grams_of(lot) >= (old @waste).grams_of(lot) }
@@ -217,6 +233,10 @@ fn Floor.advance(edit self, at: Size, elapsed: Duration) {
 
 fn Floor.send(edit self, layers: [Layer], place: Place) {
   claim @has_received(layers, place, old self)
+  claim every lot: Lot {
+    if (old self).suspects_all_of(lot) and are_suspect_if_of(layers, lot) { @suspects_all_of(lot) }
+  }
+
   claim @keeps_residue_of(old self, exempt: none)
   claim @stopped_belts_stood_still_since(old self, exempt: none)
   claim every lot: Lot {

@@ -283,3 +283,20 @@ spec fn Unit.can_run_for(self, elapsed: Duration) -> Bool {
   :belt(belt, _) = self else return true
   not belt.is_running or every parcel in belt.parcels { elapsed <= parcel.time_left }
 }
+
+// Wherever there's a gram of this lot, it's suspect, even with no mingling.
+pub spec fn Floor.suspects_all_of(self, lot: Str) -> Bool {
+  every unit in @units { unit.suspects_all_of(lot) }
+}
+
+spec fn Unit.suspects_all_of(self, lot: Str) -> Bool {
+  match self {
+    :silo(silo) => are_suspect_if_of(silo.layers, lot)
+    :belt(belt, _) => every parcel in belt.parcels { parcel.layer.is_suspect_if_of(lot) }
+    :mixer(mixer) => mixer.contents.grams_of(lot) == 0 or mixer.exposure.is_suspect(0)
+  }
+}
+
+spec fn are_suspect_if_of(layers: [Layer], lot: Str) -> Bool {
+  every layer in layers { layer.is_suspect_if_of(lot) }
+}

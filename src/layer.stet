@@ -10,3 +10,7 @@ pub spec fn grams_in(layers: [Layer], lot: Str) -> Int {
 }
 
 pub spec fn total_grams(layers: [Layer]) -> Int { layers.sum(layer => layer.grams) }
+
+pub spec fn Layer.is_suspect_if_of(self, lot: Str) -> Bool {
+  @lot != lot or @exposure.is_suspect(0)
+}

@@ -39,6 +39,13 @@ pub type Plant {
         + @bagged.grams_of(lot)
         + @scrapped.grams_of(lot)
   }
+  // No gram of the bad lot is ever anywhere in the equipment without being suspect.
+  claim @floor.suspects_all_of(@bad_lot)
+  // A batch is affected just if it was made with a gram of the bad lot, and can't gain one later.
+  claim every _, batch in @batches {
+    batch.finding.is_likely == (batch.ingredients.grams_of(@bad_lot) > 0)
+      and batch.unbagged.grams_of(@bad_lot) <= batch.ingredients.grams_of(@bad_lot)
+  }
   claim every method { @bad_lot == old @bad_lot }
 
 pub fn Plant.new(bad_lot: Str) -> Plant { Plant { bad_lot } }
@@ -81,6 +88,11 @@ pub fn Plant.apply(edit self, entry: Entry) {
         and @has_changed_bags(event, old self)
         and @has_changed_scrap(event, old @scrapped)
     }
+  }
+
+  // If a gram of the bad lot goes into bags, all of the line's bags are listed as affected.
+  claim if succeeds and @bagged.grams_of(@bad_lot) > (old @bagged).grams_of(@bad_lot) {
+    entry is :event(_, :bag(numbers, _)) and @bags.are_affected(numbers)
   }
 
   claim @floor.keeps_residue_of(old @floor, exempt: cleaned)
@@ -172,6 +184,10 @@ fn Plant.make_batch(edit self, name: Str, mixer: Str, made_at: Moment) {
 // A batch is mixed evenly, so each of its bags shares its finding.
 fn Plant.bag(edit self, numbers: BagRange, portions: [Portion]) {
   claim if succeeds { @has_bagged(numbers, portions, old self) }
+  claim if succeeds and @bagged.grams_of(@bad_lot) > (old @bagged).grams_of(@bad_lot) {
+    @bags.are_affected(numbers)
+  }
+
   claim if succeeds {
     every name: Name {
       has_lost(@batches.get(name), bagged_from(name, numbers, portions), (old @batches).get(name))
@@ -190,6 +206,7 @@ fn Plant.bag(edit self, numbers: BagRange, portions: [Portion]) {
 
     invariant @bagged.grams
       == old @bagged.grams + portions[..at].sum(each => portion_total(each, numbers))
+    invariant finding.is_likely or @bagged.grams_of(@bad_lot) == (old @bagged).grams_of(@bad_lot)
     invariant is_worst_of(finding, portions[..at], old @batches)
 
     grams = (i128(numbers.last - numbers.first) + 1) * portion.grams

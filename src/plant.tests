@@ -60,6 +60,18 @@ test "batches stay suspect until the mixer is cleaned" {
   expect plant.verdicts(0) == [:affected, :affected, :possibly_affected, :clear]
 }
 
+test "a batch isn't clear if the lot's only gram is rounded into the residue" {
+  plant = replay([
+    "00 fill S with 10g of good",
+    "00 fill S with 1g of bad",
+    "00 draw 11g from S to M",
+    "00 batch B from M",
+  ])
+
+  expect plant.batches["B"].ingredients.by_lot == Map.of_pairs([("good", 1)])
+  expect plant.verdicts(0) == [:possibly_affected]
+}
+
 test "a bag that's topped up from a second batch gets the worse verdict" {
   plant = replay([
     "00 fill S with 1kg of good",
