@@ -49,6 +49,7 @@ pub fn Floor.contents(self) -> Blend {
 }
 
 pub fn Floor.declare(edit self, name: Str, equipment: Equipment) {
+  claim succeeds == (old self).can_declare(name, equipment)
   claim if succeeds { @has_declared(name, equipment, old self) } else { identical(self, old self) }
   claim every lot: Lot { @grams_of(lot) == (old self).grams_of(lot) }
 
@@ -64,6 +65,7 @@ pub fn Floor.declare(edit self, name: Str, equipment: Equipment) {
 }
 
 pub fn Floor.fill(edit self, name: Str, layer: Layer) {
+  claim succeeds == (old self).can_fill(name)
   claim if succeeds { @has_filled(name, layer, old self) } else { identical(self, old self) }
   claim every lot: Lot {
     @grams_of(lot) == (old self).grams_of(lot) + if succeeds { grams_in([layer], lot) } else { 0 }
@@ -75,6 +77,7 @@ pub fn Floor.fill(edit self, name: Str, layer: Layer) {
 }
 
 pub fn Floor.draw(edit self, name: Str, destination: Str, grams: Grams) {
+  claim succeeds == (old self).can_draw(name, destination, grams)
   claim if succeeds {
     @has_drawn(name, destination, grams, old self)
   } else {
@@ -101,6 +104,7 @@ pub fn Floor.draw(edit self, name: Str, destination: Str, grams: Grams) {
 
 // A second start or stop means that a line is missing, and so the belt's running time is unknown.
 pub fn Floor.set_running(edit self, name: Str, is_running: Bool) {
+  claim succeeds == (old self).can_switch(name, is_running)
   claim if succeeds { @has_switched(name, is_running, old self) } else { identical(self, old self) }
   claim @differs_only_in(name, old self)
   claim every lot: Lot { @grams_of(lot) == (old self).grams_of(lot) }
@@ -116,6 +120,7 @@ pub fn Floor.set_running(edit self, name: Str, is_running: Bool) {
 
 // Returns a batch's ingredients and its exposure.
 pub fn Floor.discharge(edit self, name: Str) -> (Blend, Exposure) {
+  claim succeeds == (old self).can_discharge(name)
   claim if succeeds {
     @has_discharged(name, result.0, result.1, old self)
   } else {
@@ -138,6 +143,7 @@ pub fn Floor.discharge(edit self, name: Str) -> (Blend, Exposure) {
 
 // Sends all that's in a silo or a mixer, or on a belt, to waste.
 pub fn Floor.clean(edit self, name: Str) {
+  claim succeeds == (old self).can_clean(name)
   claim if succeeds { @has_cleaned(name, old self) } else { identical(self, old self) }
   claim @differs_only_in(name, old self)
   claim every lot: Lot { @grams_of(lot) == (old self).grams_of(lot) }

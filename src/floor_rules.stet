@@ -109,6 +109,35 @@ spec fn Floor.has_received(self, layers: [Layer], place: Place, before: Floor) -
     }
 }
 
+// When each of the log's lines can be true.
+
+pub spec fn Floor.can_declare(self, name: Str, equipment: Equipment) -> Bool {
+  @place_named(name) is none
+    and if equipment is :belt(_, destination) {
+      @place_named(destination) is not none
+    } else {
+      true
+    }
+}
+
+pub spec fn Floor.can_fill(self, name: Str) -> Bool { @unit(name) is some(:silo(_)) }
+
+pub spec fn Floor.can_draw(self, name: Str, destination: Str, grams: Grams) -> Bool {
+  @unit(name) is some(:silo(silo))
+    and grams <= total_grams(silo.layers)
+    and @place_named(destination) is not none
+}
+
+pub spec fn Floor.can_switch(self, name: Str, is_running: Bool) -> Bool {
+  @unit(name) is some(:belt(belt, _)) and belt.is_running != is_running
+}
+
+pub spec fn Floor.can_discharge(self, name: Str) -> Bool {
+  @unit(name) is some(:mixer(mixer)) and mixer.contents.grams > mixer.residue
+}
+
+pub spec fn Floor.can_clean(self, name: Str) -> Bool { @unit(name) is not none }
+
 // What each of the log's lines does. In each case, nothing else has changed.
 
 pub spec fn Floor.has_declared(self, name: Str, equipment: Equipment, before: Floor) -> Bool {

@@ -22,6 +22,12 @@ Options is cli.Cli {
 type CannotTrace { message: Text }
 
 fn replay(take log: io.Reader, bad_lot: Str) -> Plant {
+  // No line is passed over because it's malformed or can't be true.
+  claim if succeeds { entry.parse never failed and Plant.apply never failed }
+  claim if succeeds {
+    result.bad_lot == bad_lot and result.delivered.grams_of(bad_lot) > 0
+  }
+
   var plant = Plant(bad_lot), line_number = 0
   log.each_line(line => {
     line_number += 1
@@ -43,6 +49,9 @@ fn report_error(exit_code: u8, message: Str) -> u8 {
 }
 
 fn main() -> u8 {
+  // There's no report unless the whole log was accepted.
+  claim before io.with_stdout(_) { replay returned _ }
+
   options = cli.read<Options>("whichclay") catch e { return cli.report(e) }
   allowance = weight.parse(options.mingling)
     else return cli.report(cli.invalid("whichclay", "--mingling has to be {weight.description}"))

@@ -70,6 +70,18 @@ pub fn Plant.apply(edit self, entry: Entry) {
     none
   }
 
+  // A line is accepted just if it can be true, once the belts have run until its time.
+  claim match entry {
+    :declaration(name, equipment) => succeeds == (old @floor).can_declare(name, equipment)
+    :event(moment, event) => if old @now is some(previous) and moment < previous {
+      fails
+    } else {
+      any ready: Plant {
+        ready.has_waited_until(moment, old self) and succeeds == ready.can_record(event)
+      }
+    }
+  }
+
   // The belts run until the time of the line, and then it takes effect.
   claim if succeeds {
     match entry {
@@ -118,6 +130,7 @@ pub fn Plant.apply(edit self, entry: Entry) {
 }
 
 fn Plant.run_until(edit self, moment: Moment) {
+  claim fails == (old @now is some(previous) and moment < previous)
   claim if succeeds { @has_waited_until(moment, old self) } else { identical(self, old self) }
   claim @floor.keeps_residue_of(old @floor, exempt: none)
   claim @floor.stopped_belts_stood_still_since(old @floor, exempt: none)
@@ -132,6 +145,7 @@ fn Plant.run_until(edit self, moment: Moment) {
 }
 
 fn Plant.record(edit self, moment: Moment, event: Event) {
+  claim succeeds == (old self).can_record(event)
   claim if succeeds { @has_changed_floor(event, old @floor) } else { identical(@floor, old @floor) }
   claim if succeeds { @has_changed_batches(moment, event, old @batches) }
   claim if succeeds {
@@ -183,6 +197,7 @@ fn Plant.make_batch(edit self, name: Str, mixer: Str, made_at: Moment) {
 
 // A batch is mixed evenly, so each of its bags shares its finding.
 fn Plant.bag(edit self, numbers: BagRange, portions: [Portion]) {
+  claim succeeds == (old self).can_bag(numbers, portions)
   claim if succeeds { @has_bagged(numbers, portions, old self) }
   claim if succeeds and @bagged.grams_of(@bad_lot) > (old @bagged).grams_of(@bad_lot) {
     @bags.are_affected(numbers)
@@ -207,11 +222,24 @@ fn Plant.bag(edit self, numbers: BagRange, portions: [Portion]) {
     invariant @bagged.grams
       == old @bagged.grams + portions[..at].sum(each => portion_total(each, numbers))
     invariant finding.is_likely or @bagged.grams_of(@bad_lot) == (old @bagged).grams_of(@bad_lot)
+    invariant every done in portions[..at] { (old @batches).has(done.batch) }
     invariant is_worst_of(finding, portions[..at], old @batches)
 
+    prove bagged_from(portion.batch, numbers, portions[..at]) + portion_total(portion, numbers)
+      <= bagged_from(portion.batch, numbers, portions)
     grams = (i128(numbers.last - numbers.first) + 1) * portion.grams
     @bagged.add_all(scoop(edit @batches, portion.batch, grams))
     finding = finding.combined(@batches[portion.batch].finding)
+  }
+
+  prove every portion in portions {
+    has_left(old @batches, portion.batch, bagged_from(portion.batch, numbers, portions))
+  } by {
+    prove has_lost(
+      @batches.get(portion.batch),
+      bagged_from(portion.batch, numbers, portions),
+      (old @batches).get(portion.batch),
+    )
   }
 
   @bags.add(numbers, finding)
@@ -221,6 +249,7 @@ fn Plant.bag(edit self, numbers: BagRange, portions: [Portion]) {
 fn scoop(edit batches: Map<Name, Batch>, name: Str, grams: i128) -> Blend {
   proved require grams > 0
 
+  claim succeeds == has_left(old batches, name, grams)
   claim if succeeds {
     result.grams == grams and result.is_share_of((old batches)[name].unbagged)
   }

@@ -1,6 +1,33 @@
 // The terms that claims use to say what a line of the log does. None of this is built.
 part of plant
 
+// Says whether this event can be true of the plant as it is now.
+spec fn Plant.can_record(self, event: Event) -> Bool {
+  match event {
+    :fill(silo, _, grams) => @can_weigh(grams) and @floor.can_fill(silo)
+    :draw(silo, destination, grams) =>
+      @can_weigh(grams) and @floor.can_draw(silo, destination, grams)
+    :start(belt) => @floor.can_switch(belt, true)
+    :stop(belt) => @floor.can_switch(belt, false)
+    :batch(name, mixer) => not @batches.has(name) and @floor.can_discharge(mixer)
+    :bag(numbers, portions) => @can_bag(numbers, portions)
+    :scrap(batch, grams) => has_left(@batches, batch, grams)
+    :clean(equipment) => @floor.can_clean(equipment)
+  }
+}
+
+spec fn Plant.can_weigh(self, grams: Grams) -> Bool { @weighed + grams < 1 << 63 }
+
+spec fn Plant.can_bag(self, numbers: BagRange, portions: [Portion]) -> Bool {
+  not @bags.has_any_of(numbers) and every portion in portions {
+    has_left(@batches, portion.batch, bagged_from(portion.batch, numbers, portions))
+  }
+}
+
+spec fn has_left(batches: Map<Name, Batch>, name: Str, grams: Int) -> Bool {
+  batches.get(name) is some(batch) and grams <= batch.unbagged.grams
+}
+
 // Time has passed on the floor, and nothing else has changed.
 spec fn Plant.has_waited_until(self, moment: Moment, before: Plant) -> Bool {
   @floor.has_run_for(moment - (before.now else moment), before.floor)
