@@ -3,7 +3,6 @@
 import random
 
 const lots: List<Text> = ["bad", "x", "y"]
-const residue = 3
 
 // `may_be_bad` is whether the gram in this place could really be one of the bad lot's.
 data Gram { lot: Text, may_be_bad: Bool }
@@ -14,10 +13,18 @@ data ModelSilo { grams: List<Gram> = [], next: Int = 0 }
 // It has a cell for each second of travel, and the first is at the far end.
 data ModelBelt { destination: Text, cells: List<List<Gram>>, is_running: Bool = false }
 
-data ModelMixer { grams: Map<Text, Int> = Map(), may_be_bad: Bool = false }
+// So many grams of each lot.
+pub type Tally = Map<Text, Int>
 
-// What a mixer held as a batch was taken from it.
-pub data Charge { grams: Map<Text, Int>, batch_grams: Int, may_be_bad: Bool }
+data ModelMixer { residue: Int, grams: Tally = Map(), may_be_bad: Bool = false }
+
+pub data ModelBatch { ingredients: Tally = Map(), unbagged: Tally = Map(), may_be_bad: Bool }
+
+pub type Purpose = batch_from(Text) | bags | scrap
+
+// Powder that a line took from a mixer or a batch, in so many portions. The model leaves open how
+// shares are rounded to whole grams, so the caller has to `settle` it.
+pub data Scoop { batch: Text, purpose: Purpose, grams: Int, portions: Int = 1 }
 
 pub type Model {
   rng: random.Rng,
@@ -27,8 +34,13 @@ pub type Model {
   silos: Map<Text, ModelSilo> = Map(),
   belts: Map<Text, ModelBelt> = Map(),
   mixers: Map<Text, ModelMixer> = Map(),
-  pub readonly waste: Map<Text, Int> = Map(),
-  pub lines: List<Text> = [],
+  pub readonly batches: Map<Text, ModelBatch> = Map(),
+  pub readonly bags: Map<Int, List<Text>> = Map(),  // The batches that each was filled from.
+  pub readonly delivered: Tally = Map(),
+  pub readonly bagged: Tally = Map(),
+  pub readonly scrapped: Tally = Map(),
+  pub readonly waste: Tally = Map(),
+  pub readonly lines: List<Text> = [],
 }
 
 // With `has_transfers`, material also goes from silo to silo.
@@ -40,7 +52,8 @@ pub fn Model.new(seed: u32, allowance: Int, has_transfers: Bool) -> Model {
   }
 
   for name in ["M1", "M2"] {
-    model.mixers[name] = ModelMixer {}
+    residue = model.rng.below(6)
+    model.mixers[name] = ModelMixer { residue }
     model.lines.push("mixer {name} keeps {residue}g")
   }
 
@@ -65,23 +78,100 @@ pub fn Model.step(edit self) {
   }
 }
 
-// Starts a batch, if the mixer has enough. The caller finishes it with `discharge`, since the model
-// leaves open how shares are rounded to whole grams.
-pub fn Model.begin_batch(edit self, name: Str, mixer: Str) -> Charge? {
-  ModelMixer { grams, may_be_bad } = copy @mixers[mixer]
-  batch_grams = grams.values().sum() - residue
-  if batch_grams <= 0 { return none }
-  @log("batch {name} from {mixer}")
-  Charge { grams, batch_grams, may_be_bad }
+// Makes a batch, if the mixer has enough.
+pub fn Model.make_batch(edit self, mixer: Str) -> Scoop? {
+  grams = @mixers[mixer].grams.values().sum() - @mixers[mixer].residue
+  if grams <= 0 { return none }
+  batch = "B{@batches.size}"
+  @log("batch {batch} from {mixer}")
+  @batches[batch] = ModelBatch { may_be_bad: @mixers[mixer].may_be_bad }
+  Scoop { batch, purpose: :batch_from(mixer), grams }
 }
 
-pub fn Model.discharge(edit self, mixer: Str, lot: Str, grams: Int) {
-  @mixers[mixer].grams[lot] -= grams
+// Bags or scraps some of what's left of the batches.
+pub fn Model.pack(edit self) -> List<Scoop> {
+  if @rng.below(4) == 0 { @scrap() } else { @fill_bags() }
+}
+
+// Takes the program's word for what's now unbagged in the batch, if each lot's share is right to
+// within a gram for each portion.
+pub fn Model.settle(edit self, scoop: Scoop, unbagged: Tally) {
+  whole = if scoop.purpose is :batch_from(mixer) {
+    copy @mixers[mixer].grams
+  } else {
+    copy @batches[scoop.batch].unbagged
+  }
+
+  total = whole.values().sum()
+  var taken = 0
+  expect unbagged.all((lot, _) => whole.has(lot))
+  for lot, grams in whole {
+    left = unbagged.get(lot) else 0
+    share = if scoop.purpose is :batch_from(_) { left } else { grams - left }
+    expect (share * total - grams * scoop.grams).abs() < total * scoop.portions
+    taken += share
+    match scoop.purpose {
+      :batch_from(mixer) => @mixers[mixer].grams[lot] -= share
+      :bags => @bagged.get_or_insert(lot, 0) += share
+      :scrap => @scrapped.get_or_insert(lot, 0) += share
+    }
+  }
+
+  expect taken == scoop.grams
+  @batches[scoop.batch].unbagged = unbagged
+  if scoop.purpose is :batch_from(_) { @batches[scoop.batch].ingredients = unbagged }
+}
+
+pub fn Model.in_equipment(self, lot: Str) -> Int {
+  @silos.values().sum(silo => silo.grams[silo.next..].count(gram => gram.lot == lot))
+    + @belts.values().sum(belt => belt.cells.sum(cell => cell.count(gram => gram.lot == lot)))
+    + @mixers.values().sum(mixer => mixer.grams.get(lot) else 0)
+}
+
+fn Model.grams_left(self, batch: Str) -> Int { @batches[batch].unbagged.values().sum() }
+
+fn Model.batches_with(self, least_grams: Int) -> List<Text> {
+  @batches.keys().filter(batch => @grams_left(batch) >= least_grams)
+}
+
+fn Model.scrap(edit self) -> List<Scoop> {
+  batch: Text = copy @rng.choice(@batches_with(1)) else return []
+  grams = 1 + @rng.below(@grams_left(batch))
+  @log("scrap {grams}g of {batch}")
+  [Scoop { batch, purpose: :scrap, grams }]
+}
+
+// Fills a range of bags from up to three portions, which may be of the same batch. The numbers come
+// in no order, from few enough that ranges often touch.
+fn Model.fill_bags(edit self) -> List<Scoop> {
+  first = @rng.below(100)
+  count = 1 + @rng.below(3)
+  for bag in first..first + count {
+    if @bags.has(bag) { return [] }
+  }
+
+  var scoops = Map<Text, Scoop>(), portions = List<Text>()
+  for _ in 0..1 + @rng.below(3) {
+    batch: Text = copy @rng.choice(@batches_with(count)) else continue
+    most = (@grams_left(batch) - (scoops.get(batch)?.grams else 0)) / count
+    if most == 0 { continue }
+    grams = 1 + @rng.below(most)
+    portions.push("{grams}g of {batch}")
+    edit scoop = scoops.get_or_insert(batch, Scoop { batch, purpose: :bags, grams: 0, portions: 0 })
+    scoop.grams += grams * count
+    scoop.portions += 1
+  }
+
+  if portions.is_empty() { return [] }
+  for bag in first..first + count { @bags[bag] = scoops.keys() }
+  numbers = if count == 1 { "{first}" } else { "{first}-{first + count - 1}" }
+  @log("bag {numbers} with {portions.join(" and ")}")
+  scoops.values()
 }
 
 fn Model.pick(edit self, names: [Str]) -> Text { names[@rng.below(names.size)] }
 
-pub fn Model.log(edit self, event: Str) { @lines.push("{Moment.epoch() + @second * 1s} {event}") }
+fn Model.log(edit self, event: Str) { @lines.push("{Moment.epoch() + @second * 1s} {event}") }
 
 // The belts all move at once. Then what fell off them lands, in the order they were declared.
 fn Model.tick(edit self) {
@@ -114,6 +204,7 @@ fn Model.fill(edit self) {
   lot = if @rng.below(6) == 0 { lots[0] } else { lots[1 + @rng.below(2)] }
   count = 1 + @rng.below(30)
   @log("fill {silo} with {count}g of {lot}")
+  @delivered.get_or_insert(lot, 0) += count
   @land(List.filled(count, Gram { lot, may_be_bad: lot == "bad" }), silo)
 }
 
@@ -155,7 +246,7 @@ fn Model.clean(edit self, name: Str) {
 
   if edit @mixers.get(name) is some(mixer) {
     for lot, grams in mixer.grams { removed.grow_by(grams, Gram { lot, may_be_bad: false }) }
-    mixer = ModelMixer {}
+    mixer = ModelMixer { residue: mixer.residue }
   }
 
   @land(removed, "waste")

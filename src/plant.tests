@@ -1,6 +1,5 @@
 import ./entry { Refusal }
 import ./finding { Verdict }
-import ./model { Model }
 
 // Silo S feeds mixer M, directly or by belt C. Each event begins with its minute.
 fn replay(events: [Str]) -> Plant {
@@ -131,53 +130,4 @@ test "huge numbers are refused, and don't overflow" {
     "00 batch B from M",
     "00 bag 0-{most} with {most}g of B",
   ]) == "batch B has only 0.99 kg left"
-}
-
-type SmallAllowance = Int where 0 <= it <= 25
-
-fn Plant.catch_up(edit self, edit model: Model) {
-  for line in replace(edit model.lines, []) {
-    @apply(entry.parse(line) else panic("the line isn't blank"))
-  }
-}
-
-test "agrees with a model that follows every gram" (
-  seed: u32,
-  allowance: SmallAllowance,
-  has_transfers: Bool,
-) {
-  var plant = Plant("bad"), model = Model(seed, allowance, has_transfers)
-  for number in 0..40 {
-    for _ in 0..3 { model.step() }
-    mixer = if number % 2 == 0 { "M1" } else { "M2" }
-    name = "B{number}"
-    charge = model.begin_batch(name, mixer) else continue
-    model.log("bag {number} with 1g of {name}")
-    plant.catch_up(edit model)
-
-    ingredients = plant.batches[name].ingredients
-    whole = charge.grams.values().sum()
-    expect ingredients.grams == charge.batch_grams
-    expect ingredients.by_lot.all((lot, _) => charge.grams.has(lot))
-    for lot, grams in charge.grams {
-      expect (ingredients.grams_of(lot) * whole - grams * charge.batch_grams).abs() < whole
-      model.discharge(mixer, lot, ingredients.grams_of(lot))
-    }
-
-    verdict = Verdict.all.first_where(verdict => {
-      plant.bags.list(verdict, allowance).any(range => range.first <= number <= range.last)
-    }) else panic("the bag is listed")
-
-    expect (verdict == :affected) == (ingredients.grams_of("bad") > 0)
-    if charge.may_be_bad { expect verdict != :clear }
-
-    // A layer that goes into a second silo is suspect as a whole, which errs on the safe side.
-    is_exact = allowance == 0 or not has_transfers
-    if is_exact and not charge.may_be_bad { expect verdict == :clear }
-  }
-
-  plant.catch_up(edit model)
-  for lot in ["bad", "x", "y"] {
-    expect plant.floor.waste.grams_of(lot) == (model.waste.get(lot) else 0)
-  }
 }

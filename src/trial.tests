@@ -1,0 +1,87 @@
+// Runs the program beside the model, on the logs that the model makes up.
+import ./blend { Blend }
+import ./entry
+import ./finding { Verdict }
+import ./model { Model, Scoop, Tally }
+import ./plant { Plant }
+
+type SmallAllowance = Int where 0 <= it <= 25
+
+type Trial { model: Model, plant: Plant = Plant("bad"), lines_read: Size = 0 }
+
+fn tally(blend: Blend) -> Tally {
+  Map.of(blend.by_lot.keys(), lot => (lot, Int(blend.grams_of(lot))))
+}
+
+fn Trial.new(seed: u32, allowance: Int, has_transfers: Bool) -> Trial {
+  Trial { model: Model(seed, allowance, has_transfers) }
+}
+
+fn Trial.play(edit self, rounds: Int) {
+  for round in 0..rounds {
+    for _ in 0..3 { @model.step() }
+    if @model.make_batch(if round % 2 == 0 { "M1" } else { "M2" }) is some(scoop) {
+      @catch_up([scoop])
+    }
+
+    @catch_up(@model.pack())
+  }
+}
+
+fn Trial.catch_up(edit self, scoops: [Scoop]) {
+  for line in @model.lines[@lines_read..] {
+    @plant.apply(entry.parse(line) else panic("the line isn't blank"))
+  }
+
+  @lines_read = @model.lines.size
+  for scoop in scoops {
+    @model.settle(scoop, tally(@plant.batches[scoop.batch].unbagged))
+  }
+}
+
+fn Trial.check_verdict(self, verdict: Verdict, batches: [Text], is_exact: Bool) {
+  may_be_bad = batches.any(batch => @model.batches[batch].may_be_bad)
+  expect (verdict == :affected)
+    == batches.any(batch => @model.batches[batch].ingredients.has("bad"))
+  if may_be_bad { expect verdict != :clear }
+  if is_exact and not may_be_bad { expect verdict == :clear }
+}
+
+test "agrees with a model that follows every gram" (
+  seed: u32,
+  allowance: SmallAllowance,
+  has_transfers: Bool,
+) {
+  var trial = Trial(seed, allowance, has_transfers)
+  trial.play(40)
+  plant = trial.plant
+  model = trial.model
+
+  // A layer that goes into a second silo is suspect as a whole, which errs on the safe side.
+  is_exact = allowance == 0 or not has_transfers
+  expect plant.batches.keys() == model.batches.keys()
+  for name, batch in plant.batches {
+    expect tally(batch.ingredients) == model.batches[name].ingredients
+    expect tally(batch.unbagged) == model.batches[name].unbagged
+    trial.check_verdict(batch.finding.verdict(allowance), [name], is_exact)
+  }
+
+  var listed = List<Int>()
+  for verdict in Verdict.all {
+    for range in plant.bags.list(verdict, allowance) {
+      for bag in range.first..=range.last {
+        listed.push(bag)
+        trial.check_verdict(verdict, model.bags[bag], is_exact)
+      }
+    }
+  }
+
+  expect listed.sorted() == model.bags.keys().sorted()
+  for lot in ["bad", "x", "y"] {
+    expect plant.delivered.grams_of(lot) == (model.delivered.get(lot) else 0)
+    expect plant.floor.contents().grams_of(lot) == model.in_equipment(lot)
+    expect plant.bagged.grams_of(lot) == (model.bagged.get(lot) else 0)
+    expect plant.scrapped.grams_of(lot) == (model.scrapped.get(lot) else 0)
+    expect plant.floor.waste.grams_of(lot) == (model.waste.get(lot) else 0)
+  }
+}
