@@ -1,6 +1,8 @@
 // These tests run the real main on a simulated machine.
 import tasks
 import server/scenarios { CommandResult, run_command }
+import ./model_report { expected_report }
+import ./trial { SmallAllowance, Trial }
 
 const morning_log: Str = embed "../examples/morning.log"
 const morning_report: Str = embed "../examples/morning.report"
@@ -53,6 +55,44 @@ test "a lot that hasn't left its silo is reported too" with scenarios {
       All lots        1.5           1.5         0       0      0
 
       """
+  })
+}
+
+type Rounds = Int where 1 <= it <= 40
+
+test "a generated log gets the model's report, word for word" (
+  seed: u32,
+  allowance: SmallAllowance,
+  has_transfers: Bool,
+  rounds: Rounds,
+) with scenarios {
+  var trial = Trial(seed, allowance, has_transfers)
+  trial.play(rounds)
+  with_tool(() => {
+    result = run_command("--lot bad --mingling {allowance}g", input: trial.model.lines.join("\n"))
+    if trial.model.delivered.has("bad") {
+      expect (result.exit_code, result.stderr) == (0, "")
+      expect result.stdout.lines().map(line => line.words().list().join(" "))
+        == expected_report(trial.model)
+    } else {
+      expect result == refused(1, "the log has no delivery of lot bad")
+    }
+  })
+}
+
+test "a share that's too small to print isn't shown as nothing" with scenarios {
+  with_tool(() => {
+    input = """
+      silo S
+      mixer M keeps 0g
+      2027-01-04T06:00:00Z fill S with 1g of K
+      2027-01-04T06:00:00Z fill S with 9kg of L
+      2027-01-04T06:00:00Z draw 2kg from S to M
+      2027-01-04T06:00:00Z batch B from M
+      """
+    output = run_command("--lot K --mingling 0g", input: input).stdout
+    expect output.contains("Batch B: affected\n")
+    expect output.contains("  K  0.001 kg   <0.1%\n")
   })
 }
 

@@ -5,7 +5,9 @@ import random
 const lots: List<Text> = ["bad", "x", "y"]
 
 // `may_be_bad` is whether the gram in this place could really be one of the bad lot's.
-data Gram { lot: Text, may_be_bad: Bool }
+// `suspect_from` is the least mingling at which the report should suspect it. That can err on the
+// safe side, since it's the same for all the grams of a `layer`.
+data Gram { lot: Text, may_be_bad: Bool, suspect_from: Int? = none, layer: Int = 0 }
 
 // It has all the grams that came in since it was last empty, and `next` is the first still inside.
 data ModelSilo { grams: List<Gram> = [], next: Int = 0 }
@@ -16,9 +18,21 @@ data ModelBelt { destination: Text, cells: List<List<Gram>>, is_running: Bool = 
 // So many grams of each lot.
 pub type Tally = Map<Text, Int>
 
-data ModelMixer { residue: Int, grams: Tally = Map(), may_be_bad: Bool = false }
+data ModelMixer {
+  residue: Int,
+  grams: Tally = Map(),
+  may_be_bad: Bool = false,
+  suspect_from: Int? = none,
+}
 
-pub data ModelBatch { ingredients: Tally = Map(), unbagged: Tally = Map(), may_be_bad: Bool }
+pub data ModelBatch {
+  mixer: Text,
+  made_at: Moment,
+  ingredients: Tally = Map(),
+  unbagged: Tally = Map(),
+  may_be_bad: Bool,
+  suspect_from: Int?,
+}
 
 pub type Purpose = batch_from(Text) | bags | scrap
 
@@ -28,9 +42,10 @@ pub data Scoop { batch: Text, purpose: Purpose, grams: Int, portions: Int = 1 }
 
 pub type Model {
   rng: random.Rng,
-  allowance: Int,
+  pub readonly allowance: Int,
   has_transfers: Bool,
   second: Int = 0,
+  layers_made: Int = 0,
   silos: Map<Text, ModelSilo> = Map(),
   belts: Map<Text, ModelBelt> = Map(),
   mixers: Map<Text, ModelMixer> = Map(),
@@ -84,7 +99,13 @@ pub fn Model.make_batch(edit self, mixer: Str) -> Scoop? {
   if grams <= 0 { return none }
   batch = "B{@batches.size}"
   @log("batch {batch} from {mixer}")
-  @batches[batch] = ModelBatch { may_be_bad: @mixers[mixer].may_be_bad }
+  @batches[batch] = ModelBatch {
+    mixer,
+    made_at: @now(),
+    may_be_bad: @mixers[mixer].may_be_bad,
+    suspect_from: @mixers[mixer].suspect_from,
+  }
+
   Scoop { batch, purpose: :batch_from(mixer), grams }
 }
 
@@ -171,7 +192,9 @@ fn Model.fill_bags(edit self) -> List<Scoop> {
 
 fn Model.pick(edit self, names: [Str]) -> Text { names[@rng.below(names.size)] }
 
-fn Model.log(edit self, event: Str) { @lines.push("{Moment.epoch() + @second * 1s} {event}") }
+fn Model.now(self) -> Moment { Moment.epoch() + @second * 1s }
+
+fn Model.log(edit self, event: Str) { @lines.push("{@now()} {event}") }
 
 // The belts all move at once. Then what fell off them lands, in the order they were declared.
 fn Model.tick(edit self) {
@@ -193,6 +216,7 @@ fn Model.land(edit self, grams: [Gram], place: Str) {
     if edit @mixers.get(place) is some(mixer) {
       mixer.grams.increment(gram.lot)
       if gram.may_be_bad { mixer.may_be_bad = true }
+      mixer.suspect_from = [mixer.suspect_from, gram.suspect_from].filter_map(least => least).min()
     }
 
     if place == "waste" { @waste.increment(gram.lot) }
@@ -205,7 +229,20 @@ fn Model.fill(edit self) {
   count = 1 + @rng.below(30)
   @log("fill {silo} with {count}g of {lot}")
   @delivered.get_or_insert(lot, 0) += count
-  @land(List.filled(count, Gram { lot, may_be_bad: lot == "bad" }), silo)
+  gram = if lot == "bad" {
+    Gram { lot, may_be_bad: true, suspect_from: 0 }
+  } else {
+    Gram { lot, may_be_bad: false }
+  }
+
+  @land_as_layer(List.filled(count, gram), silo)
+}
+
+fn Model.land_as_layer(edit self, grams: [Gram], place: Str) {
+  @layers_made += 1
+  layer = @layers_made
+  suspect_from = grams.filter_map(gram => gram.suspect_from).min()
+  @land(grams.map(gram => Gram { ..gram, suspect_from, layer }), place)
 }
 
 fn Model.draw(edit self) {
@@ -215,14 +252,23 @@ fn Model.draw(edit self) {
   if count == 0 { return }
   @log("draw {count}g from {silo} to {place}")
   drawn = @silos[silo].take_out(count, @allowance)
-  @land(drawn, place)
+  for piece in drawn.chunks_by(gram => gram.layer) { @land_as_layer(piece, place) }
 }
 
 fn ModelSilo.take_out(edit self, count: Int, allowance: Int) -> List<Gram> {
   var drawn = List<Gram>()
   for at in @next..@next + count {
     within_reach = @grams[max(0, at - allowance)..min(@grams.size, at + allowance + 1)]
-    drawn.push(Gram { lot: @grams[at].lot, may_be_bad: within_reach.any(gram => gram.may_be_bad) })
+    var routes = List<Int>()
+    for other, gram in @grams {
+      if gram.suspect_from is some(least) { routes.push(max(least, (at - other).abs())) }
+    }
+
+    drawn.push(Gram {
+      ..@grams[at],
+      may_be_bad: within_reach.any(gram => gram.may_be_bad),
+      suspect_from: routes.min(),
+    })
   }
 
   @next += count

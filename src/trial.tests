@@ -5,19 +5,19 @@ import ./finding { Verdict }
 import ./model { Model, Scoop, Tally }
 import ./plant { Plant }
 
-type SmallAllowance = Int where 0 <= it <= 25
+pub type SmallAllowance = Int where 0 <= it <= 25
 
-type Trial { model: Model, plant: Plant = Plant("bad"), lines_read: Size = 0 }
+pub type Trial { pub model: Model, plant: Plant = Plant("bad"), lines_read: Size = 0 }
 
 fn tally(blend: Blend) -> Tally {
   Map.of(blend.by_lot.keys(), lot => (lot, Int(blend.grams_of(lot))))
 }
 
-fn Trial.new(seed: u32, allowance: Int, has_transfers: Bool) -> Trial {
+pub fn Trial.new(seed: u32, allowance: Int, has_transfers: Bool) -> Trial {
   Trial { model: Model(seed, allowance, has_transfers) }
 }
 
-fn Trial.play(edit self, rounds: Int) {
+pub fn Trial.play(edit self, rounds: Int) {
   for round in 0..rounds {
     for _ in 0..3 { @model.step() }
     if @model.make_batch(if round % 2 == 0 { "M1" } else { "M2" }) is some(scoop) {
