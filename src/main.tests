@@ -1,6 +1,7 @@
 // These tests run the real main on a simulated machine.
 import tasks
 import server/scenarios { CommandResult, run_command }
+import ./model { Mistake, WrongLine }
 import ./model_report { expected_report }
 import ./trial { SmallAllowance, Trial }
 
@@ -104,6 +105,31 @@ test "there's no report for a log that can't be true, or for an unknown lot" wit
     expect run_command("log --lot bc-102 --mingling 0g")
       == refused(1, "the log has no delivery of lot bc-102")
     expect run_command("--lot K --mingling 0g") == refused(1, "the log has no delivery of lot K")
+  })
+}
+
+test "a generated log with one wrong line is refused at that line" (
+  seed: u32,
+  has_transfers: Bool,
+  rounds: Rounds,
+) with scenarios {
+  var trial = Trial(seed, 0, has_transfers)
+  trial.play(rounds)
+  with_tool(() => {
+    for mistake in Mistake.all {
+      var wrong = trial.model.wrong_line(mistake)
+      while wrong is none {
+        trial.play(2)
+        wrong = trial.model.wrong_line(mistake)
+      }
+
+      WrongLine { line, reason } = wrong else panic("the loop found one")
+      at = trial.model.lines.size
+      trial.play(2)
+      input = (trial.model.lines[..at] + [line] + trial.model.lines[at..]).join("\n")
+      expect run_command("--lot bad --mingling 0g", input: input)
+        == refused(1, "line {at + 1}: {reason}")
+    }
   })
 }
 

@@ -45,6 +45,7 @@ pub type Model {
   pub readonly allowance: Int,
   has_transfers: Bool,
   second: Int = 0,
+  last_logged_at: Moment? = none,
   layers_made: Int = 0,
   silos: Map<Text, ModelSilo> = Map(),
   belts: Map<Text, ModelBelt> = Map(),
@@ -151,12 +152,13 @@ pub fn Model.in_equipment(self, lot: Str) -> Int {
 
 fn Model.grams_left(self, batch: Str) -> Int { @batches[batch].unbagged.values().sum() }
 
-fn Model.batches_with(self, least_grams: Int) -> List<Text> {
-  @batches.keys().filter(batch => @grams_left(batch) >= least_grams)
+fn Model.pick_batch(edit self, least_grams: Int) -> Text? {
+  names = @batches.keys().filter(batch => @grams_left(batch) >= least_grams)
+  if names.is_empty() { none } else { @pick(names) }
 }
 
 fn Model.scrap(edit self) -> List<Scoop> {
-  batch: Text = copy @rng.choice(@batches_with(1)) else return []
+  batch = @pick_batch(1) else return []
   grams = 1 + @rng.below(@grams_left(batch))
   @log("scrap {grams}g of {batch}")
   [Scoop { batch, purpose: :scrap, grams }]
@@ -173,7 +175,7 @@ fn Model.fill_bags(edit self) -> List<Scoop> {
 
   var scoops = Map<Text, Scoop>(), portions = List<Text>()
   for _ in 0..1 + @rng.below(3) {
-    batch: Text = copy @rng.choice(@batches_with(count)) else continue
+    batch = @pick_batch(count) else continue
     most = (@grams_left(batch) - (scoops.get(batch)?.grams else 0)) / count
     if most == 0 { continue }
     grams = 1 + @rng.below(most)
@@ -194,7 +196,10 @@ fn Model.pick(edit self, names: [Str]) -> Text { names[@rng.below(names.size)] }
 
 fn Model.now(self) -> Moment { Moment.epoch() + @second * 1s }
 
-fn Model.log(edit self, event: Str) { @lines.push("{@now()} {event}") }
+fn Model.log(edit self, event: Str) {
+  @lines.push("{@now()} {event}")
+  @last_logged_at = @now()
+}
 
 // The belts all move at once. Then what fell off them lands, in the order they were declared.
 fn Model.tick(edit self) {
@@ -296,4 +301,127 @@ fn Model.clean(edit self, name: Str) {
   }
 
   @land(removed, "waste")
+}
+
+pub fn kg(grams: Int) -> Text { "{F64(grams) / 1000.0}" }
+
+pub fn time_text(moment: Moment) -> Text { "{moment}".replace(".000", "") }
+
+pub type Mistake =
+  | name_taken
+  | undeclared
+  | wrong_kind
+  | time_backward
+  | switched_twice
+  | overdrawn
+  | only_residue
+  | batch_name_taken
+  | batch_not_made
+  | overscrapped
+  | overbagged
+  | overbagged_by_top_up
+  | bag_number_taken
+
+pub data WrongLine { line: Text, reason: Text }
+
+// Lets a few seconds pass, and makes up a line that couldn't come next, by as little as possible.
+// It isn't logged. Returns none if the plant isn't ready for that mistake.
+pub fn Model.wrong_line(edit self, mistake: Mistake) -> WrongLine? {
+  for _ in 0..@rng.below(6) { @tick() }
+  silo = @pick(["S1", "S2"])
+  belt = @pick(["C1", "C2", "C3"])
+  mixer = @pick(["M1", "M2"])
+  match mistake {
+    :name_taken => {
+      name = @pick([silo, belt, mixer, "waste"])
+      WrongLine {
+        line: @pick(["silo {name}", "mixer {name} keeps 1g"]),
+        reason: "the name {name} is taken",
+      }
+    }
+    :undeclared => {
+      event = @pick([
+        "fill X with 1g of x",
+        "draw 1g from X to M1",
+        "draw 1g from S1 to X",
+        "start X",
+        "stop X",
+        "batch new from X",
+        "clean X",
+      ])
+      @wrong(event, "X hasn't been declared")
+    }
+    :wrong_kind => match @rng.below(4) {
+      0 => @wrong("fill {belt} with 1g of bad", "{belt} isn't a silo")
+      1 => @wrong("draw 1g from {mixer} to waste", "{mixer} isn't a silo")
+      2 => @wrong("stop {mixer}", "{mixer} isn't a belt")
+      else => @wrong("batch new from {silo}", "{silo} isn't a mixer")
+    }
+    :time_backward => {
+      latest = try @last_logged_at
+      WrongLine {
+        line: "{latest - 1ms} clean {mixer}",
+        reason: "the time goes backward, from {time_text(latest)}",
+      }
+    }
+    :switched_twice => if @belts[belt].is_running {
+      @wrong("start {belt}", "{belt} is already running")
+    } else {
+      @wrong("stop {belt}", "{belt} is already stopped")
+    }
+    :overdrawn => {
+      held = @silos[silo].grams.size - @silos[silo].next
+      @wrong("draw {held + 1}g from {silo} to {belt}", "{silo} holds only {kg(held)} kg")
+    }
+    :only_residue => {
+      held = @mixers[mixer].grams.values().sum()
+      if held > @mixers[mixer].residue { return none }
+      @wrong(
+        "batch new from {mixer}",
+        "{mixer} holds {kg(held)} kg, which is no more than the residue that it keeps",
+      )
+    }
+    :batch_name_taken => {
+      batch = try @pick_batch(0)
+      @wrong("batch {batch} from {mixer}", "batch {batch} was already made")
+    }
+    :batch_not_made => {
+      batch = try @pick_batch(1)
+      event = @pick([
+        "scrap 1g of new",
+        "bag 500 with 1g of new",
+        "bag 500 with 1g of {batch} and 1g of new",
+      ])
+      @wrong(event, "batch new hasn't been made")
+    }
+    :overscrapped => {
+      batch = try @pick_batch(0)
+      left = @grams_left(batch)
+      @wrong("scrap {left + 1}g of {batch}", "batch {batch} has only {kg(left)} kg left")
+    }
+    :overbagged => {
+      batch = try @pick_batch(0)
+      left = @grams_left(batch)
+      @wrong("bag 500-{500 + left} with 1g of {batch}", "batch {batch} has only {kg(left)} kg left")
+    }
+    :overbagged_by_top_up => {
+      batch = try @pick_batch(1)
+      @wrong(
+        "bag 500 with {@grams_left(batch)}g of {batch} and 1g of {batch}",
+        "batch {batch} has only 0 kg left",
+      )
+    }
+    :bag_number_taken => {
+      batch = try @pick_batch(3)
+      taken: Int = copy try @rng.choice(@bags.keys())
+      first = max(0, taken - @rng.below(2))
+      lowest = if @bags.has(first) { first } else { taken }
+      last = taken + @rng.below(2)
+      @wrong("bag {first}-{last} with 1g of {batch}", "bag {lowest} was already filled")
+    }
+  }
+}
+
+fn Model.wrong(self, event: Str, reason: Str) -> WrongLine {
+  WrongLine { line: "{@now()} {event}", reason }
 }

@@ -1,5 +1,5 @@
 // The report that the model's plant should get, with one space between words.
-import ./model { Model, ModelBatch, Tally }
+import ./model { Model, ModelBatch, Tally, kg, time_text }
 
 // From the worst to the best.
 const verdicts: List<Text> = ["affected", "possibly affected", "clear"]
@@ -24,8 +24,6 @@ pub fn expected_report(model: Model) -> List<Text> {
   lines.push("All lots {balance(model, model.delivered.keys())}")
   lines
 }
-
-fn kg(grams: Int) -> Text { "{F64(grams) / 1000.0}" }
 
 fn batch_verdict(batch: ModelBatch, allowance: Int) -> Text {
   if batch.ingredients.has("bad") { return "affected" }
@@ -67,9 +65,11 @@ fn batch_lines(name: Str, batch: ModelBatch, allowance: Int) -> List<Text> {
     )
   }
 
-  made_at = "{batch.made_at}".replace(".000", "")
   whole = batch.ingredients.values().sum()
-  var lines: List<Text> = [heading, "{kg(whole)} kg from {batch.mixer} at {made_at}"]
+  var lines: List<Text> = [
+    heading,
+    "{kg(whole)} kg from {batch.mixer} at {time_text(batch.made_at)}",
+  ]
   for lot in batch.ingredients.keys().sorted() {
     grams = batch.ingredients[lot]
     lines.push("{lot} {kg(grams)} kg {(F64(grams * 100) / F64(whole)).to_fixed(1)}%")
