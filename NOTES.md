@@ -33,5 +33,7 @@ SPEC.md is a brief, so these were decided without asking. Each is the owner's to
 - A log is refused if it draws, bags or scraps more than there is, makes a batch of no more than the
   residue, starts a running belt or stops a stopped one, goes back in time, or uses an equipment
   name, a batch name or a bag number twice. So is one whose fills and draws add up to 2^63 grams.
+- Lines end in LF or CR LF. Any other line break inside a line is refused, even in a comment, where
+  it would hide the event after it.
 - Names are single words, and are compared exactly, so `bc-102` isn't `BC-102`.
 - Bag numbers are numbers, so `007` is bag 7. The report gives times in UTC.

@@ -48,9 +48,17 @@ table Keyword | form: Str {
   clean       | "TIME clean EQUIPMENT"
 }
 
+const other_line_breaks: List<Text> = ["\r", "\u{85}", "\u{2028}", "\u{2029}"]
+
 // Returns none for a line that's blank, or only a comment.
 pub fn parse(line: [u8]) -> Entry? {
   text = line.utf8() else fail refusal("the line isn't UTF-8")
+
+  // What looks like the next line would otherwise be skipped, if this one ends in a comment.
+  if other_line_breaks.any(line_break => text.trim().contains(line_break)) {
+    fail refusal("the line has a line break that isn't LF or CR LF")
+  }
+
   all_words = text.words().list()
   words = all_words[..(all_words.find_where(word => word.starts_with("#")) else all_words.size)]
   if words.is_empty() { return none }

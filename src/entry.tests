@@ -36,7 +36,7 @@ test "a time's offset counts" {
 }
 
 test "blank lines and comments are skipped" {
-  expect parse(each("", " \t", "# silo S", "  #")) is none
+  expect parse(each("", " \t", "# silo S", "  #", "# silo S\r")) is none
   expect parse("\tsilo   S  # the tall one") == :declaration("S", :silo)
 }
 

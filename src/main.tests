@@ -133,6 +133,24 @@ test "a generated log with one wrong line is refused at that line" (
   })
 }
 
+// If the second fill were read as part of the comment, bag 1 would be called clear.
+test "a comment can't swallow the next line" with scenarios {
+  with_tool(() => {
+    line_break = each("\r", "\u{85}", "\u{2028}", "\u{2029}")
+    input = """
+      silo S
+      mixer M keeps 0g
+      2027-01-04T06:00:00Z fill S with 1kg of good  # checked{line_break}2027-01-04T06:01:00Z fill S with 1kg of K
+      2027-01-04T06:02:00Z draw 1kg from S to M
+      2027-01-04T06:03:00Z batch B from M
+      2027-01-04T06:04:00Z bag 1 with 1kg of B
+      2027-01-04T06:05:00Z fill S with 1kg of K
+      """
+    expect run_command("--lot K --mingling 100g", input: input)
+      == refused(1, "line 3: the line has a line break that isn't LF or CR LF")
+  })
+}
+
 test "a wrong command line or a missing file exits with 2" with scenarios {
   with_tool(() => {
     expect run_command("x --lot K --mingling 0g") == refused(2, "\"x\": no such file or folder")
