@@ -76,10 +76,6 @@ pub fn Belt.advance(edit self, elapsed: Duration) -> List<Layer> {
   var arrived = List<Layer>(), carried = List<Parcel>()
   for at, parcel in @parcels {
     invariant arrived.size + carried.size == at
-    invariant every i, layer in arrived {
-      @parcels[i].layer == layer and @parcels[i].time_left <= elapsed
-    }
-
     invariant every i, moved in carried {
       earlier = @parcels[arrived.size + i]
       earlier.time_left > elapsed

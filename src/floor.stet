@@ -172,6 +172,7 @@ pub fn Floor.run_for(edit self, duration: Duration) {
 
   var time_left = duration
   while time_left > 0s {
+    // The steps so far are as good as one run of their whole length.
     invariant 0s <= time_left <= duration and @has_run_for(duration - time_left, old self)
 
     spec before = self
@@ -194,7 +195,7 @@ fn Floor.advance_all(edit self, step: Duration) {
 
   // A belt comes after its destination, so what it drops isn't moved again in the same step.
   for at in 0..@units.size {
-    invariant @has_layout_of(old self)
+    // The belts before this one have had their turn, and the rest haven't been touched.
     invariant every done in 0..at { @has_run_at(done, step, old self) }
     invariant every later in at..@units.size { identical(@units[later], (old @units)[later]) }
 

@@ -13,16 +13,12 @@ proof fn stays_carried(first: Floor, second: Floor, at: Size, parcel: Parcel, el
       and belt.is_running
       and elapsed >= parcel.time_left
       and first.units[next] is :belt(next_belt, _) {
-    stays_carried(
-      first,
-      second,
-      next,
-      Parcel { ..parcel, time_left: next_belt.travel_time },
-      elapsed - parcel.time_left,
-    )
+    spec dropped = Parcel { ..parcel, time_left: next_belt.travel_time }
+    stays_carried(first, second, next, dropped, elapsed - parcel.time_left)
   }
 }
 
+// A parcel that's carried for one time and then for another has been carried for their sum.
 proof fn is_carried_on(
   first: Floor,
   second: Floor,
@@ -40,24 +36,12 @@ proof fn is_carried_on(
 
   claim second.has_carried(at, parcel, elapsed + step)
 
-  prove second.has_run_at(at, step, first)
-
-  if first.units[at] is :belt(belt, destination) and belt.is_running {
-    if elapsed < parcel.time_left {
-      prove second.has_carried(at, Parcel { ..parcel, time_left: parcel.time_left - elapsed }, step)
-    } else if destination is :unit(next) {
-      prove second.has_run_at(next, step, first)
-      if first.units[next] is :belt(next_belt, _) {
-        is_carried_on(
-          first,
-          second,
-          next,
-          Parcel { ..parcel, time_left: next_belt.travel_time },
-          elapsed - parcel.time_left,
-          step,
-        )
-      }
-    }
+  if first.units[at] is :belt(belt, :unit(next))
+      and belt.is_running
+      and elapsed >= parcel.time_left
+      and first.units[next] is :belt(next_belt, _) {
+    spec dropped = Parcel { ..parcel, time_left: next_belt.travel_time }
+    is_carried_on(first, second, next, dropped, elapsed - parcel.time_left, step)
   }
 }
 
@@ -68,7 +52,6 @@ proof fn runs_add_up(start: Floor, first: Floor, second: Floor, elapsed: Duratio
   claim second.has_run_for(elapsed + step, start)
 
   prove every at in 0..start.units.size { second.has_run_at(at, elapsed + step, start) } by {
-    prove first.has_run_at(at, elapsed, start) and second.has_run_at(at, step, first)
     if start.units[at] is :belt(belt, _) and belt.is_running {
       prove every parcel in belt.parcels { second.has_carried(at, parcel, elapsed + step) } by {
         is_carried_on(first, second, at, parcel, elapsed, step)
@@ -77,6 +60,7 @@ proof fn runs_add_up(start: Floor, first: Floor, second: Floor, elapsed: Duratio
   }
 }
 
+// A belt that has had its turn in a step isn't disturbed by what the later belts drop.
 proof fn stays_run(start: Floor, first: Floor, second: Floor, at: Size, elapsed: Duration) {
   require first.has_run_at(at, elapsed, start), second.units.size == first.units.size
   require every i in 0..=at { second.units[i].keeps_all_of(first.units[i]) }

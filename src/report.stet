@@ -86,14 +86,7 @@ fn balance_of(plant: Plant) -> Balance {
   }
 
   var unbagged = Blend(), waste = plant.floor.waste
-  batches = plant.batches.values()
-  for at, batch in batches {
-    invariant every lot: Lot {
-      unbagged.grams_of(lot) == batches[..at].sum(each => each.unbagged.grams_of(lot))
-    }
-
-    unbagged.add_all(batch.unbagged)
-  }
+  for batch in plant.batches.values() { unbagged.add_all(batch.unbagged) }
 
   waste.add_all(plant.scrapped)
   Balance {

@@ -67,7 +67,6 @@ pub fn Silo.draw(edit self, wanted: Grams) -> List<Layer> {
   end = @drawn + wanted
   while @drawn < end {
     invariant @drawn == old @drawn + total_grams(pieces)
-    invariant are_remembered(@layers, @drawn, @sources)
     invariant is_cut_from(old @layers, pieces, @layers)
     invariant @drawn == end
       or pieces.is_empty()
