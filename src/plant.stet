@@ -48,7 +48,13 @@ pub type Plant {
   }
   claim every method { @bad_lot == old @bad_lot }
 
-pub fn Plant.new(bad_lot: Str) -> Plant { Plant { bad_lot } }
+pub fn Plant.new(bad_lot: Str) -> Plant {
+  claim result.bad_lot == bad_lot and result.now is none and result.weighed == 0
+  claim result.delivered.grams == 0 and result.floor.units.is_empty()
+  claim result.batches.is_empty() and result.bags.runs.is_empty()
+
+  Plant { bad_lot }
+}
 
 // A refused entry may have been partly applied, so the replay has to stop there.
 pub fn Plant.apply(edit self, entry: Entry) {
@@ -99,6 +105,7 @@ pub fn Plant.apply(edit self, entry: Entry) {
       :event(moment, event) => @has_changed_batches(moment, event, old @batches)
         and @has_changed_bags(event, old self)
         and @has_changed_scrap(event, old @scrapped)
+        and @weighed == old @weighed + weight_of(event)
     }
   }
 

@@ -18,6 +18,10 @@ spec fn Plant.can_record(self, event: Event) -> Bool {
 
 spec fn Plant.can_weigh(self, grams: Grams) -> Bool { @weighed + grams < 1 << 63 }
 
+spec fn weight_of(event: Event) -> Int {
+  if event is :fill(_, _, grams) | :draw(_, _, grams) { grams } else { 0 }
+}
+
 spec fn Plant.can_bag(self, numbers: BagRange, portions: [Portion]) -> Bool {
   not @bags.has_any_of(numbers) and every portion in portions {
     has_left(@batches, portion.batch, bagged_from(portion.batch, numbers, portions))
