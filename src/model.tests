@@ -74,7 +74,8 @@ pub fn Model.new(seed: u32, allowance: Int, has_transfers: Bool) -> Model {
   }
 
   end = if has_transfers { "S2" } else { "M2" }
-  for (name, seconds, destination) in [("C1", 4, end), ("C2", 2, "C1"), ("C3", 5, end)] {
+  other_end = if model.rng.below(4) == 0 { "waste" } else { end }
+  for (name, seconds, destination) in [("C1", 4, end), ("C2", 2, "C1"), ("C3", 5, other_end)] {
     model.belts[name] = ModelBelt { destination, cells: List.filled(seconds, List<Gram>()) }
     model.lines.push("belt {name} takes {seconds}s to {destination}")
   }
