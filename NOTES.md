@@ -11,6 +11,9 @@ SPEC.md is a brief, so these were decided without asking. Each is the owner's to
   affected if the lot could only have got there by mingling, or as a trace in an uncleaned mixer.
 - **Is a silo that's drawn down to exactly nothing really empty?** It's taken to be, since every
   gram has been accounted for. So nothing mingles from before that draw into later fills.
+- **Should a lot's name that only looks like the bad lot's be refused?** It isn't. A fill of `bc-102`,
+  or of `BC-102` with an invisible character after it, is another lot, so its bags can be clear.
+  That's only caught if no fill has the exact name. The last table lists every name that was used.
 
 ## Rules that must always hold
 1. Every gram delivered, of every lot, is still in the plant, bagged or recorded as waste.
@@ -29,10 +32,12 @@ SPEC.md is a brief, so these were decided without asking. Each is the owner's to
 - When a draw goes into another silo, each of its layers is suspect as a whole if any part of it is.
   That can only lengthen the suspect list. Logging a long transfer as several draws narrows it.
 - A mixer that `keeps 0g` still carries a trace until it's cleaned.
-- A mixer's shares are rounded to whole grams, each by less than a gram.
+- A mixer's shares are rounded to whole grams, each by less than a gram. If that leaves all of the
+  bad lot in the residue, the batch is possibly affected, "by a trace of mixer residue".
 - A log is refused if it draws, bags or scraps more than there is, makes a batch of no more than the
   residue, starts a running belt or stops a stopped one, goes back in time, or uses an equipment
   name, a batch name or a bag number twice. So is one whose fills and draws add up to 2^63 grams.
+  So is one that names equipment or a batch that isn't there yet, or the wrong kind of equipment.
 - Lines end in LF or CR LF. Any other line break inside a line is refused, even in a comment, where
   it would hide the event after it.
 - Names are single words, and are compared exactly, so `bc-102` isn't `BC-102`.

@@ -58,20 +58,47 @@ A PLACE is a silo, a belt, a mixer or `waste`. A TIME is like `2027-01-04T08:30:
 and NUMBERS like `1001-1040` or `1041`.
 
 ## What's proved, and what's tested
-Proved, for every log:
-- For each lot, the grams delivered equal those in equipment, unbagged, bagged and in waste. That
-  holds after every line, and for the figures that the report's last table is printed from.
-- What's on a stopped belt stays just where it is, until that belt is started or cleaned.
-- A mixer that could hold the bad lot stays suspect until that mixer is cleaned, and a batch that's
-  made from it meanwhile isn't clear.
-- More mingling leaves the list of affected bags the same, and takes no bag off the list of those
-  possibly affected. Each bag that's been registered is in exactly one of the three lists.
+The proofs start from a line that has been read, and stop at the figures and lists that the report
+is printed from. Most are claims on `Plant` and `Plant.apply`, in [src/plant.stet](src/plant.stet).
+They hold for every log, but they don't show that the program ends or can't crash.
 
-Only tested:
-- That a bag which could hold the lot is never called clear. Parts of this are proved, but the whole
-  path from silo to bag is compared, on generated logs, with a model that follows every gram through
-  every second. So are the order of layers, the timing of running belts and the likely ingredients.
-- Reading the log, refusing one that can't be true, and printing the report.
+Proved about the grams:
+- For each lot, the grams delivered equal those in equipment, unbagged, bagged and in waste. That
+  holds after every line, and for the figures of the last table, each in its own column.
+- A fill, a draw, a bag line and a scrap line move just the weight that they give, between the places
+  that they name. A cleaning sends just what was in that equipment to waste.
+- A draw gives a silo's bottom layers, in order. A batch has the mixer's lots in proportion, to
+  within a gram, and so does each portion that's taken from a batch.
+- A logged start or stop starts or stops that belt. What's on a stopped belt stays just where it is,
+  until that belt is started or cleaned. A running belt moves each heap by just the time that has
+  passed, on along any later belts, and into the silo or mixer at the end.
+- Nothing leaves a mixer but by a batch or a cleaning, and a batch leaves just the residue's weight.
+
+Proved about the verdicts:
+- With no mingling, every gram of the bad lot in the equipment is suspect. If a bag line takes a gram
+  of it, all of that line's bags are affected.
+- With mingling, each link from delivery to bag is proved:
+  1. A fill of the bad lot is suspect.
+  2. A silo remembers a suspect layer, even after it's drawn, until that silo is empty.
+  3. What's drawn is suspect if any of it is within the allowance of such a layer.
+  4. What's suspect is still so when it lands, directly or by belts.
+  5. A mixer that's been given anything suspect stays suspect until it's cleaned, and a batch that's
+     made from it meanwhile isn't clear.
+  6. A bag gets the worst verdict of all its batches, and no later line changes it.
+- More mingling leaves the list of affected bags the same, and takes no bag off the list of those
+  possibly affected. Each bag that's been filled is in exactly one of the three lists.
+
+Proved about refusals:
+- A line that has been read is refused if it can't be true, as NOTES.md lists, and is otherwise
+  accepted. No report is written after a line is refused, or for a lot that was never delivered.
+
+Only tested, mostly on generated logs, against a model that follows every gram through every second:
+- That those six links add up to the rule that a bag which could hold the lot is never called clear.
+  No one claim follows a mingled gram the whole way.
+- That no more bags are suspected than need be.
+- The order in which heaps from belts land, and that a belt that runs to waste delivers there.
+- Reading the log and the options, the line number and wording of a refusal, and the exit codes.
+- The printed report, including the weight in "unless mingling reaches".
 
 A log of 100,000 batches takes under a second. If every batch's clay goes through a second silo that's
 never emptied, the time grows with the square of the log: under a second for 10,000 batches, and about
