@@ -95,6 +95,11 @@ pub fn Model.step(edit self) {
   }
 }
 
+// The trace ends at the log's last event, so there has to be one after the last time that passed.
+pub fn Model.bring_log_up_to_date(edit self) {
+  if @last_logged_at != @now() { @fill() }
+}
+
 // Makes a batch, if the mixer has enough.
 pub fn Model.make_batch(edit self, mixer: Str) -> Scoop? {
   grams = @mixers[mixer].grams.values().sum() - @mixers[mixer].residue

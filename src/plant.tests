@@ -41,6 +41,14 @@ test "what a stop holds up on the belt goes into the next batch" {
   expect plant.verdicts(101) == [:possibly_affected, :affected]
 }
 
+test "the trace ends at the last event, even if a belt is still running" {
+  loaded = "00 fill S with 99g of bad,00 start C,00 draw 99g from S to C".split(',').list()
+  expect replay(loaded + ["01 clean S"]).floor.units[1] is :mixer(empty)
+    and empty.contents.grams == 0
+  expect replay(loaded + ["02 clean S"]).floor.units[1] is :mixer(full)
+    and full.contents.grams == 99
+}
+
 test "batches stay suspect until the mixer is cleaned" {
   plant = replay([
     "00 fill S with 1kg of bad",

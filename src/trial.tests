@@ -26,6 +26,9 @@ pub fn Trial.play(edit self, rounds: Int) {
 
     @catch_up(@model.pack())
   }
+
+  @model.bring_log_up_to_date()
+  @catch_up([])
 }
 
 fn Trial.catch_up(edit self, scoops: [Scoop]) {
