@@ -71,6 +71,8 @@ pub fn Silo.draw(edit self, wanted: Grams) -> List<Layer> {
     invariant @drawn == end
       or pieces.is_empty()
       or pieces[pieces.size - 1].grams == (old @layers)[pieces.size - 1].grams
+
+    // Each piece gets the exposure of the place that it had in the silo.
     invariant every at, piece in pieces {
       has_exposure_at(piece, old @drawn + total_grams(pieces[..at]), @sources)
     }
