@@ -71,7 +71,7 @@ Proved about the grams:
   within a gram, and so does each portion that's taken from a batch.
 - A logged start or stop starts or stops that belt. What's on a stopped belt stays just where it is,
   until that belt is started or cleaned. A running belt moves each heap by just the time that has
-  passed, on along any later belts, and into the silo or mixer at the end.
+  passed, on along any later belts, and into the place at the end.
 - Nothing leaves a mixer but by a batch or a cleaning, and a batch leaves just the residue's weight.
 
 Proved about the verdicts:
@@ -80,7 +80,7 @@ Proved about the verdicts:
 - With mingling, each link from delivery to bag is proved:
   1. A fill of the bad lot is suspect.
   2. A silo remembers a suspect layer, even after it's drawn, until that silo is empty.
-  3. What's drawn is suspect if any of it is within the allowance of such a layer.
+  3. A layer that's drawn is suspect if any of it is within the allowance of such a layer.
   4. What's suspect is still so when it lands, directly or by belts.
   5. A mixer that's been given anything suspect stays suspect until it's cleaned, and a batch that's
      made from it meanwhile isn't clear.
@@ -96,7 +96,7 @@ Only tested, mostly on generated logs, against a model that follows every gram t
 - That those six links add up to the rule that a bag which could hold the lot is never called clear.
   No one claim follows a mingled gram the whole way.
 - That no more bags are suspected than need be.
-- The order in which heaps from belts land, and that a belt that runs to waste delivers there.
+- The order in which heaps from belts land, and the total that lands in each place between two lines.
 - Reading the log and the options, the line number and wording of a refusal, and the exit codes.
 - The printed report, including the weight in "unless mingling reaches".
 

@@ -5,6 +5,7 @@ part of floor
 proof fn stays_carried(first: Floor, second: Floor, at: Size, parcel: Parcel, elapsed: Duration) {
   require first.has_carried(at, parcel, elapsed), second.units.size == first.units.size
   require every i in 0..=at { second.units[i].keeps_all_of(first.units[i]) }
+  require every lot: Lot { second.waste.grams_of(lot) >= first.waste.grams_of(lot) }
   decreases at
 
   claim second.has_carried(at, parcel, elapsed)
@@ -64,6 +65,7 @@ proof fn runs_add_up(start: Floor, first: Floor, second: Floor, elapsed: Duratio
 proof fn stays_run(start: Floor, first: Floor, second: Floor, at: Size, elapsed: Duration) {
   require first.has_run_at(at, elapsed, start), second.units.size == first.units.size
   require every i in 0..=at { second.units[i].keeps_all_of(first.units[i]) }
+  require every lot: Lot { second.waste.grams_of(lot) >= first.waste.grams_of(lot) }
 
   claim second.has_run_at(at, elapsed, start)
 

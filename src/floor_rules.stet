@@ -281,7 +281,7 @@ spec fn Floor.has_carried(self, at: Int, parcel: Parcel, elapsed: Duration) -> B
     return belt.parcels.has(Parcel { ..parcel, time_left: parcel.time_left - elapsed })
   }
 
-  :unit(next) = destination else return true
+  :unit(next) = destination else return @waste.grams_of(parcel.layer.lot) >= parcel.layer.grams
   next < at and match @units[next] {
     :silo(silo) => silo.layers.has(parcel.layer)
     :belt(next_belt, _) => @has_carried(
@@ -290,6 +290,7 @@ spec fn Floor.has_carried(self, at: Int, parcel: Parcel, elapsed: Duration) -> B
       elapsed - parcel.time_left,
     )
     :mixer(mixer) => mixer.exposure.covers(parcel.layer.exposure)
+      and mixer.contents.grams_of(parcel.layer.lot) >= parcel.layer.grams
   }
 }
 
