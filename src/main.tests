@@ -161,6 +161,16 @@ test "a wrong command line or a missing file exits with 2" with scenarios {
   })
 }
 
+// If only the last one counted, the bags with the first lot would be called clear.
+test "an option that's given twice is refused" with scenarios {
+  with_tool(() => {
+    expect run_command("log --lot FS-7 --lot BC-102 --mingling 0g")
+      == refused(2, "--lot was given twice (see --help)")
+    expect run_command("log --mingling 1t --lot BC-102 --mingling 0g")
+      == refused(2, "--mingling was given twice (see --help)")
+  })
+}
+
 // Changes one byte of the example, or cuts it off there.
 test "a damaged log is traced or refused, with no crash or hang" (position: u16, new_byte: u8?) {
   var input = copy morning_log.bytes
