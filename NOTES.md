@@ -41,4 +41,5 @@ SPEC.md is a brief, so these were decided without asking. Each is the owner's to
 - Lines end in LF or CR LF. Any other line break inside a line is refused, even in a comment, where
   it would hide the event after it.
 - Names are single words, and are compared exactly, so `bc-102` isn't `BC-102`.
+- A run traces one lot. An option that's given twice is refused.
 - Bag numbers are numbers, so `007` is bag 7. The report gives times in UTC.

@@ -52,7 +52,7 @@ fn main() -> u8 {
   // There's no report unless the whole log was accepted.
   claim before io.with_stdout(_) { replay returned _ }
 
-  options = cli.read<Options>("whichclay") catch e { return cli.report(e) }
+  options = cli.read<Options>("whichclay", reject_repeats: true) catch e { return cli.report(e) }
   allowance = weight.parse(options.mingling)
     else return cli.report(cli.invalid("whichclay", "--mingling has to be {weight.description}"))
 
