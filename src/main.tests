@@ -136,7 +136,7 @@ test "a generated log with one wrong line is refused at that line" (
 // If the second fill were read as part of the comment, bag 1 would be called clear.
 test "a comment can't swallow the next line" with scenarios {
   with_tool(() => {
-    line_break = each("\r", "\u{85}", "\u{2028}", "\u{2029}")
+    line_break = each("\r", "\u{b}", "\u{c}", "\u{85}", "\u{2028}", "\u{2029}")
     input = """
       silo S
       mixer M keeps 0g
