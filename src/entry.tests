@@ -40,6 +40,17 @@ test "blank lines and comments are skipped" {
   expect parse("\tsilo   S  # the tall one") == :declaration("S", :silo)
 }
 
+// A control code may end a line somewhere else, or mark where a write was lost, as a run of zeros
+// does. Either way, what follows it wasn't meant as part of the comment.
+test "a comment may hold any text, but no control code or line break" {
+  for code in 0..=0xffff {
+    char = Char.of(u32(code)) else continue
+    is_text = code is 0x9 | 0x20..=0x7e | 0xa0..=0x2027 | 0x202a..=0xffff
+    line = "silo S  # checked{char}{noon} clean S"
+    expect (code, reason(line) == "accepted") == (code, is_text)
+  }
+}
+
 test "a line that can't be read is refused with a reason" {
   expect reason([0xff]) == "the line isn't UTF-8"
   expect reason("silo \u{1b}[2J") == "the line has a control character"
