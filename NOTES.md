@@ -38,8 +38,8 @@ SPEC.md is a brief, so these were decided without asking. Each is the owner's to
   residue, starts a running belt or stops a stopped one, goes back in time, or uses an equipment
   name, a batch name or a bag number twice. So is one whose fills and draws add up to 2^63 grams.
   So is one that names equipment or a batch that isn't there yet, or the wrong kind of equipment.
-- Lines end in LF or CR LF. Any other line break inside a line is refused, even in a comment, where
-  it would hide the event after it.
+- Lines end in LF or CR LF. Any other line break inside a line is refused, and so is any control
+  character but a tab. That holds even in a comment, where it could hide the event after it.
 - Names are single words, and are compared exactly, so `bc-102` isn't `BC-102`.
 - A run traces one lot. An option that's given twice is refused.
 - Bag numbers are numbers, so `007` is bag 7. The report gives times in UTC.

@@ -1,6 +1,7 @@
 // What a line of the plant's log can say, and how it's read. Whether it can be true is for the
 // plant to decide.
 import time
+import unicode
 import ./belt { TravelTime }
 import ./blend { Lot }
 import ./weight { Grams }
@@ -48,25 +49,28 @@ table Keyword | form: Str {
   clean       | "TIME clean EQUIPMENT"
 }
 
-const other_line_breaks: List<Text> = ["\r", "\u{85}", "\u{2028}", "\u{2029}"]
+const other_line_breaks: List<Text> = ["\r", "\u{b}", "\u{c}", "\u{85}", "\u{2028}", "\u{2029}"]
 
 // Returns none for a line that's blank, or only a comment.
 pub fn parse(line: [u8]) -> Entry? {
-  text = line.utf8() else fail refusal("the line isn't UTF-8")
+  text = (line.utf8() else fail refusal("the line isn't UTF-8")).trim()
 
   // What looks like the next line would otherwise be skipped, if this one ends in a comment.
-  if other_line_breaks.any(line_break => text.trim().contains(line_break)) {
+  if other_line_breaks.any(line_break => text.contains(line_break)) {
     fail refusal("the line has a line break that isn't LF or CR LF")
   }
 
   all_words = text.words().list()
   words = all_words[..(all_words.find_where(word => word.starts_with("#")) else all_words.size)]
-  if words.is_empty() { return none }
 
-  // Names are printed in the report, so they mustn't be able to disguise it.
-  if words.any(word => word.chars.any(char => char.is_unsafe_to_print())) {
+  // A control code in a comment can hide an event too. Names are printed in the report, so they
+  // can't have a direction mark either, which could disguise it.
+  if text.chars.any(char => char != '\t' and unicode.category(char) == :control)
+      or words.any(word => word.chars.any(char => char.is_unsafe_to_print())) {
     fail refusal("the line has a control character")
   }
+
+  if words.is_empty() { return none }
 
   if words[0][0].is_digit() { return :event(parse_time(words[0]), parse_event(words[1..])) }
   match words {
