@@ -151,6 +151,20 @@ test "a comment can't swallow the next line" with scenarios {
   })
 }
 
+// The second fill of BC-102 reaches B1, so its bags would be affected if it were spelled the same.
+test "a fill of the bad lot in another spelling doesn't clear its bags" with scenarios {
+  with_tool(() => {
+    (spelling, shown) = each(
+      ("bc-102", "bc-102"),
+      ("BC-102\u{200b}", "BC-102<U+200B>"),
+      ("BC\u{2013}102", "BC<U+2013>102"),
+      ("BC-102#retested", "BC-102#retested"),
+    )
+    expect run_command("--lot BC-102 --mingling 0g", input: morning_log.replace("FS-7", spelling))
+      == refused(1, "line 10: lot {shown} could be another spelling of BC-102")
+  })
+}
+
 test "a wrong command line or a missing file exits with 2" with scenarios {
   with_tool(() => {
     expect run_command("x --lot K --mingling 0g") == refused(2, "\"x\": no such file or folder")
