@@ -1,9 +1,10 @@
+import unicode
 import ./entry { Refusal }
 import ./finding { Verdict }
 
 // Silo S feeds mixer M, directly or by belt C. Each event begins with its minute.
-fn replay(events: [Str]) -> Plant {
-  var plant = Plant("bad")
+fn replay(events: [Str], bad_lot: Str = "bad") -> Plant {
+  var plant = Plant(bad_lot)
   var lines: List<Text> = ["silo S", "mixer M keeps 10g", "belt C takes 2m to M"]
   for event in events { lines.push("2027-01-04T08:{event[..2]}:00Z{event[2..]}") }
   for line in lines {
@@ -118,6 +119,60 @@ test "a top-up counts wherever it comes on the line" {
   expect plant.bags.list(:affected, 1) == [BagRange { first: 1, last: 3 }]
   expect plant.bags.list(:possibly_affected, 1) == [BagRange { first: 4, last: 5 }]
   expect plant.bags.list(:clear, 1) == [BagRange { first: 6, last: 6 }]
+}
+
+// What can happen to a name on its way through a keyboard, a spreadsheet or a web page.
+type Slip = other_case | other_dash | full_width | split_accents | invisible | stuck_comment
+
+const dashes: List<Text> = ["\u{2010}", "\u{2011}", "\u{2013}", "\u{2014}", "\u{2212}"]
+const invisibles: List<Text> = ["\u{a0}", "\u{ad}", "\u{200b}", "\u{202f}", "\u{3164}", "\u{feff}"]
+const lots: List<Text> = ["BC-102", "BC-10", "BC-1-02", "BC-10-2", "Thé-7", "The-7", "K#1", "K#2"]
+
+fn with_slip(name: Str, slip: Slip, choice: u8) -> Text {
+  chars = name.char_list().map(char => "{char}")
+  at = Int(choice) % (chars.size + 1)
+  match slip {
+    :other_case => unicode.lower(chars[..at].join("")) + unicode.upper(chars[at..].join(""))
+    :other_dash => name.replace("-", dashes[Int(choice) % dashes.size])
+    :full_width => name.replace("1", "１").replace("K", "Ｋ")
+    :split_accents => unicode.nfd(name)
+    :invisible =>
+      chars[..at].join("") + invisibles[Int(choice) % invisibles.size] + chars[at..].join("")
+    :stuck_comment => "{name}#note"
+  }
+}
+
+// Returns none if the fill is refused.
+fn verdict_on_fill(lot: Str, bad_lot: Str) -> Verdict? {
+  events: List<Text> = [
+    "00 fill S with 1kg of {lot}",
+    "00 draw 1kg from S to M",
+    "00 batch B from M",
+  ]
+  plant = replay(events, bad_lot) catch _ { return none }
+  plant.verdicts(0)[0]
+}
+
+test "however the bad lot's name has slipped, it's never clear" (
+  which: u8,
+  slips: List<(Slip, u8)>,
+) {
+  bad_lot = lots[Int(which) % lots.size]
+  var name = copy bad_lot
+  for (slip, choice) in slips { name = with_slip(name, slip, choice) }
+  expect verdict_on_fill(name, bad_lot) != :clear
+}
+
+test "a lot that's really another is accepted, however it's spelled" (slip: Slip, choice: u8) {
+  for bad_lot in lots {
+    for lot in lots {
+      if lot == bad_lot {
+        expect verdict_on_fill(lot, bad_lot) == :affected
+      } else {
+        expect verdict_on_fill(with_slip(lot, slip, choice), bad_lot) == :clear
+      }
+    }
+  }
 }
 
 test "a log that can't be true is refused" {
