@@ -11,9 +11,11 @@ SPEC.md is a brief, so these were decided without asking. Each is the owner's to
   affected if the lot could only have got there by mingling, or as a trace in an uncleaned mixer.
 - **Is a silo that's drawn down to exactly nothing really empty?** It's taken to be, since every
   gram has been accounted for. So nothing mingles from before that draw into later fills.
-- **Should a lot's name that only looks like the bad lot's be refused?** It isn't. A fill of `bc-102`,
-  or of `BC-102` with an invisible character after it, is another lot, so its bags can be clear.
-  That's only caught if no fill has the exact name. The last table lists every name that was used.
+- **How near to the bad lot's name is too near?** A fill is refused if its lot differs from that only
+  in case, in the kind of dash, in invisible characters, in how Unicode writes the same letter, or
+  by a `#` and more at its end. So if `k1` and `K1` really are two lots, one has to be renamed to
+  trace either. Any other slip, such as `BC102`, `BC-1O2` or a Cyrillic `В`, makes another lot, whose
+  bags can be clear. Catching those would take a list of the real lots. The last table has every name.
 
 ## Rules that must always hold
 1. Every gram delivered, of every lot, is still in the plant, bagged or recorded as waste.
@@ -40,6 +42,6 @@ SPEC.md is a brief, so these were decided without asking. Each is the owner's to
   So is one that names equipment or a batch that isn't there yet, or the wrong kind of equipment.
 - Lines end in LF or CR LF. Any other line break inside a line is refused, and so is any control
   character but a tab. That holds even in a comment, where it could hide the event after it.
-- Names are single words, and are compared exactly, so `bc-102` isn't `BC-102`.
+- Names are single words, and are compared exactly, so `m1` isn't `M1`.
 - A run traces one lot. An option that's given twice is refused.
 - Bag numbers are numbers, so `007` is bag 7. The report gives times in UTC.

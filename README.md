@@ -24,8 +24,8 @@ Batch B1: clear, unless mingling reaches 595.001 kg
 lot is now. With no file, or `-`, the log is read from standard input.
 
 The exit code is 0 for a report, whatever it finds. It's 1 if a line of the log is malformed or
-can't be true, or the lot was never delivered, 2 for a wrong option or a file that can't be read,
-and 3 if the report couldn't be written.
+can't be true, or the lot was never delivered or is also spelled another way, 2 for a wrong option
+or a file that can't be read, and 3 if the report couldn't be written.
 
 ## Reading the report
 - **Likely ingredients** assume that layers leave a silo in the order they came, and that a mixer
@@ -89,14 +89,16 @@ Proved about the verdicts:
   possibly affected. Each bag that's been filled is in exactly one of the three lists.
 
 Proved about refusals:
-- A line that has been read is refused if it can't be true, as NOTES.md lists, and is otherwise
-  accepted. No report is written after a line is refused, or for a lot that was never delivered.
+- A line that has been read is refused if it can't be true, as NOTES.md lists, or if it's a fill that's
+  found to be the bad lot in another spelling. It's otherwise accepted.
+- No report is written after a line is refused, or for a lot that was never delivered.
 
 Only tested, mostly on generated logs, against a model that follows every gram through every second:
 - That those six links add up to the rule that a bag which could hold the lot is never called clear.
   No one claim follows a mingled gram the whole way.
 - That no more bags are suspected than need be.
 - The order in which heaps from belts land, and the total that lands in each place between two lines.
+- Which names count as another spelling of the bad lot's.
 - Reading the log and the options, the line number and wording of a refusal, and the exit codes.
 - The printed report, including the weight in "unless mingling reaches".
 

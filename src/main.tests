@@ -103,7 +103,9 @@ test "there's no report for a log that can't be true, or for an unknown lot" wit
     expect run_command("--lot BC-102 --mingling 0g", input: overdrawn)
       == refused(1, "line 41: clay holds only 1395 kg")
     expect run_command("log --lot bc-102 --mingling 0g")
-      == refused(1, "the log has no delivery of lot bc-102")
+      == refused(1, "line 8: lot BC-102 could be another spelling of bc-102")
+    expect run_command("log --lot BC-999 --mingling 0g")
+      == refused(1, "the log has no delivery of lot BC-999")
     expect run_command("--lot K --mingling 0g") == refused(1, "the log has no delivery of lot K")
   })
 }

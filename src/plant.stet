@@ -8,6 +8,7 @@ import ./entry { Amount, BagRange, Entry, Event, Name, Portion, refusal }
 import ./finding { Finding }
 import ./floor { Floor }
 import ./layer { Layer }
+import ./spelling { is_mistakable, spelled_out }
 import ./weight { Grams }
 
 pub data Batch {
@@ -179,6 +180,10 @@ fn Plant.weigh(edit self, grams: Grams) {
 }
 
 fn Plant.fill(edit self, silo: Str, lot: Str, grams: Amount) {
+  if is_mistakable(lot, @bad_lot) {
+    fail refusal("lot {spelled_out(lot)} could be another spelling of {spelled_out(@bad_lot)}")
+  }
+
   @weigh(grams)
   @floor.fill(silo, Layer {
     lot,

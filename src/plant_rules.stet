@@ -4,7 +4,8 @@ part of plant
 // Says whether this event can be true of the plant as it is now.
 spec fn Plant.can_record(self, event: Event) -> Bool {
   match event {
-    :fill(silo, _, grams) => @can_weigh(grams) and @floor.can_fill(silo)
+    :fill(silo, lot, grams) =>
+      @can_weigh(grams) and @floor.can_fill(silo) and not is_mistakable(lot, @bad_lot)
     :draw(silo, destination, grams) =>
       @can_weigh(grams) and @floor.can_draw(silo, destination, grams)
     :start(belt) => @floor.can_switch(belt, true)
