@@ -6,6 +6,10 @@ test "a weight is read in tonnes, kilograms or grams" {
   expect parse("0kg") == 0
 }
 
+test "zeros after the last whole gram change nothing" {
+  expect parse(each("500.0g", "0.5000kg", "0.00050000t")) == 500
+}
+
 test "anything else is refused" {
   expect parse(each("", "25", "kg", "-1kg", "+1kg", "1.kg", ".5kg", "1.-5kg", "1,5kg", "5lb"))
     is none
