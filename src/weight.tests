@@ -23,3 +23,17 @@ test "kilograms are written without needless zeros" {
 test "what's written reads back the same" (grams: Grams) {
   expect parse("{kilograms(grams)}kg") == grams
 }
+
+type Zeros = Int where 0 <= it <= 30
+
+test "a weight is read in any unit, to any number of places, just if it's whole grams" (
+  grams: Grams,
+  zeros: Zeros,
+) {
+  for (unit, size, places) in [("g", 1, 0), ("kg", 1000, 3), ("t", 1_000_000, 6)] {
+    fraction = (grams % size).zero_pad(places).last_bytes(places) + "0".repeat(zeros)
+    number = "{grams / size}.{fraction}"
+    expect parse("{number.trim_suffix(".")}{unit}") == grams
+    expect parse("{number}1{unit}") is none
+  }
+}
