@@ -19,7 +19,7 @@ pub fn parse(text: Str) -> Grams? {
   (whole, after_point) = text.trim_suffix(unit.name).cut('.')
   if whole.is_empty() or after_point == "" { return none }
 
-  fraction = after_point else ""
+  fraction = (after_point else "").trim_end_chars("0")
   if fraction.size > unit.decimal_places { return none }
   digits = "{whole}{fraction.pad_end(unit.decimal_places, '0')}"
   Grams.of(try digits.parse_digits(10))
