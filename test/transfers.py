@@ -1,0 +1,36 @@
+#!/usr/bin/env python3
+"""Times the built program, $PROGRAM, on logs that move the same clay from silo to silo many times.
+
+Each draw cuts a layer in two, so the silos end up with thousands of thin layers, all of them suspect.
+A log should take under a second. The limit leaves room for a slow machine.
+"""
+import os
+import random
+import subprocess
+
+TIME_LIMIT = 30
+
+
+def check(routes, draws, seed):
+    """Makes so many draws of about 500 kg along these routes, and empties no silo."""
+    rng = random.Random(seed)
+    held = {silo: 21_000_000 for route in routes for silo in route}
+    events = [f"fill {silo} with 7t of {lot}" for silo in held for lot in ["a", "K", "b"]]
+    for _ in range(draws):
+        source, destination = rng.choice([route for route in routes if held[route[0]] > 1_000_000])
+        grams = rng.randint(490_000, 510_000)
+        held[source] -= grams
+        held[destination] += grams
+        events.append(f"draw {grams}g from {source} to {destination}")
+
+    lines = [f"silo {silo}" for silo in held] + [f"2027-01-04T08:00:00Z {e}" for e in events]
+    report = subprocess.run(
+        [os.environ["PROGRAM"], "--lot", "K", "--mingling", "100kg"],
+        input="\n".join(lines), capture_output=True, text=True, check=True, timeout=TIME_LIMIT,
+    ).stdout
+    total = 21_000 * len(held)
+    assert report.splitlines()[-1].split() == f"All lots {total} {total} 0 0 0".split(), report
+
+
+# A silo that's blended by running its clay back to the top.
+check([("S", "S")], 8000, 0)
