@@ -34,3 +34,11 @@ def check(routes, draws, seed):
 
 # A silo that's blended by running its clay back to the top.
 check([("S", "S")], 8000, 0)
+
+# Any plant of two to four silos, in a ring with some shortcuts.
+for seed in range(6):
+    rng = random.Random(seed)
+    silos = [f"S{number}" for number in range(2 + seed % 3)]
+    ring = list(zip(silos, silos[1:] + silos[:1]))
+    shortcuts = [(rng.choice(silos), rng.choice(silos)) for _ in range(rng.randrange(4))]
+    check(ring + shortcuts, 5000 * len(silos), seed)
