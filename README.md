@@ -102,6 +102,7 @@ Only tested, mostly on generated logs, against a model that follows every gram t
 - Reading the log and the options, the line number and wording of a refusal, and the exit codes.
 - The printed report, including the weight in "unless mingling reaches".
 
-A log of 100,000 batches takes under a second. If every batch's clay goes through a second silo that's
-never emptied, the time grows with the square of the log: under a second for 10,000 batches, and about
-20 seconds for 100,000.
+A log of 100,000 batches takes under a second, even if all of its clay goes through a second silo.
+Clay that's circulated costs more, since each draw cuts a layer and the layers never leave. Its time
+and memory grow with about the square of the draws: 8,000 draws of 500 kg from a 21 t silo back into
+itself take a third of a second and 100 MB.

@@ -1,35 +1,19 @@
 // A silo is filled at the top and drawn from the bottom, so its layers leave in the order they
 // came.
 import ./blend { Lot }
-import ./exposure { Exposure }
 import ./layer { Layer, grams_in, total_grams }
+import ./sources { Source, Sources, Span }
 import ./weight { Grams }
-
-// The grams that pass through a silo are numbered in the order they came in. A Span is those from
-// `start` up to, but not including, `end`.
-data Span { start: Grams, end: Grams } where start < end
-
-// How far the nearest gram of one span would have to move to be in the other.
-fn Span.distance_to(self, other: Span) -> Grams {
-  claim every here in @start..@end {
-    every there in other.start..other.end { result <= (here - there).abs() }
-  }
-
-  max(0, max(@start - (other.end - 1), other.start - (@end - 1)))
-}
-
-// An exposed layer. It's remembered after it's drawn, since some of it may have lagged behind.
-data Source { span: Span, exposure: Exposure }
 
 pub type Silo {
   pub readonly layers: List<Layer> = [],  // The bottom one is first.
   filled: Grams = 0,
   drawn: Grams = 0,
-  sources: List<Source> = [],
+  sources: Sources = Sources(),
 }
   claim @filled - @drawn == total_grams(@layers)
-  claim are_remembered(@layers, @drawn, @sources)
-  claim if @layers.is_empty() { @sources.is_empty() }
+  claim are_remembered(@layers, @drawn, @sources.all())
+  claim if @layers.is_empty() { @sources.all().is_empty() }
 
 pub fn Silo.new() -> Silo { Silo {} }
 
@@ -39,8 +23,8 @@ pub fn Silo.fill(edit self, layer: Layer) {
   claim @has_received([layer], old self)
 
   span = Span { start: @filled, end: @filled + layer.grams }
-  if layer.exposure is not :unexposed { @sources.push(Source { span, exposure: layer.exposure }) }
-  proof one_more_is_remembered(@layers, layer, @drawn, old @sources, @sources)
+  if layer.exposure is not :unexposed { @sources.add(Source { span, exposure: layer.exposure }) }
+  proof one_more_is_remembered(@layers, layer, @drawn, (old @sources).all(), @sources.all())
   @layers.push(layer)
   @filled = span.end
 }
@@ -63,51 +47,34 @@ pub fn Silo.draw(edit self, wanted: Grams) -> List<Layer> {
     grams_in(@layers, lot) + grams_in(result, lot) == grams_in(old @layers, lot)
   }
 
-  var pieces = List<Layer>()
+  // The layers that are used up are removed together, since each removal moves all the rest.
+  var pieces = List<Layer>(), used_up = 0
   end = @drawn + wanted
   while @drawn < end {
     invariant @drawn == old @drawn + total_grams(pieces)
-    invariant is_cut_from(old @layers, pieces, @layers)
+    invariant 0 <= used_up <= @layers.size and is_cut_from(old @layers, pieces, @layers[used_up..])
     invariant @drawn == end
       or pieces.is_empty()
       or pieces[pieces.size - 1].grams == (old @layers)[pieces.size - 1].grams
 
     // Each piece gets the exposure of the place that it had in the silo.
     invariant every at, piece in pieces {
-      has_exposure_at(piece, old @drawn + total_grams(pieces[..at]), @sources)
+      has_exposure_at(piece, old @drawn + total_grams(pieces[..at]), @sources.all())
     }
 
-    bottom = @layers.remove(0)
+    bottom = @layers[used_up]
     grams = min(bottom.grams, end - @drawn)
-    if grams < bottom.grams {
-      @layers.insert(0, Layer { ..bottom, grams: bottom.grams - grams })
-    }
-
     span = Span { start: @drawn, end: @drawn + grams }
-    pieces.push(Layer { lot: bottom.lot, grams, exposure: exposure_at(span, @sources) })
+    pieces.push(Layer { lot: bottom.lot, grams, exposure: @sources.exposure_at(span) })
     @drawn = span.end
+    if grams < bottom.grams { @layers[used_up].grams -= grams } else { used_up += 1 }
   }
+
+  @layers.remove_range(0, used_up)
 
   // Nothing can lag behind in an empty silo.
-  if @layers.is_empty() { @sources.clear() }
+  if @layers.is_empty() { @sources = Sources() }
   pieces
-}
-
-// The exposure of what's drawn in place of `span`. An exposed layer is its own source, at no
-// distance.
-fn exposure_at(span: Span, sources: [Source]) -> Exposure {
-  claim every allowance: Grams {
-    result.is_suspect(allowance) == sources.any(source => {
-      source.exposure.is_suspect(allowance) and span.distance_to(source.span) <= allowance
-    })
-  }
-
-  var exposure = Exposure.unexposed
-  for source in sources {
-    exposure = exposure.combined(source.exposure.across(span.distance_to(source.span)))
-  }
-
-  exposure
 }
 
 // These layers have been put on top, in order. Each of their grams is remembered if it's suspect,
@@ -115,7 +82,7 @@ fn exposure_at(span: Span, sources: [Source]) -> Exposure {
 pub spec fn Silo.has_received(self, layers: [Layer], before: Silo) -> Bool {
   @layers == before.layers + layers
     and @drawn == before.drawn
-    and before.sources.is_prefix_of(@sources)
+    and before.sources.all().is_prefix_of(@sources.all())
 }
 
 pub spec fn Silo.keeps_all_of(self, before: Silo) -> Bool {
@@ -127,9 +94,9 @@ pub spec fn Silo.keeps_all_of(self, before: Silo) -> Bool {
 pub spec fn Silo.has_given(self, pieces: [Layer], before: Silo) -> Bool {
   is_cut_from(before.layers, pieces, @layers)
     and @filled == before.filled
-    and (@layers.is_empty() or @sources == before.sources)
+    and (@layers.is_empty() or @sources.all() == before.sources.all())
     and every at, piece in pieces {
-      has_exposure_at(piece, before.drawn + total_grams(pieces[..at]), before.sources)
+      has_exposure_at(piece, before.drawn + total_grams(pieces[..at]), before.sources.all())
     }
 }
 
@@ -137,11 +104,8 @@ pub spec fn Silo.has_given(self, pieces: [Layer], before: Silo) -> Bool {
 // that's already been drawn, comes within the allowance of it.
 spec fn has_exposure_at(piece: Layer, start: Int, sources: [Source]) -> Bool {
   every allowance: Grams {
-    piece.exposure.is_suspect(allowance) == any source in sources {
-      source.exposure.is_suspect(allowance)
-        and source.span.start < start + piece.grams + allowance
-        and source.span.end > start - allowance
-    }
+    piece.exposure.is_suspect(allowance)
+      == any source in sources { source.reaches(start, start + piece.grams, allowance) }
   }
 }
 
