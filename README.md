@@ -91,7 +91,7 @@ Proved about the verdicts:
 Proved about refusals:
 - A line that has been read is refused if it can't be true, as NOTES.md lists, or if it's a fill that's
   found to be the bad lot in another spelling. It's otherwise accepted.
-- No report is written after a line is refused, or for a lot that was never delivered.
+- Each line that has been read is replayed. No report is written after a line is refused, or for a lot that was never delivered.
 
 Only tested, mostly on generated logs, against a model that follows every gram through every second:
 - That those six links add up to the rule that a bag which could hold the lot is never called clear.

@@ -24,6 +24,9 @@ type CannotTrace { message: Text }
 fn replay(take log: io.Reader, bad_lot: Str) -> Plant {
   // No line is passed over because it's malformed or can't be true.
   claim if succeeds { entry.parse never failed and Plant.apply never failed }
+
+  // Each entry that's read is applied.
+  claim after entry.parse(_) returned some(parsed) { Plant.apply(entry: parsed) called }
   claim if succeeds {
     result.bad_lot == bad_lot and result.delivered.grams_of(bad_lot) > 0
   }
