@@ -25,7 +25,8 @@ lot is now. With no file, or `-`, the log is read from standard input.
 
 The exit code is 0 for a report, whatever it finds. It's 1 if a line of the log is malformed or
 can't be true, or the lot was never delivered or is also spelled another way, 2 for a wrong option
-or a file that can't be read, and 3 if the report couldn't be written.
+or a file that can't be read, and 3 if the report couldn't be written. A pipe that's closed early,
+as by `| head`, ends it quietly with 141.
 
 ## Reading the report
 - **Likely ingredients** assume that layers leave a silo in the order they came, and that a mixer
@@ -35,6 +36,8 @@ or a file that can't be read, and 3 if the report couldn't be written.
 - A bag is **affected** if its batch's likely ingredients include the lot. It's **possibly affected**
   if the lot could have reached it by mingling, or as a trace in a mixer that wasn't cleaned.
   Otherwise it's **clear**. A bag that's filled from several batches gets the worst of their verdicts.
+- When clay is drawn from one silo into another, each of its layers is suspect as a whole if any part
+  of it is. So some bags may be possibly affected that the stated mingling couldn't really reach.
 
 ## The log
 Each line declares a piece of equipment or records an event, and a word that starts with `#` begins
@@ -91,12 +94,13 @@ Proved about the verdicts:
 Proved about refusals:
 - A line that has been read is refused if it can't be true, as NOTES.md lists, or if it's a fill that's
   found to be the bad lot in another spelling. It's otherwise accepted.
-- Each line that has been read is replayed. No report is written after a line is refused, or for a lot that was never delivered.
+- Each line that has been read is replayed. No report is written after a line is refused, or for a
+  lot that was never delivered.
 
 Only tested, mostly on generated logs, against a model that follows every gram through every second:
 - That those six links add up to the rule that a bag which could hold the lot is never called clear.
   No one claim follows a mingled gram the whole way.
-- That no more bags are suspected than need be.
+- That no more bags are suspected than need be, so long as no clay goes from silo to silo.
 - The order in which heaps from belts land, and the total that lands in each place between two lines.
 - Which names count as another spelling of the bad lot's.
 - Reading the log and the options, the line number and wording of a refusal, and the exit codes.

@@ -153,7 +153,7 @@ test "a comment can't swallow the next line" with scenarios {
   })
 }
 
-// The second fill of BC-102 reaches B1, so its bags would be affected if it were spelled the same.
+// This makes the feldspar a second fill of BC-102, which would put the lot in every bag.
 test "a fill of the bad lot in another spelling doesn't clear its bags" with scenarios {
   with_tool(() => {
     (spelling, shown) = each(
