@@ -39,6 +39,13 @@ as by `| head`, ends it quietly with 141.
 - When clay is drawn from one silo into another, each of its layers is suspect as a whole if any part
   of it is. So some bags may be possibly affected that the stated mingling couldn't really reach.
 
+A verdict is only as good as the log. Each of these can leave a bad bag clear:
+- **Times are taken as exact.** A heap that lands a second after a `batch` line isn't in that batch,
+  at any allowance.
+- **A slip in a name makes another lot,** such as `BC102` for `BC-102`. The report's last table has
+  every lot's name, so look there for one that shouldn't exist.
+- **A log that's cut between two lines looks whole.** Check that it ends where it should.
+
 ## The log
 Each line declares a piece of equipment or records an event, and a word that starts with `#` begins
 a comment. Declare equipment before any line that names it, and give events in order of time.
