@@ -9,6 +9,10 @@ const lots: List<Text> = ["bad", "x", "y"]
 // safe side, since it's the same for all the grams of a `layer`.
 data Gram { lot: Text, may_be_bad: Bool, suspect_from: Int? = none, layer: Int = 0 }
 
+fn Gram.is_suspect(self, allowance: Int) -> Bool {
+  @may_be_bad or @suspect_from is some(least) and least <= allowance
+}
+
 // It has all the grams that came in since it was last empty, and `next` is the first still inside.
 data ModelSilo { grams: List<Gram> = [], next: Int = 0 }
 
@@ -23,6 +27,7 @@ data ModelMixer {
   grams: Tally = Map(),
   may_be_bad: Bool = false,
   suspect_from: Int? = none,
+  given: List<Gram> = [],  // Since its previous batch.
 }
 
 pub data ModelBatch {
@@ -32,6 +37,7 @@ pub data ModelBatch {
   unbagged: Tally = Map(),
   may_be_bad: Bool,
   suspect_from: Int?,
+  was_given_suspect: Bool,  // Whether its mixer was, since the previous batch.
 }
 
 pub type Purpose = batch_from(Text) | bags | scrap
@@ -106,11 +112,13 @@ pub fn Model.make_batch(edit self, mixer: Str) -> Scoop? {
   if grams <= 0 { return none }
   batch = "B{@batches.size}"
   @log("batch {batch} from {mixer}")
+  given = replace(edit @mixers[mixer].given, [])
   @batches[batch] = ModelBatch {
     mixer,
     made_at: @now(),
     may_be_bad: @mixers[mixer].may_be_bad,
     suspect_from: @mixers[mixer].suspect_from,
+    was_given_suspect: given.any(gram => gram.is_suspect(@allowance)),
   }
 
   Scoop { batch, purpose: :batch_from(mixer), grams }
@@ -226,6 +234,7 @@ fn Model.land(edit self, grams: [Gram], place: Str) {
     if edit @belts.get(place) is some(belt) { belt.cells[belt.cells.size - 1].push(gram) }
     if edit @mixers.get(place) is some(mixer) {
       mixer.grams.increment(gram.lot)
+      mixer.given.push(gram)
       if gram.may_be_bad { mixer.may_be_bad = true }
       mixer.suspect_from = [mixer.suspect_from, gram.suspect_from].filter_map(least => least).min()
     }
@@ -303,7 +312,7 @@ fn Model.clean(edit self, name: Str) {
 
   if edit @mixers.get(name) is some(mixer) {
     for lot, grams in mixer.grams { removed.grow_by(grams, Gram { lot, may_be_bad: false }) }
-    mixer = ModelMixer { residue: mixer.residue }
+    mixer = ModelMixer { residue: mixer.residue, given: mixer.given }
   }
 
   @land(removed, "waste")

@@ -57,7 +57,9 @@ fn batch_lines(name: Str, batch: ModelBatch, allowance: Int) -> List<Text> {
   var heading = "Batch {name}: {verdict}"
   if verdict != "affected" and batch.suspect_from is some(least) {
     heading.add(
-      if least == 0 {
+      if least == 0 and batch.was_given_suspect {
+        ", even with no mingling"
+      } else if least == 0 {
         ", by a trace of mixer residue"
       } else {
         ", {if verdict == "clear" { "unless" } else { "if" }} mingling reaches {kg(least)} kg"
