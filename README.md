@@ -36,6 +36,9 @@ as by `| head`, ends it quietly with 141.
 - A bag is **affected** if its batch's likely ingredients include the lot. It's **possibly affected**
   if the lot could have reached it by mingling, or as a trace in a mixer that wasn't cleaned.
   Otherwise it's **clear**. A bag that's filled from several batches gets the worst of their verdicts.
+- A batch that's possibly affected, and needs no mingling to be so, says why. It's **"by a trace of
+  mixer residue"** only if its mixer has been given nothing suspect, at the stated allowance, since
+  its previous batch. Otherwise it's **"even with no mingling"**.
 - When clay is drawn from one silo into another, each of its layers is suspect as a whole if any part
   of it is. So some bags may be possibly affected that the stated mingling couldn't really reach.
 
@@ -97,6 +100,8 @@ Proved about the verdicts:
   6. A bag gets the worst verdict of all its batches, and no later line changes it.
 - More mingling leaves the list of affected bags the same, and takes no bag off the list of those
   possibly affected. Each bag that's been filled is in exactly one of the three lists.
+- A batch isn't put down to a trace of residue if its mixer has been given anything suspect since
+  its last batch or cleaning.
 
 Proved about refusals:
 - A line that has been read is refused if it can't be true, as NOTES.md lists, or if it's a fill that's

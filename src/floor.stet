@@ -118,11 +118,11 @@ pub fn Floor.set_running(edit self, name: Str, is_running: Bool) {
   belt.set_running(is_running)
 }
 
-// Returns a batch's ingredients and its exposure.
-pub fn Floor.discharge(edit self, name: Str) -> (Blend, Exposure) {
+// Returns a batch's ingredients, its exposure and its fresh exposure.
+pub fn Floor.discharge(edit self, name: Str) -> (Blend, Exposure, Exposure) {
   claim succeeds == (old self).can_discharge(name)
   claim if succeeds {
-    @has_discharged(name, result.0, result.1, old self)
+    @has_discharged(name, result.0, result.1, result.2, old self)
   } else {
     identical(self, old self)
   }
@@ -138,7 +138,8 @@ pub fn Floor.discharge(edit self, name: Str) -> (Blend, Exposure) {
     fail refusal("{name} holds {held} kg, which is no more than the residue that it keeps")
   }
 
-  (mixer.discharge(), mixer.exposure)
+  fresh_exposure = mixer.fresh_exposure
+  (mixer.discharge(), mixer.exposure, fresh_exposure)
 }
 
 // Sends all that's in a silo or a mixer, or on a belt, to waste.

@@ -163,7 +163,9 @@ spec fn Unit.is_empty(self) -> Bool {
   match self {
     :silo(silo) => silo.layers.is_empty()
     :belt(belt, _) => belt.parcels.is_empty()
-    :mixer(mixer) => mixer.contents.grams == 0 and mixer.exposure is :unexposed
+    :mixer(mixer) => mixer.contents.grams == 0
+      and mixer.exposure is :unexposed
+      and mixer.fresh_exposure is :unexposed
   }
 }
 
@@ -206,12 +208,13 @@ pub spec fn Floor.has_switched(self, name: Str, is_running: Bool, before: Floor)
     and to == end
 }
 
-// The batch has the mixer's exposure, and all of its contents but for the residue.
+// The batch has the mixer's exposures, and all of its contents but for the residue.
 pub spec fn Floor.has_discharged(
   self,
   name: Str,
   batch: Blend,
   exposure: Exposure,
+  fresh_exposure: Exposure,
   before: Floor,
 ) -> Bool {
   @differs_only_in(name, before)
@@ -220,6 +223,8 @@ pub spec fn Floor.has_discharged(
     and @unit(name) is some(:mixer(mixer))
     and exposure == earlier.exposure
     and mixer.exposure == earlier.exposure
+    and fresh_exposure == earlier.fresh_exposure
+    and mixer.fresh_exposure is :unexposed
     and mixer.residue == earlier.residue
     and mixer.contents.grams == earlier.residue
     and batch.is_share_of(earlier.contents)
@@ -290,6 +295,7 @@ spec fn Floor.has_carried(self, at: Int, parcel: Parcel, elapsed: Duration) -> B
       elapsed - parcel.time_left,
     )
     :mixer(mixer) => mixer.exposure.covers(parcel.layer.exposure)
+      and mixer.fresh_exposure.covers(parcel.layer.exposure)
       and mixer.contents.grams_of(parcel.layer.lot) >= parcel.layer.grams
   }
 }
@@ -301,6 +307,7 @@ spec fn Unit.keeps_all_of(self, before: Unit) -> Bool {
     :belt(earlier, _) => self is :belt(belt, _) and earlier.parcels.is_prefix_of(belt.parcels)
     :mixer(earlier) => self is :mixer(mixer)
       and mixer.exposure.covers(earlier.exposure)
+      and mixer.fresh_exposure.covers(earlier.fresh_exposure)
       and mixer.contents.grams >= earlier.contents.grams
       and every lot: Lot {
         mixer.contents.grams_of(lot) >= earlier.contents.grams_of(lot)

@@ -9,6 +9,8 @@ pub type Mixer {
   pub readonly contents: Blend = Blend(),
   // This outlasts the bad lot's last whole gram, since a trace stays until the mixer is cleaned.
   pub readonly exposure: Exposure = :unexposed,
+  // The exposure of just what it's been given since its last batch or cleaning.
+  pub readonly fresh_exposure: Exposure = :unexposed,
 }
 
 // These layers have been added, and all that was in the mixer is still there.
@@ -18,11 +20,16 @@ pub spec fn Mixer.has_received(self, layers: [Layer], before: Mixer) -> Bool {
     and (every lot: Lot {
       @contents.grams_of(lot) == before.contents.grams_of(lot) + grams_in(layers, lot)
     })
-    and every allowance: Grams {
-      @exposure.is_suspect(allowance)
-        == (before.exposure.is_suspect(allowance)
-          or any layer in layers { layer.exposure.is_suspect(allowance) })
-    }
+    and has_gained(@exposure, layers, before.exposure)
+    and has_gained(@fresh_exposure, layers, before.fresh_exposure)
+}
+
+spec fn has_gained(exposure: Exposure, layers: [Layer], before: Exposure) -> Bool {
+  every allowance: Grams {
+    exposure.is_suspect(allowance)
+      == (before.is_suspect(allowance)
+        or any layer in layers { layer.exposure.is_suspect(allowance) })
+  }
 }
 
 pub fn Mixer.new(residue: Grams) -> Mixer { Mixer { residue } }
@@ -33,6 +40,7 @@ pub fn Mixer.charge(edit self, layer: Layer) {
 
   @contents.add(layer.lot, layer.grams)
   @exposure = @exposure.combined(layer.exposure)
+  @fresh_exposure = @fresh_exposure.combined(layer.exposure)
 }
 
 pub fn Mixer.has_batch(self) -> Bool { @contents.grams > @residue }
@@ -47,6 +55,7 @@ pub fn Mixer.discharge(edit self) -> Blend {
     @contents.grams_of(lot) + result.grams_of(lot) == (old @contents).grams_of(lot)
   }
 
+  @fresh_exposure = :unexposed
   @contents.scoop(@contents.grams - @residue)
 }
 
@@ -56,5 +65,6 @@ pub fn Mixer.clean(edit self) -> Blend {
   claim identical(result, old @contents)
 
   @exposure = :unexposed
+  @fresh_exposure = :unexposed
   replace(edit @contents, Blend())
 }

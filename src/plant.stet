@@ -5,6 +5,7 @@ import time
 import ./bags { Bags }
 import ./blend { Blend, Lot }
 import ./entry { Amount, BagRange, Entry, Event, Name, Portion, refusal }
+import ./exposure { Exposure }
 import ./finding { Finding }
 import ./floor { Floor }
 import ./layer { Layer }
@@ -17,6 +18,7 @@ pub data Batch {
   ingredients: Blend,
   unbagged: Blend,
   finding: Finding,
+  fresh_exposure: Exposure,  // That of what its mixer was given for it, without the residue.
 }
 
 pub type Plant {
@@ -202,9 +204,16 @@ fn Plant.make_batch(edit self, name: Str, mixer: Str, made_at: Moment) {
   }
 
   if @batches.has(name) { fail refusal("batch {name} was already made") }
-  (ingredients, exposure) = @floor.discharge(mixer)
+  (ingredients, exposure, fresh_exposure) = @floor.discharge(mixer)
   finding = Finding { is_likely: ingredients.grams_of(@bad_lot) > 0, exposure }
-  @batches[name] = Batch { mixer, made_at, ingredients, unbagged: ingredients, finding }
+  @batches[name] = Batch {
+    mixer,
+    made_at,
+    ingredients,
+    unbagged: ingredients,
+    finding,
+    fresh_exposure,
+  }
 }
 
 // A batch is mixed evenly, so each of its bags shares its finding.

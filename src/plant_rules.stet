@@ -64,7 +64,9 @@ spec fn Plant.has_changed_floor(self, event: Event, before: Floor) -> Bool {
     :start(belt) => @floor.has_switched(belt, true, before)
     :stop(belt) => @floor.has_switched(belt, false, before)
     :batch(name, mixer) => @batches.get(name) is some(batch)
-      and @floor.has_discharged(mixer, batch.ingredients, batch.finding.exposure, before)
+      and @floor.has_discharged(
+        mixer, batch.ingredients, batch.finding.exposure, batch.fresh_exposure, before,
+      )
     :clean(equipment) => @floor.has_cleaned(equipment, before)
     :bag(_, _) | :scrap(_, _) => identical(@floor, before)
   }

@@ -3,7 +3,7 @@ import time
 import unicode
 import ./blend { Blend, Lot }
 import ./entry { BagRange }
-import ./finding { Finding, Verdict }
+import ./finding { Verdict }
 import ./plant { Batch, Plant }
 import ./weight { Grams, kilograms }
 
@@ -43,14 +43,21 @@ fn batch_text(name: Str, batch: Batch, allowance: Grams) -> Text {
     rows.push(["  {lot}", "{kilograms(grams)} kg", percentage(grams, whole)])
   }
 
-  "Batch {name}: {verdict_text(batch.finding, allowance)}\n"
+  "Batch {name}: {verdict_text(batch, allowance)}\n"
     + "  {kilograms(whole)} kg from {batch.mixer} at {time.Timestamp.of(batch.made_at)}\n"
     + unicode.format_table(rows, [:left, :right, :right])
 }
 
 // Nobody knows the mingling exactly, so this says how much the verdict depends on it.
-fn verdict_text(finding: Finding, allowance: Grams) -> Text {
-  match (finding.verdict(allowance), finding.exposure) {
+fn verdict_text(batch: Batch, allowance: Grams) -> Text {
+  // A plant may release bags on these words.
+  claim if batch.fresh_exposure.is_suspect(allowance) {
+    result != "possibly affected, by a trace of mixer residue"
+  }
+
+  match (batch.finding.verdict(allowance), batch.finding.exposure) {
+    (:possibly_affected, :from_mingling(0)) if batch.fresh_exposure.is_suspect(allowance) =>
+      "possibly affected, even with no mingling"
     (:possibly_affected, :from_mingling(0)) => "possibly affected, by a trace of mixer residue"
     (:possibly_affected, :from_mingling(least)) =>
       "possibly affected, if mingling reaches {kilograms(least)} kg"
