@@ -3,6 +3,7 @@
 import random
 
 const lots: List<Text> = ["bad", "x", "y"]
+const belts: List<Text> = ["C1", "C2", "C3", "C4"]
 
 // `may_be_bad` is whether the gram in this place could really be one of the bad lot's.
 // `suspect_from` is the least mingling at which the report should suspect it. That can err on the
@@ -81,7 +82,13 @@ pub fn Model.new(seed: u32, allowance: Int, has_transfers: Bool) -> Model {
 
   end = if has_transfers { "S2" } else { "M2" }
   other_end = if model.rng.below(4) == 0 { "waste" } else { end }
-  for (name, seconds, destination) in [("C1", 4, end), ("C2", 2, "C1"), ("C3", 5, other_end)] {
+  routes = [
+    ("C1", 4, end),
+    ("C2", 2, "C1"),
+    ("C3", 5, other_end),
+    ("C4", 2, model.pick(["C1", end])),
+  ]
+  for (name, seconds, destination) in routes {
     model.belts[name] = ModelBelt { destination, cells: List.filled(seconds, List<Gram>()) }
     model.lines.push("belt {name} takes {seconds}s to {destination}")
   }
@@ -92,12 +99,13 @@ pub fn Model.new(seed: u32, allowance: Int, has_transfers: Bool) -> Model {
 // Lets a few seconds pass, and then does something that the plant could do.
 pub fn Model.step(edit self) {
   for _ in 0..@rng.below(4) { @tick() }
-  match @rng.below(20) {
+  match @rng.below(22) {
     0..=3 => @fill()
-    4..=14 => @draw()
-    15..=17 => @switch_belt()
+    4..=14 => @draw(@pick(belts + ["M1", "M1", "waste", if @has_transfers { "S2" } else { "M2" }]))
+    15..=17 => @switch_belt(@pick(belts))
     18 => @clean(@pick(["M1", "M2"]))
-    else => @clean(@pick(["S1", "S2", "C1", "C2", "C3"]))
+    19 => @clean(@pick(belts + ["S1", "S2"]))
+    else => @load_belts_to_meet()
   }
 }
 
@@ -225,7 +233,18 @@ fn Model.tick(edit self) {
     belt.cells.push([])
   }
 
-  for (grams, destination) in fallen { @land(grams, destination) }
+  for (grams, destination) in fallen {
+    heaps = fallen.filter(((heap, place)) => place == destination and not heap.is_empty())
+    if heaps.size < 2 {
+      @land(grams, destination)
+    } else {
+      // The log can't say how they lie, so any of their grams could be in any of their places.
+      together = heaps.flat_map(((heap, _)) => heap)
+      may_be_bad = together.any(gram => gram.may_be_bad)
+      suspect_from = together.filter_map(gram => gram.suspect_from).min()
+      @land(grams.map(gram => Gram { ..gram, may_be_bad, suspect_from }), destination)
+    }
+  }
 }
 
 fn Model.land(edit self, grams: [Gram], place: Str) {
@@ -265,9 +284,8 @@ fn Model.land_as_layer(edit self, grams: [Gram], place: Str) {
   @land(grams.map(gram => Gram { ..gram, suspect_from, layer }), place)
 }
 
-fn Model.draw(edit self) {
+fn Model.draw(edit self, place: Str) {
   silo = @pick(["S1", "S2"])
-  place = @pick(["C1", "C2", "C3", "M1", "M1", "waste", if @has_transfers { "S2" } else { "M2" }])
   count = min(1 + @rng.below(8), @silos[silo].grams.size - @silos[silo].next)
   if count == 0 { return }
   @log("draw {count}g from {silo} to {place}")
@@ -296,8 +314,20 @@ fn ModelSilo.take_out(edit self, count: Int, allowance: Int) -> List<Gram> {
   drawn
 }
 
-fn Model.switch_belt(edit self) {
-  name = @pick(["C1", "C2", "C3"])
+// Loads some of the belts so that they'll drop at the same instant, which is rare by chance.
+fn Model.load_belts_to_meet(edit self) {
+  for seconds_left in reverse 2..=5 {
+    for name in belts {
+      if @belts[name].cells.size != seconds_left or @rng.below(4) == 0 { continue }
+      if not @belts[name].is_running { @switch_belt(name) }
+      @draw(name)
+    }
+
+    if seconds_left > 2 { @tick() }
+  }
+}
+
+fn Model.switch_belt(edit self, name: Str) {
   @belts[name].is_running = not @belts[name].is_running
   @log("{if @belts[name].is_running { "start" } else { "stop" }} {name}")
 }
@@ -344,7 +374,7 @@ pub data WrongLine { line: Text, reason: Text }
 pub fn Model.wrong_line(edit self, mistake: Mistake) -> WrongLine? {
   for _ in 0..@rng.below(6) { @tick() }
   silo = @pick(["S1", "S2"])
-  belt = @pick(["C1", "C2", "C3"])
+  belt = @pick(belts)
   mixer = @pick(["M1", "M2"])
   match mistake {
     :name_taken => {

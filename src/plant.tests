@@ -2,16 +2,20 @@ import unicode
 import ./entry { Refusal }
 import ./finding { Verdict }
 
-// Silo S feeds mixer M, directly or by belt C. Each event begins with its minute.
-fn replay(events: [Str], bad_lot: Str = "bad") -> Plant {
+fn replay_lines(lines: [Str], bad_lot: Str) -> Plant {
   var plant = Plant(bad_lot)
-  var lines: List<Text> = ["silo S", "mixer M keeps 10g", "belt C takes 2m to M"]
-  for event in events { lines.push("2027-01-04T08:{event[..2]}:00Z{event[2..]}") }
   for line in lines {
     plant.apply(entry.parse(line) else panic("the line isn't blank"))
   }
 
   plant
+}
+
+// Silo S feeds mixer M, directly or by belt C. Each event begins with its minute.
+fn replay(events: [Str], bad_lot: Str = "bad") -> Plant {
+  var lines: List<Text> = ["silo S", "mixer M keeps 10g", "belt C takes 2m to M"]
+  for event in events { lines.push("2027-01-04T08:{event[..2]}:00Z{event[2..]}") }
+  replay_lines(lines, bad_lot)
 }
 
 fn reason(events: [Str]) -> Text {
@@ -119,6 +123,57 @@ test "a top-up counts wherever it comes on the line" {
   expect plant.bags.list(:affected, 1) == [BagRange { first: 1, last: 3 }]
   expect plant.bags.list(:possibly_affected, 1) == [BagRange { first: 4, last: 5 }]
   expect plant.bags.list(:clear, 1) == [BagRange { first: 6, last: 6 }]
+}
+
+type Few = Int where 1 <= it <= 6
+
+// A belt's heap has a layer of the bad lot between two good ones, or is all good. `lag` is how many
+// milliseconds late it really lands.
+data Heap { below: Few, bad: Few?, above: Few, lag: u8, is_by_shared_belt: Bool }
+
+// Each heap goes by a belt of its own to one silo, which is then drawn into batches of a gram.
+fn plant_after(heaps: [Heap], logs_lag: Bool) -> Plant {
+  var lines: List<Text> = ["silo S", "silo day", "mixer M keeps 0g", "belt shared takes 1m to day"]
+  var events: List<Text> = ["start shared"], total = 0
+  for at, heap in heaps {
+    lag = if logs_lag { heap.lag } else { 0 }
+    route = if heap.is_by_shared_belt { "1m{lag}ms to shared" } else { "2m{lag}ms to day" }
+    lines.push("belt C{at} takes {route}")
+    events.push("start C{at}")
+    for (lot, layer) in [
+      ("good", some(heap.below)),
+      ("bad", heap.bad),
+      ("good", some(heap.above)),
+    ] {
+      grams = layer else continue
+      events.append(["fill S with {grams}g of {lot}", "draw {grams}g from S to C{at}"])
+      total += grams
+    }
+  }
+
+  lines.append(events.map(event => "2027-01-04T08:00:00Z {event}"))
+  for gram in 0..total {
+    for event in ["draw 1g from day to M", "batch B{gram} from M", "clean M"] {
+      lines.push("2027-01-04T09:00:00Z {event}")
+    }
+  }
+
+  replay_lines(lines, "bad")
+}
+
+test "whichever belt really dropped first, nothing that could hold the lot is clear" (
+  heaps: List<Heap>,
+  allowance: u8,
+) {
+  logged = plant_after(heaps, logs_lag: false)
+  real = plant_after(heaps, logs_lag: true)
+  for mingling in [0, allowance] {
+    for batch, verdict in real.verdicts(mingling) {
+      if verdict != :clear {
+        expect logged.batches["B{batch}"].finding.verdict(mingling) != :clear
+      }
+    }
+  }
 }
 
 // What can happen to a name on its way through a keyboard, a spreadsheet or a web page.
