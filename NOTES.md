@@ -8,7 +8,8 @@ None.
 2. Material advances on a belt only while it runs.
 3. Mixer residue carries into later batches until a logged cleaning.
 4. Allowing more mingling never shortens the suspect list.
-5. A bag that could hold the bad lot, within the stated allowance, is never called clear.
+5. A bag that could hold the bad lot, within the stated allowance, is never called clear. If belts
+   drop heaps in one place at the same instant, that holds whichever of them really came first.
 6. A log that can't be true, or a lot that was never delivered, gets an error and no report.
 
 ## Other rules
@@ -30,8 +31,7 @@ None.
   `BC-1O2` or a Cyrillic `В`, makes another lot.
 - A draw happens in an instant, and goes along a belt as one heap. A belt doesn't mingle anything.
 - What reaches the end of a belt at the very time of a line lands before that line takes effect.
-  Heaps that land at once do so in the order their belts were declared. Lines with the same time
-  take effect in the order they're written.
+  Lines with the same time take effect in the order they're written.
 - The trace ends at the log's last event, even if a belt is still running.
 - A mixer that `keeps 0g` still carries a trace until it's cleaned.
 - A log is refused if it draws, bags or scraps more than there is, makes a batch of no more than the

@@ -39,6 +39,9 @@ as by `| head`, ends it quietly with 141.
 - A batch that's possibly affected, and needs no mingling to be so, says why. It's **"by a trace of
   mixer residue"** only if its mixer has been given nothing suspect, at the stated allowance, since
   its previous batch. Otherwise it's **"even with no mingling"**.
+- When two or more belts drop into the same silo, or onto the same belt, at the same instant, the log
+  can't say which heap came first. So all that they drop there then is as suspect as its most suspect
+  part. Likely ingredients take the heaps in the order that their belts were declared.
 - When clay is drawn from one silo into another, each of its layers is suspect as a whole if any part
   of it is. So some bags may be possibly affected that the stated mingling couldn't really reach.
 
@@ -94,7 +97,8 @@ Proved about the verdicts:
   1. A fill of the bad lot is suspect.
   2. A silo remembers a suspect layer, even after it's drawn, until that silo is empty.
   3. A layer that's drawn is suspect if any of it is within the allowance of such a layer.
-  4. What's suspect is still so when it lands, directly or by belts.
+  4. What's suspect is still so when it lands, directly or by belts. What two or more belts drop in one
+     place at once is all as suspect as its most suspect part, and no other drop is made more suspect.
   5. A mixer that's been given anything suspect stays suspect until it's cleaned, and a batch that's
      made from it meanwhile isn't clear.
   6. A bag gets the worst verdict of all its batches, and no later line changes it.
@@ -112,6 +116,7 @@ Proved about refusals:
 Only tested, mostly on generated logs, against a model that follows every gram through every second:
 - That those six links add up to the rule that a bag which could hold the lot is never called clear.
   No one claim follows a mingled gram the whole way.
+- That it stays so whichever of the heaps that land at once really came first.
 - That no more bags are suspected than need be, so long as no clay goes from silo to silo.
 - The order in which heaps from belts land, and the total that lands in each place between two lines.
 - Which names count as another spelling of the bad lot's.

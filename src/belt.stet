@@ -1,6 +1,8 @@
 // A belt carries each layer from end to end in a fixed amount of running time.
 import ./blend { Lot }
+import ./exposure { Exposure }
 import ./layer { Layer, grams_in }
+import ./weight { Grams }
 
 pub type TravelTime = Duration where it > 0s
 
@@ -40,6 +42,16 @@ pub spec fn Belt.has_run(self, elapsed: Duration, arrived: [Layer], before: Belt
     }
 }
 
+pub spec fn Belt.drops_within(self, elapsed: Duration) -> Bool {
+  @is_running and any parcel in @parcels { parcel.time_left <= elapsed }
+}
+
+pub spec fn Belt.drops_suspect_within(self, elapsed: Duration, allowance: Grams) -> Bool {
+  @is_running and any parcel in @parcels {
+    parcel.time_left <= elapsed and parcel.layer.exposure.is_suspect(allowance)
+  }
+}
+
 pub fn Belt.new(travel_time: TravelTime) -> Belt { Belt { travel_time } }
 
 pub fn Belt.set_running(edit self, is_running: Bool) { @is_running = is_running }
@@ -58,6 +70,24 @@ pub fn Belt.time_to_next_arrival(self) -> Duration? {
   }
 
   if @is_running { @parcels.first()?.time_left } else { none }
+}
+
+// The exposure of all that will drop off the end in this time, or none if nothing will.
+pub fn Belt.exposure_due(self, elapsed: Duration) -> Exposure? {
+  claim (result is not none) == @drops_within(elapsed)
+  claim every allowance: Grams {
+    (result is some(due) and due.is_suspect(allowance)) == @drops_suspect_within(elapsed, allowance)
+  }
+
+  if not @is_running { return none }
+
+  var due: Exposure? = none
+  for parcel in @parcels {
+    if parcel.time_left > elapsed { break }
+    due = parcel.layer.exposure.combined(due else :unexposed)
+  }
+
+  due
 }
 
 // Lets time pass, and returns the layers that drop off the end, in order.

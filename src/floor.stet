@@ -15,6 +15,15 @@ pub type Place = unit(Size) | waste
 
 pub type Unit = silo(Silo) | belt(Belt, Place) | mixer(Mixer)
 
+// What drops into one place at one instant: from how many belts, and the exposure of all of it.
+data Landing { belts: Size = 0, exposure: Exposure = :unexposed }
+
+// The log can't say which of two belts dropped first, so all that they drop is equally suspect.
+// One belt's layers keep their order, and so share nothing.
+fn Landing.shared_exposure(self) -> Exposure {
+  if @belts >= 2 { @exposure } else { :unexposed }
+}
+
 pub type Floor {
   pub readonly units: List<Unit> = [],
   pub readonly waste: Blend = Blend(),
@@ -188,11 +197,14 @@ fn Floor.advance_all(edit self, step: Duration) {
   proved require step > 0s and every unit in @units { unit.can_run_for(step) }
 
   claim @has_run_for(step, old self)
+  claim before Floor.send(_, layers, place) { (old self).would_drop(layers, place, step) }
   claim every lot: Lot {
     if (old self).suspects_all_of(lot) { @suspects_all_of(lot) }
   }
 
   claim every lot: Lot { @grams_of(lot) == (old self).grams_of(lot) }
+
+  landings = @landings(step)
 
   // A belt comes after its destination, so what it drops isn't moved again in the same step.
   for at in 0..@units.size {
@@ -201,7 +213,7 @@ fn Floor.advance_all(edit self, step: Duration) {
     invariant every later in at..@units.size { identical(@units[later], (old @units)[later]) }
 
     spec before = self
-    @advance(at, step)
+    @advance(at, step, landings)
     prove every done in 0..at { @has_run_at(done, step, old self) } by {
       stays_run(old self, before, self, done, step)
     }
@@ -221,7 +233,25 @@ fn Floor.time_to_next_arrival(self) -> Duration? {
     .min()
 }
 
-fn Floor.advance(edit self, at: Size, elapsed: Duration) {
+// What the belts are about to drop, at the end of this step.
+fn Floor.landings(self, step: Duration) -> Map<Place, Landing> {
+  claim are_landings_of(result, @units, step)
+
+  var landings = Map<Place, Landing>()
+  for at, unit in @units {
+    invariant are_landings_of(landings, @units[..at], step)
+
+    :belt(belt, destination) = unit else continue
+    exposure = belt.exposure_due(step) else continue
+    edit landing = landings.get_or_insert(destination, Landing {})
+    landing.belts += 1
+    landing.exposure = landing.exposure.combined(exposure)
+  }
+
+  landings
+}
+
+fn Floor.advance(edit self, at: Size, elapsed: Duration, landings: Map<Place, Landing>) {
   proved require at < @units.size and elapsed > 0s and @units[at].can_run_for(elapsed)
 
   claim @has_layout_of(old self) and @has_run_at(at, elapsed, old self)
@@ -235,7 +265,11 @@ fn Floor.advance(edit self, at: Size, elapsed: Duration) {
   claim every lot: Lot { @grams_of(lot) == (old self).grams_of(lot) }
 
   :belt(belt, destination) = edit @units[at] else return
-  arrived = belt.advance(elapsed)
+  var arrived = belt.advance(elapsed)
+  for edit layer in arrived {
+    layer.exposure = layer.exposure.combined(landings[destination].shared_exposure())
+  }
+
   @send(arrived, destination)
 }
 

@@ -14,8 +14,13 @@ proof fn stays_carried(first: Floor, second: Floor, at: Size, parcel: Parcel, el
       and belt.is_running
       and elapsed >= parcel.time_left
       and first.units[next] is :belt(next_belt, _) {
-    spec dropped = Parcel { ..parcel, time_left: next_belt.travel_time }
-    stays_carried(first, second, next, dropped, elapsed - parcel.time_left)
+    spec rest = elapsed - parcel.time_left
+    prove every layer: Layer {
+      dropped = Parcel { layer, time_left: next_belt.travel_time }
+      if first.has_carried(next, dropped, rest) { second.has_carried(next, dropped, rest) }
+    } by {
+      stays_carried(first, second, next, Parcel { layer, time_left: next_belt.travel_time }, rest)
+    }
   }
 }
 
@@ -41,8 +46,20 @@ proof fn is_carried_on(
       and belt.is_running
       and elapsed >= parcel.time_left
       and first.units[next] is :belt(next_belt, _) {
-    spec dropped = Parcel { ..parcel, time_left: next_belt.travel_time }
-    is_carried_on(first, second, next, dropped, elapsed - parcel.time_left, step)
+    spec rest = elapsed - parcel.time_left
+    prove every layer: Layer {
+      dropped = Parcel { layer, time_left: next_belt.travel_time }
+      if first.has_carried(next, dropped, rest) { second.has_carried(next, dropped, rest + step) }
+    } by {
+      is_carried_on(
+        first,
+        second,
+        next,
+        Parcel { layer, time_left: next_belt.travel_time },
+        rest,
+        step,
+      )
+    }
   }
 }
 

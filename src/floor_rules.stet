@@ -275,7 +275,8 @@ spec fn Floor.has_run_at(self, at: Int, elapsed: Duration, before: Floor) -> Boo
 }
 
 // Says whether a parcel that was on the belt at this position is just where it should be after this
-// long. If it dropped off the end, it's followed along any later belts.
+// long. If it dropped off the end, it's followed along any later belts. It can only become more
+// suspect where it lands.
 spec fn Floor.has_carried(self, at: Int, parcel: Parcel, elapsed: Duration) -> Bool {
   decreases at
 
@@ -288,15 +289,56 @@ spec fn Floor.has_carried(self, at: Int, parcel: Parcel, elapsed: Duration) -> B
 
   :unit(next) = destination else return @waste.grams_of(parcel.layer.lot) >= parcel.layer.grams
   next < at and match @units[next] {
-    :silo(silo) => silo.layers.has(parcel.layer)
-    :belt(next_belt, _) => @has_carried(
-      next,
-      Parcel { ..parcel, time_left: next_belt.travel_time },
-      elapsed - parcel.time_left,
-    )
+    :silo(silo) => any layer in silo.layers { layer.covers(parcel.layer) }
+    :belt(next_belt, _) => any layer: Layer {
+      layer.covers(parcel.layer)
+        and @has_carried(
+          next,
+          Parcel { layer, time_left: next_belt.travel_time },
+          elapsed - parcel.time_left,
+        )
+    }
     :mixer(mixer) => mixer.exposure.covers(parcel.layer.exposure)
       and mixer.fresh_exposure.covers(parcel.layer.exposure)
       and mixer.contents.grams_of(parcel.layer.lot) >= parcel.layer.grams
+  }
+}
+
+// These are the first layers on a belt that ends in this place. Each is suspect just if it already
+// was, or if two or more belts drop there in this step and any of them drops something suspect.
+spec fn Floor.would_drop(self, layers: [Layer], place: Place, step: Duration) -> Bool {
+  any unit in @units {
+    unit is :belt(belt, destination)
+      and destination == place
+      and layers.size <= belt.parcels.size
+      and every at, layer in layers {
+        carried = belt.parcels[at].layer
+        layer.lot == carried.lot and layer.grams == carried.grams and every allowance: Grams {
+          layer.exposure.is_suspect(allowance)
+            == (carried.exposure.is_suspect(allowance)
+              or belts_dropping(@units, place, step) >= 2
+                and drop_suspect(@units, place, step, allowance))
+        }
+      }
+  }
+}
+
+spec fn belts_dropping(units: [Unit], place: Place, step: Duration) -> Int {
+  units.count(unit => unit is :belt(belt, end) and end == place and belt.drops_within(step))
+}
+
+spec fn drop_suspect(units: [Unit], place: Place, step: Duration, allowance: Grams) -> Bool {
+  any unit in units {
+    unit is :belt(belt, end) and end == place and belt.drops_suspect_within(step, allowance)
+  }
+}
+
+spec fn are_landings_of(landings: Map<Place, Landing>, units: [Unit], step: Duration) -> Bool {
+  every place: Place {
+    landing = landings.get(place) else Landing {}
+    landing.belts == belts_dropping(units, place, step) and every allowance: Grams {
+      landing.exposure.is_suspect(allowance) == drop_suspect(units, place, step, allowance)
+    }
   }
 }
 

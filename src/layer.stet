@@ -14,3 +14,8 @@ pub spec fn total_grams(layers: [Layer]) -> Int { layers.sum(layer => layer.gram
 pub spec fn Layer.is_suspect_if_of(self, lot: Str) -> Bool {
   @lot != lot or @exposure.is_suspect(0)
 }
+
+// This is the same material, and it's no less suspect.
+pub spec fn Layer.covers(self, other: Layer) -> Bool {
+  @lot == other.lot and @grams == other.grams and @exposure.covers(other.exposure)
+}
