@@ -279,3 +279,26 @@ test "heaps that land a second apart, or from one belt, keep their order" with s
 
     """
 }
+
+// The whole line went on "and 5kg of B2", which is a batch of the bad lot.
+test "a log that's cut off before a top-up gets no report" with scenarios {
+  log = """
+    silo north
+    silo south
+    mixer M keeps 0g
+    2027-01-04T06:00:00Z fill north with 1t of K1
+    2027-01-04T06:00:00Z fill south with 1t of K2
+    2027-01-04T08:00:00Z draw 400kg from north to M
+    2027-01-04T08:10:00Z batch B1 from M
+    2027-01-04T08:20:00Z draw 100kg from south to M
+    2027-01-04T08:30:00Z batch B2 from M
+    2027-01-04T08:40:00Z bag 1-20 with 20kg of B1
+    """
+  scenarios.run(main.main, autostart: false, files: [("plant.log", log)], () => {
+    result = run_command("{each("", "plant.log")} --lot K2 --mingling 200kg", input: log)
+    expect (result.exit_code, result.stdout) == (1, "")
+    expect result.stderr
+      == "whichclay: line 10: the log may be cut off, since this line has no "
+        + "line break. If it's whole, end the line\n"
+  })
+}
