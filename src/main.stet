@@ -22,6 +22,14 @@ Options is cli.Cli {
 type CannotTrace { message: Text }
 
 fn replay(take log: io.Reader, bad_lot: Str) -> Plant {
+  proved require log.position() == 0 and log.end == system.no_limit
+
+  // A log that ends in the middle of a line is refused.
+  claim never uses files except [files.read]
+  claim every contents: List<u8> {
+    if succeeds and io.holds(old log.name, contents) { contents.last() == '\n' }
+  }
+
   // No line is passed over because it's malformed or can't be true.
   claim if succeeds { entry.parse never failed and Plant.apply never failed }
 

@@ -135,6 +135,52 @@ test "a generated log with one wrong line is refused at that line" (
   })
 }
 
+fn cut_off_in(line_number: Int) -> CommandResult {
+  refused(
+    1,
+    "line {line_number}: the log may be cut off, since this line has no line break. "
+      + "If it's whole, end the line",
+  )
+}
+
+// The last lines can be cut inside a character, and so as to leave just a blank or a comment.
+test "wherever a log is cut, it's refused as cut off unless that's between lines" with scenarios {
+  log = (morning_log + " \t\n  # Thé end\n").replace("\n", each("\n", "\r\n"))
+  with_tool(() => {
+    for size in 1..=log.size {
+      input = log.bytes[..size]
+      result = run_command("--lot BC-101 --mingling 0g", input: input)
+      line_breaks = input.count(byte => byte == '\n')
+      if input.last() != '\n' {
+        expect result == cut_off_in(line_breaks + 1)
+      } else if input.contains("BC-101") {
+        expect (result.exit_code, result.stderr) == (0, "")
+      } else {
+        expect result == refused(1, "the log has no delivery of lot BC-101")
+      }
+    }
+  })
+}
+
+test "a bad line is reported ahead of a cut that comes after it" with scenarios {
+  with_tool(() => {
+    expect run_command("--lot K --mingling 0g", input: "silo S\nsilo S\nsilo T")
+      == refused(1, "line 2: the name S is taken")
+  })
+}
+
+test "a line may be longer than a read, and a log may start with a byte-order mark" with scenarios {
+  with_tool(() => {
+    options = "--lot BC-102 --mingling 200kg"
+    comment = "#".repeat(200_000)
+    expect run_command(options, input: "\u{feff}{comment}\n{morning_log}")
+      == CommandResult { stdout: morning_report }
+    expect run_command(options, input: morning_log + comment) == cut_off_in(41)
+    expect run_command(options, input: "\u{feff}")
+      == refused(1, "the log has no delivery of lot BC-102")
+  })
+}
+
 // If the second fill were read as part of the comment, bag 1 would be called clear.
 test "a comment can't swallow the next line" with scenarios {
   with_tool(() => {
