@@ -11,6 +11,7 @@ None.
 5. A bag that could hold the bad lot, within the stated allowance, is never called clear. If belts
    drop heaps in one place at the same instant, that holds whichever of them really came first.
 6. A log that can't be true, or a lot that was never delivered, gets an error and no report.
+7. No log that ends in the middle of a line gets a report.
 
 ## Other rules
 - The log's times and the belts' running times are exact. There's no allowance for time.
@@ -38,6 +39,9 @@ None.
   residue, starts a running belt or stops a stopped one, goes back in time, or uses an equipment
   name, a batch name or a bag number twice. So is one whose fills and draws add up to 2^63 grams.
   So is one that names equipment or a batch that isn't there yet, or the wrong kind of equipment.
+- A last line with no line break is refused as cut off, even if it's blank, a comment or malformed,
+  or ends in a lone CR. An earlier bad line is reported first. A byte-order mark at the start isn't
+  part of a line, so a log with nothing else is empty.
 - Lines end in LF or CR LF. Any other line break inside a line is refused, and so is any control
   character but a tab. That holds even in a comment, where it could hide the event after it.
 - Names are single words, and are compared exactly, so `m1` isn't `M1`. A batch that's named `and`

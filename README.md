@@ -23,10 +23,10 @@ Batch B1: clear, unless mingling reaches 595.001 kg
 [The whole report](examples/morning.report) goes on with the other batches, and ends with where each
 lot is now. With no file, or `-`, the log is read from standard input.
 
-The exit code is 0 for a report, whatever it finds. It's 1 if a line of the log is malformed or
-can't be true, or the lot was never delivered or is also spelled another way, 2 for a wrong option
-or a file that can't be read, and 3 if the report couldn't be written. A pipe that's closed early,
-as by `| head`, ends it quietly with 141.
+The exit code is 0 for a report, whatever it finds. It's 1 if a line of the log is malformed, is
+cut off or can't be true, or the lot was never delivered or is also spelled another way, 2 for a wrong
+option or a file that can't be read, and 3 if the report couldn't be written. A pipe that's closed
+early, as by `| head`, ends it quietly with 141.
 
 ## Reading the report
 - **Likely ingredients** assume that layers leave a silo in the order they came, and that a mixer
@@ -55,6 +55,7 @@ A verdict is only as good as the log. Each of these can leave a bad bag clear:
 ## The log
 Each line declares a piece of equipment or records an event, and a word that starts with `#` begins
 a comment. Declare equipment before any line that names it, and give events in order of time.
+The last line has to end in a line break too, or the log is refused, since it may have been cut off.
 
 | Line | Meaning |
 |-|-|
@@ -74,8 +75,8 @@ A PLACE is a silo, a belt, a mixer or `waste`. A TIME is like `2027-01-04T08:30:
 and NUMBERS like `1001-1040` or `1041`.
 
 ## What's proved, and what's tested
-The proofs start from a line that has been read, and stop at the figures and lists that the report
-is printed from. Most are claims on `Plant` and `Plant.apply`, in [src/plant.stet](src/plant.stet).
+Nearly all the proofs start from a line that has been read, and stop at the figures and lists that
+the report is printed from. Most are claims on `Plant` and `Plant.apply`, in [src/plant.stet](src/plant.stet).
 They hold for every log, but they don't show that the program ends or can't crash.
 
 Proved about the grams:
@@ -112,6 +113,8 @@ Proved about refusals:
   found to be the bad lot in another spelling. It's otherwise accepted.
 - Each line that has been read is replayed. No report is written after a line is refused, or for a
   lot that was never delivered.
+- No report is written for a log that doesn't end in a line break, so long as the file isn't changed
+  while it's read.
 
 Only tested, mostly on generated logs, against a model that follows every gram through every second:
 - That those six links add up to the rule that a bag which could hold the lot is never called clear.

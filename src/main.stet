@@ -2,7 +2,7 @@
 import cli
 import io
 import system
-import ./entry { Refusal }
+import ./entry { Refusal, refusal }
 import ./plant { Plant }
 import ./report
 import ./weight
@@ -20,6 +20,32 @@ Options is cli.Cli {
 
 // The log was read, but no report can be based on it.
 type CannotTrace { message: Text }
+
+const byte_order_mark = "\u{feff}"
+
+// Returns the next line without its LF, or none at the end of the log. The library's ways of
+// reading lines would pass a last one that has no line break, though what's missing may change its
+// meaning.
+fn read_whole_line(edit log: io.Reader) -> List<u8>? {
+  var searched = 0
+  while log.fill(searched + 1) > searched {
+    invariant log.name == old log.name and log.end == old log.end
+    invariant log.position() == (old log).position() and searched <= log.buffered().size
+
+    if log.buffered()[searched..].find('\n') is some(at) {
+      line = copy log.buffered()[..searched + at]
+      log.skip(line.size + 1)
+      return line
+    }
+
+    searched = log.buffered().size
+  }
+
+  if searched == 0 { return none }
+  fail refusal(
+    "the log may be cut off, since this line has no line break. If it's whole, end the line"
+  )
+}
 
 fn replay(take log: io.Reader, bad_lot: Str) -> Plant {
   proved require log.position() == 0 and log.end == system.no_limit
@@ -39,11 +65,24 @@ fn replay(take log: io.Reader, bad_lot: Str) -> Plant {
     result.bad_lot == bad_lot and result.delivered.grams_of(bad_lot) > 0
   }
 
-  var plant = Plant(bad_lot), line_number = 0
-  log.each_line(line => {
-    line_number += 1
-    if entry.parse(line) is some(parsed) { plant.apply(parsed) }
-  }) catch Refusal { reason } {
+  _ = log.fill(byte_order_mark.size)
+  if log.buffered().starts_with(byte_order_mark) { log.skip(byte_order_mark.size) }
+
+  var plant = Plant(bad_lot), line_number = 1
+  {
+    while read_whole_line(edit log) is some(line) {
+      invariant log.name == old log.name and log.end == system.no_limit
+      invariant every contents: List<u8> {
+        if io.holds(log.name, contents) {
+          log.position() <= contents.size
+            and (plant.delivered.grams_of(bad_lot) == 0 or contents.get(log.position() - 1) == '\n')
+        }
+      }
+
+      if entry.parse(line) is some(parsed) { plant.apply(parsed) }
+      line_number += 1
+    }
+  } catch Refusal { reason } {
     fail CannotTrace { message: "line {line_number}: {reason}" }
   }
 

@@ -40,7 +40,7 @@ test "without a cleaning, residue reaches the last batch" with scenarios {
 
 test "a lot that hasn't left its silo is reported too" with scenarios {
   with_tool(() => {
-    input = "silo S\n2027-01-04T06:00:00Z fill S with 1500g of K"
+    input = "silo S\n2027-01-04T06:00:00Z fill S with 1500g of K\n"
     expect run_command("--lot K --mingling 1t", input: input).stdout == """
       Lot K, allowing 1000 kg of mingling in each silo
 
@@ -59,6 +59,8 @@ test "a lot that hasn't left its silo is reported too" with scenarios {
   })
 }
 
+fn as_log(lines: [Text]) -> Text { lines.join("\n") + "\n" }
+
 type Rounds = Int where 1 <= it <= 40
 
 test "a generated log gets the model's report, word for word" (
@@ -70,7 +72,7 @@ test "a generated log gets the model's report, word for word" (
   var trial = Trial(seed, allowance, has_transfers)
   trial.play(rounds)
   with_tool(() => {
-    result = run_command("--lot bad --mingling {allowance}g", input: trial.model.lines.join("\n"))
+    result = run_command("--lot bad --mingling {allowance}g", input: as_log(trial.model.lines))
     if trial.model.delivered.has("bad") {
       expect (result.exit_code, result.stderr) == (0, "")
       expect result.stdout.lines().map(line => line.words().list().join(" "))
@@ -90,6 +92,7 @@ test "a share that's too small to print isn't shown as nothing" with scenarios {
       2027-01-04T06:00:00Z fill S with 9kg of L
       2027-01-04T06:00:00Z draw 2kg from S to M
       2027-01-04T06:00:00Z batch B from M
+
       """
     output = run_command("--lot K --mingling 0g", input: input).stdout
     expect output.contains("Batch B: affected\n")
@@ -128,7 +131,7 @@ test "a generated log with one wrong line is refused at that line" (
       WrongLine { line, reason } = wrong else panic("the loop found one")
       at = trial.model.lines.size
       trial.play(2)
-      input = (trial.model.lines[..at] + [line] + trial.model.lines[at..]).join("\n")
+      input = as_log(trial.model.lines[..at] + [line] + trial.model.lines[at..])
       expect run_command("--lot bad --mingling 0g", input: input)
         == refused(1, "line {at + 1}: {reason}")
     }

@@ -31,7 +31,8 @@ for minute, event in enumerate(events()):
 
 report = subprocess.run(
     [os.environ["PROGRAM"], "--lot", "K1", "--mingling", "400kg"],
-    input="\n".join(lines), capture_output=True, text=True, check=True,
+    input="\n".join(lines) + "\n",
+    capture_output=True, text=True, check=True,
 ).stdout
 rows = [" ".join(row.split()) for row in report.splitlines()]
 

@@ -22,6 +22,14 @@ diff "$examples/morning.report" out
 expect_exit 1 "$PROGRAM" "$examples/morning.log" --lot BC-999 --mingling 200kg
 test ! -s out
 
+# The shell drops the last line break.
+printf %s "$(cat "$examples/morning.log")" > cut.log
+for command in '"$0" cut.log "$@"' 'cat cut.log | "$0" "$@"'; do
+  expect_exit 1 sh -c "$command" "$PROGRAM" --lot BC-102 --mingling 200kg
+  test ! -s out
+  grep -qF 'line 40: the log may be cut off' err
+done
+
 expect_exit 2 "$PROGRAM" missing --lot BC-102 --mingling 200kg
 grep -qF 'no such file or folder' err
 

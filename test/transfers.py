@@ -26,7 +26,8 @@ def check(routes, draws, seed):
     lines = [f"silo {silo}" for silo in held] + [f"2027-01-04T08:00:00Z {e}" for e in events]
     report = subprocess.run(
         [os.environ["PROGRAM"], "--lot", "K", "--mingling", "100kg"],
-        input="\n".join(lines), capture_output=True, text=True, check=True, timeout=TIME_LIMIT,
+        input="\n".join(lines) + "\n",
+        capture_output=True, text=True, check=True, timeout=TIME_LIMIT,
     ).stdout
     total = 21_000 * len(held)
     assert report.splitlines()[-1].split() == f"All lots {total} {total} 0 0 0".split(), report
