@@ -302,3 +302,43 @@ test "a log that's cut off before a top-up gets no report" with scenarios {
         + "line break. If it's whole, end the line\n"
   })
 }
+
+test "a batch that's named `and` is bagged, also as a top-up" with scenarios {
+  log = """
+    silo north
+    silo south
+    mixer M keeps 0g
+    2027-01-04T06:00:00Z fill north with 1t of K1
+    2027-01-04T06:00:00Z fill south with 1t of K2
+    2027-01-04T08:00:00Z draw 400kg from north to M
+    2027-01-04T08:10:00Z batch B1 from M
+    2027-01-04T08:20:00Z draw 100kg from south to M
+    2027-01-04T08:30:00Z batch and from M
+    2027-01-04T08:40:00Z bag 1-10 with 20kg of B1 and 5kg of and
+    2027-01-04T08:45:00Z bag 11-12 with 25kg of and
+    2027-01-04T08:50:00Z bag 13-20 with 25kg of B1
+
+    """
+  expect report_on(log, "--lot K2 --mingling 200kg") == """
+    Lot K2, allowing 200 kg of mingling in each silo
+
+    Verdict            Bags  Numbers
+    affected             12  1-12
+    possibly affected     0
+    clear                 8  13-20
+
+    Batch B1: clear
+      400 kg from M at 2027-01-04T08:10:00Z
+      K1  400 kg  100.0%
+
+    Batch and: affected
+      100 kg from M at 2027-01-04T08:30:00Z
+      K2  100 kg  100.0%
+
+    Lot (kg)  Delivered  In equipment  Unbagged  Bagged  Waste
+    K1             1000           600         0     400      0
+    K2             1000           900         0     100      0
+    All lots       2000          1500         0     500      0
+
+    """
+}
