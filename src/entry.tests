@@ -31,6 +31,32 @@ test "each kind of event is read" {
   ])
 }
 
+const own_words = "and of with from to takes keeps waste silo belt mixer fill draw start stop "
+  + "batch bag scrap clean 1g 7"
+
+test "a word is a name by where it stands, even if it's one of the log's own" {
+  for a in own_words.words() {
+    expect parse("silo {a}") == :declaration(a, :silo)
+    expect parse("mixer {a} keeps 1g") == :declaration(a, :mixer(1))
+    expect event("start {a}") == :start(a)
+    expect event("stop {a}") == :stop(a)
+    expect event("clean {a}") == :clean(a)
+    expect event("scrap 1g of {a}") == :scrap(a, 1)
+    for b in own_words.words() {
+      expect parse("belt {a} takes 1s to {b}") == :declaration(a, :belt(1s, b))
+      expect event("fill {a} with 1g of {b}") == :fill(a, b, 1)
+      expect event("draw 1g from {a} to {b}") == :draw(a, b, 1)
+      expect event("batch {a} from {b}") == :batch(a, b)
+      expect event("bag 7 with 1g of {a} and 2g of {b} and 3g of {a}")
+        == :bag(BagRange { first: 7, last: 7 }, [
+          Portion { batch: a, grams: 1 },
+          Portion { batch: b, grams: 2 },
+          Portion { batch: a, grams: 3 },
+        ])
+    }
+  }
+}
+
 test "a time's offset counts" {
   expect parse("1970-01-01T02:00:00+01:00 stop C") == :event(Moment.epoch() + 1h, :stop("C"))
 }
@@ -68,6 +94,6 @@ test "a bag line needs rising numbers and whole portions" {
   numbers = each("9-7", "-7", "7-", "1-2-3", "x", "9223372036854775808")
   expect reason("{noon} bag {numbers} with 1g of B").starts_with("{numbers} isn't a bag number")
 
-  portions = each("", "1g", "1g of B and", "and 1g of B", "1g of B 1g of A")
+  portions = each("", "1g", "1g of B and", "and 1g of B", "1g of B 1g of A", "1g of and 1g of A")
   expect reason("{noon} bag 1 with {portions}").starts_with("expected: TIME bag")
 }
