@@ -44,7 +44,6 @@ None.
   part of a line, so a log with nothing else is empty.
 - Lines end in LF or CR LF. Any other line break inside a line is refused, and so is any control
   character but a tab. That holds even in a comment, where it could hide the event after it.
-- Names are single words, and are compared exactly, so `m1` isn't `M1`. A batch that's named `and`
-  can't be bagged.
+- Names are single words, and are compared exactly, so `m1` isn't `M1`.
 - A run traces one lot. An option that's given twice is refused.
 - Bag numbers are numbers, so `007` is bag 7. The report gives times in UTC.

@@ -105,14 +105,16 @@ fn malformed(words: [Str], otherwise: Str) -> Refusal {
   refusal(otherwise)
 }
 
+// The words are taken by position, since a batch may itself be named `and`.
 fn parse_portions(words: [Str]) -> List<Portion> {
-  var portions = List<Portion>()
-  for part in words.split_where(word => word == "and") {
-    [amount, "of", batch] = part else fail refusal("expected: {Keyword.bag.form}")
+  var portions = List<Portion>(), rest = words
+  loop {
+    [amount, "of", batch] | [amount, "of", batch, "and", ..] =
+      rest else fail refusal("expected: {Keyword.bag.form}")
     portions.push(Portion { batch, grams: parse_amount(amount) })
+    if rest.size == 3 { return portions }
+    rest = rest[4..]
   }
-
-  portions
 }
 
 fn parse_time(word: Str) -> Moment {
