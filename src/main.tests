@@ -226,6 +226,15 @@ test "a wrong command line or a missing file exits with 2" with scenarios {
   })
 }
 
+test "a wrong --mingling is told what a weight looks like" with scenarios {
+  with_tool(() => {
+    expect run_command("log --lot BC-102 --mingling 200") == refused(
+      2,
+      "--mingling has to be a weight in whole grams, such as 500g, 25kg or 1.5t (see --help)",
+    )
+  })
+}
+
 // If only the last one counted, the bags with the first lot would be called clear.
 test "an option that's given twice is refused" with scenarios {
   with_tool(() => {
