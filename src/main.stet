@@ -103,8 +103,10 @@ fn main() -> u8 {
   claim before io.with_stdout(_) { replay returned _ }
 
   options = cli.read<Options>("whichclay", reject_repeats: true) catch e { return cli.report(e) }
-  allowance = weight.parse(options.mingling)
-    else return cli.report(cli.invalid("whichclay", "--mingling has to be {weight.description}"))
+  allowance = weight.parse(options.mingling) else {
+    message = system.unquoted_line("--mingling has to be {weight.description}")
+    return cli.report(cli.invalid("whichclay", message))
+  }
 
   plant = replay(io.reader_or_stdin(options.log?.path()), options.lot) catch e {
     return match e {
