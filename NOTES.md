@@ -1,7 +1,11 @@
 # Notes
 
 ## Open questions
-None.
+- **Is residue always "a trace"?** Those words go by what the mixer was given since its previous
+  batch, and not by how much it kept. Say that a mixer keeps 100 kg and is already suspect, and the
+  stated mingling could make all 400 kg of its next charge the bad lot. The batch after that could
+  hold 64 kg of it, and still reads "by a trace of mixer residue". It's never called clear. The
+  alternative is to drop "a trace of", or to keep it for a mixer whose residue is under some weight.
 
 ## Rules that must always hold
 1. Every gram delivered, of every lot, is still in the plant, bagged or recorded as waste.

@@ -34,11 +34,12 @@ early, as by `| head`, ends it quietly with 141.
 - **`--mingling`** is how much earlier or later than its layer a gram may leave each silo. Each
   batch's line says how much it would take to make that batch suspect.
 - A bag is **affected** if its batch's likely ingredients include the lot. It's **possibly affected**
-  if the lot could have reached it by mingling, or as a trace in a mixer that wasn't cleaned.
-  Otherwise it's **clear**. A bag that's filled from several batches gets the worst of their verdicts.
-- A batch that's possibly affected, and needs no mingling to be so, says why. It's **"by a trace of
-  mixer residue"** only if its mixer has been given nothing suspect, at the stated allowance, since
-  its previous batch. Otherwise it's **"even with no mingling"**.
+  if the lot could have reached it some other way: by mingling, in heaps that landed at once, or in a
+  mixer that wasn't cleaned. Otherwise it's **clear**. A bag that's filled from several batches gets
+  the worst of their verdicts.
+- If a batch is possibly affected and needs no mingling to be so, its line says **"even with no
+  mingling"**. It says **"by a trace of mixer residue"** instead if its mixer has been given nothing
+  suspect, at the stated allowance, since its previous batch.
 - When two or more belts drop into the same silo, or onto the same belt, at the same instant, the log
   can't say which heap came first. So all that they drop there then is as suspect as its most suspect
   part. Likely ingredients take the heaps in the order that their belts were declared.
@@ -76,8 +77,9 @@ and NUMBERS like `1001-1040` or `1041`.
 
 ## What's proved, and what's tested
 Nearly all the proofs start from a line that has been read, and stop at the figures and lists that
-the report is printed from. Most are claims on `Plant` and `Plant.apply`, in [src/plant.stet](src/plant.stet).
-They hold for every log, but they don't show that the program ends or can't crash.
+the report is printed from. Most are claims on `Plant` and `Plant.apply`, in
+[src/plant.stet](src/plant.stet). They hold for every log, but they don't show that the program ends
+or can't crash.
 
 Proved about the grams:
 - For each lot, the grams delivered equal those in equipment, unbagged, bagged and in waste. That
