@@ -1,14 +1,11 @@
 # Notes
 
 ## Open questions
-- **Is residue always "a trace"?** Those words go by what the mixer was given since its previous
-  batch, and not by how much it kept. Say that a mixer keeps 100 kg and is already suspect, and the
-  stated mingling could make all 400 kg of its next charge the bad lot. The batch after that could
-  hold 64 kg of it, and still reads "by a trace of mixer residue". It's never called clear. The
-  alternative is to drop "a trace of", or to keep it for a mixer whose residue is under some weight.
+None.
 
 ## Rules that must always hold
-1. Every gram delivered, of every lot, is still in the plant, bagged or recorded as waste.
+1. Every gram delivered, of every lot, is still in the plant, bagged or recorded as waste. It's
+   counted exactly once, however often it's reworked.
 2. Material advances on a belt only while it runs.
 3. Mixer residue carries into later batches until a logged cleaning.
 4. Allowing more mingling never shortens the suspect list.
@@ -16,6 +13,8 @@
    drop heaps in one place at the same instant, that holds whichever of them really came first.
 6. A log that can't be true, or a lot that was never delivered, gets an error and no report.
 7. No log that ends in the middle of a line gets a report.
+8. Rework never washes powder clean. At any allowance, a batch or bag that could hold some of a
+   suspect batch or bag is never called clear.
 
 ## Other rules
 - The log's times and the belts' running times are exact. There's no allowance for time.
@@ -28,21 +27,33 @@
 - Affected means a gram or more of the lot in a batch's likely ingredients. A mixer's shares are
   rounded to whole grams, up or down. If that leaves all of the lot in the residue, the batch is
   possibly affected.
+- Rework takes a batch's remaining lots in proportion, to within a gram. So does emptying some of a
+  bag line's remaining bags, wherever they lie in its range, and so does a draw that cuts a layer of
+  rework. A piece whose share of the bad lot is rounded to nothing is still suspect.
+- All that one `rework` or `empty` line sends is one even blend, in one layer or heap. It's as
+  suspect as its batch, or as its most suspect bag, whatever has been cleaned since. It changes the
+  verdict of no earlier batch, and of no bag that's still full.
+- "With rework of" follows the likely ingredients, so it takes heaps that land at once in the order
+  that their belts were declared. It names every batch of an `empty` line, even for one gram of it.
 - A silo that's drawn to exactly nothing is empty, so nothing mingles from before that draw into
   later fills. If one gram is left, it can.
 - A fill is refused if its lot differs from the bad one only in case, in the kind of dash, in
   invisible characters, in how Unicode writes the same letter, or by a `#` and more at its end. So if
   `k1` and `K1` really are two lots, one has to be renamed to trace either. Any other slip, such as
   `BC-1O2` or a Cyrillic `В`, makes another lot.
-- A draw happens in an instant, and goes along a belt as one heap. A belt doesn't mingle anything.
+- A draw, a rework or an emptying happens in an instant, and goes along a belt as one heap. A belt
+  doesn't mingle anything.
 - What reaches the end of a belt at the very time of a line lands before that line takes effect.
   Lines with the same time take effect in the order they're written.
 - The trace ends at the log's last event, even if a belt is still running.
 - A mixer that `keeps 0g` still carries a trace until it's cleaned.
-- A log is refused if it draws, bags or scraps more than there is, makes a batch of no more than the
-  residue, starts a running belt or stops a stopped one, goes back in time, or uses an equipment
-  name, a batch name or a bag number twice. So is one whose fills and draws add up to 2^63 grams.
-  So is one that names equipment or a batch that isn't there yet, or the wrong kind of equipment.
+- A log is refused if it draws, bags, scraps or reworks more than there is, makes a batch of no more
+  than the residue, starts a running belt or stops a stopped one, goes back in time, or uses an
+  equipment name, a batch name or a bag number twice, even an emptied bag's. So is one whose fills,
+  draws, rework and emptied bags add up to 2^63 grams. So is one that names equipment or a batch that
+  isn't there yet, or the wrong kind of equipment.
+- An `empty` line is refused if any of its bags was never filled or is already emptied, and the
+  message names the lowest such bag.
 - A last line with no line break is refused as cut off, even if it's blank, a comment or malformed,
   or ends in a lone CR. An earlier bad line is reported first. A byte-order mark at the start isn't
   part of a line, so a log with nothing else is empty.
