@@ -38,8 +38,8 @@ early, as by `| head`, ends it quietly with 141.
   mixer that wasn't cleaned. Otherwise it's **clear**. A bag that's filled from several batches gets
   the worst of their verdicts.
 - If a batch is possibly affected and needs no mingling to be so, its line says **"even with no
-  mingling"**. It says **"by a trace of mixer residue"** instead if its mixer has been given nothing
-  suspect, at the stated allowance, since its previous batch.
+  mingling"**. It says **"by mixer residue"** instead if its mixer has been given nothing suspect, at
+  the stated allowance, since its previous batch.
 - When two or more belts drop into the same silo, or onto the same belt, at the same instant, the log
   can't say which heap came first. So all that they drop there then is as suspect as its most suspect
   part. Likely ingredients take the heaps in the order that their belts were declared.
@@ -107,8 +107,8 @@ Proved about the verdicts:
   6. A bag gets the worst verdict of all its batches, and no later line changes it.
 - More mingling leaves the list of affected bags the same, and takes no bag off the list of those
   possibly affected. Each bag that's been filled is in exactly one of the three lists.
-- A batch isn't put down to a trace of residue if its mixer has been given anything suspect since
-  its last batch or cleaning.
+- A batch isn't put down to residue if its mixer has been given anything suspect since its last batch
+  or cleaning.
 
 Proved about refusals:
 - A line that has been read is refused if it can't be true, as NOTES.md lists, or if it's a fill that's

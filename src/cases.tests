@@ -83,7 +83,7 @@ test "a batch is put down to residue only if nothing suspect was added for it" w
       400 kg from M at 2027-01-04T08:30:00Z
       K3  400 kg  100.0%
 
-    Batch B3: possibly affected, by a trace of mixer residue
+    Batch B3: possibly affected, by mixer residue
       400 kg from M at 2027-01-04T08:50:00Z
       K3  400 kg  100.0%
 

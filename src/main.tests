@@ -34,7 +34,7 @@ test "without a cleaning, residue reaches the last batch" with scenarios {
 
     traces =
       run_command("--lot BC-102 --mingling 0kg", input: input.replace("keeps 5kg", "keeps 0g"))
-    expect traces.stdout.contains("Batch B5: possibly affected, by a trace of mixer residue\n")
+    expect traces.stdout.contains("Batch B5: possibly affected, by mixer residue\n")
   })
 }
 

@@ -60,7 +60,7 @@ fn batch_lines(name: Str, batch: ModelBatch, allowance: Int) -> List<Text> {
       if least == 0 and batch.was_given_suspect {
         ", even with no mingling"
       } else if least == 0 {
-        ", by a trace of mixer residue"
+        ", by mixer residue"
       } else {
         ", {if verdict == "clear" { "unless" } else { "if" }} mingling reaches {kg(least)} kg"
       }

@@ -52,13 +52,13 @@ fn batch_text(name: Str, batch: Batch, allowance: Grams) -> Text {
 fn verdict_text(batch: Batch, allowance: Grams) -> Text {
   // A plant may release bags on these words.
   claim if batch.fresh_exposure.is_suspect(allowance) {
-    result != "possibly affected, by a trace of mixer residue"
+    result != "possibly affected, by mixer residue"
   }
 
   match (batch.finding.verdict(allowance), batch.finding.exposure) {
     (:possibly_affected, :from_mingling(0)) if batch.fresh_exposure.is_suspect(allowance) =>
       "possibly affected, even with no mingling"
-    (:possibly_affected, :from_mingling(0)) => "possibly affected, by a trace of mixer residue"
+    (:possibly_affected, :from_mingling(0)) => "possibly affected, by mixer residue"
     (:possibly_affected, :from_mingling(least)) =>
       "possibly affected, if mingling reaches {kilograms(least)} kg"
     (:clear, :from_mingling(least)) => "clear, unless mingling reaches {kilograms(least)} kg"
