@@ -19,14 +19,21 @@ pub type Belt {
   }
 
 pub spec fn Belt.grams_of(self, lot: Str) -> Int {
-  @parcels.sum(parcel => if parcel.layer.lot == lot { parcel.layer.grams } else { 0 })
+  @parcels.sum(parcel => parcel.layer.grams_of(lot))
+}
+
+pub spec fn Belt.holds(self, parcel: Parcel) -> Bool {
+  any held in @parcels { identical(held, parcel) }
 }
 
 // These layers have been put at the near end, in order, and nothing else has changed.
 pub spec fn Belt.has_received(self, layers: [Layer], before: Belt) -> Bool {
   @is_running == before.is_running
     and @travel_time == before.travel_time
-    and @parcels == before.parcels + layers.map(layer => Parcel { layer, time_left: @travel_time })
+    and identical(
+      @parcels,
+      before.parcels + layers.map(layer => Parcel { layer, time_left: @travel_time }),
+    )
 }
 
 // Each parcel has come nearer the end by just `elapsed`, and those that reached it are `arrived`.
@@ -34,11 +41,11 @@ pub spec fn Belt.has_received(self, layers: [Layer], before: Belt) -> Bool {
 pub spec fn Belt.has_run(self, elapsed: Duration, arrived: [Layer], before: Belt) -> Bool {
   arrived.size + @parcels.size == before.parcels.size
     and (every at, layer in arrived {
-      before.parcels[at].layer == layer and before.parcels[at].time_left <= elapsed
+      identical(before.parcels[at].layer, layer) and before.parcels[at].time_left <= elapsed
     })
     and every at, parcel in @parcels {
       earlier = before.parcels[arrived.size + at]
-      parcel.layer == earlier.layer and parcel.time_left == earlier.time_left - elapsed
+      identical(parcel.layer, earlier.layer) and parcel.time_left == earlier.time_left - elapsed
     }
 }
 
@@ -96,7 +103,7 @@ pub fn Belt.advance(edit self, elapsed: Duration) -> List<Layer> {
 
   claim @is_running == old @is_running and @travel_time == old @travel_time
   claim if @is_running { @has_run(elapsed, result, old self) }
-  claim if not @is_running { result.is_empty() and self == old self }
+  claim if not @is_running { result.is_empty() and identical(self, old self) }
   claim every lot: Lot {
     @grams_of(lot) + grams_in(result, lot) == (old self).grams_of(lot)
   }
@@ -109,7 +116,7 @@ pub fn Belt.advance(edit self, elapsed: Duration) -> List<Layer> {
     invariant every i, moved in carried {
       earlier = @parcels[arrived.size + i]
       earlier.time_left > elapsed
-        and moved.layer == earlier.layer
+        and identical(moved.layer, earlier.layer)
         and moved.time_left == earlier.time_left - elapsed
     }
 

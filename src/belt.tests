@@ -1,4 +1,4 @@
-fn layer_of(lot: Str) -> Layer { Layer { lot, grams: 10, exposure: :unexposed } }
+fn layer_of(lot: Str) -> Layer { Layer.of_lot(lot, 10, :unexposed) }
 
 test "a layer arrives once the belt has run for its travel time" {
   var belt = Belt(60s)

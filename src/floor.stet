@@ -46,10 +46,8 @@ pub fn Floor.contents(self) -> Blend {
   var total = Blend()
   for unit in @units {
     match unit {
-      :silo(silo) => for layer in silo.layers { total.add(layer.lot, layer.grams) }
-      :belt(belt, _) => for parcel in belt.parcels {
-        total.add(parcel.layer.lot, parcel.layer.grams)
-      }
+      :silo(silo) => for layer in silo.layers { layer.add_to(edit total) }
+      :belt(belt, _) => for parcel in belt.parcels { parcel.layer.add_to(edit total) }
       :mixer(mixer) => total.add_all(mixer.contents)
     }
   }
@@ -290,7 +288,7 @@ fn Floor.send(edit self, layers: [Layer], place: Place) {
 
     match place {
       :unit(at) => @units[at].receive(layer)
-      :waste => @waste.add(layer.lot, layer.grams)
+      :waste => layer.add_to(edit @waste)
     }
   }
 }

@@ -1,6 +1,6 @@
 import ./entry { Refusal }
 
-fn good(lot: Str, grams: Grams) -> Layer { Layer { lot, grams, exposure: :unexposed } }
+fn good(lot: Str, grams: Grams) -> Layer { Layer.of_lot(lot, grams, :unexposed) }
 
 // Silo A has 100 g of lot a, and B has 100 g of lot b. Belt feeder drops onto belt main, which
 // drops into silo out. Belt short drops straight into out.
@@ -18,7 +18,7 @@ fn sample() -> Floor {
 
 fn Floor.lots_in(self, name: Str) -> List<Text> {
   :silo(silo) = @units[@position(name)] else panic("that's a silo")
-  silo.layers.map(layer => layer.lot)
+  silo.layers.map(layer => if layer.powder is :delivery(lot) { lot } else { "rework" })
 }
 
 test "layers land in the order that they arrive, however long the wait between lines" {

@@ -58,7 +58,7 @@ spec fn Unit.stood_still_since(self, before: Unit) -> Bool {
     or self is :belt(belt, _)
       and not belt.is_running
       and belt.parcels.size >= earlier.parcels.size
-      and belt.parcels[..earlier.parcels.size] == earlier.parcels
+      and identical(belt.parcels[..earlier.parcels.size], earlier.parcels)
 }
 
 pub spec fn Floor.stopped_belts_stood_still_since(self, before: Floor, exempt: Size?) -> Bool {
@@ -203,7 +203,7 @@ pub spec fn Floor.has_switched(self, name: Str, is_running: Bool, before: Floor)
     and before.unit(name) is some(:belt(earlier, end))
     and @unit(name) is some(:belt(belt, to))
     and belt.is_running == is_running
-    and belt.parcels == earlier.parcels
+    and identical(belt.parcels, earlier.parcels)
     and belt.travel_time == earlier.travel_time
     and to == end
 }
@@ -282,12 +282,12 @@ spec fn Floor.has_carried(self, at: Int, parcel: Parcel, elapsed: Duration) -> B
 
   if not 0 <= at < @units.size { return false }
   :belt(belt, destination) = @units[at] else return false
-  if not belt.is_running { return belt.parcels.has(parcel) }
+  if not belt.is_running { return belt.holds(parcel) }
   if elapsed < parcel.time_left {
-    return belt.parcels.has(Parcel { ..parcel, time_left: parcel.time_left - elapsed })
+    return belt.holds(Parcel { ..parcel, time_left: parcel.time_left - elapsed })
   }
 
-  :unit(next) = destination else return @waste.grams_of(parcel.layer.lot) >= parcel.layer.grams
+  :unit(next) = destination else return parcel.layer.is_within(@waste)
   next < at and match @units[next] {
     :silo(silo) => any layer in silo.layers { layer.covers(parcel.layer) }
     :belt(next_belt, _) => any layer: Layer {
@@ -300,7 +300,7 @@ spec fn Floor.has_carried(self, at: Int, parcel: Parcel, elapsed: Duration) -> B
     }
     :mixer(mixer) => mixer.exposure.covers(parcel.layer.exposure)
       and mixer.fresh_exposure.covers(parcel.layer.exposure)
-      and mixer.contents.grams_of(parcel.layer.lot) >= parcel.layer.grams
+      and parcel.layer.is_within(mixer.contents)
   }
 }
 
@@ -313,7 +313,7 @@ spec fn Floor.would_drop(self, layers: [Layer], place: Place, step: Duration) ->
       and layers.size <= belt.parcels.size
       and every at, layer in layers {
         carried = belt.parcels[at].layer
-        layer.lot == carried.lot and layer.grams == carried.grams and every allowance: Grams {
+        layer.is_same_material_as(carried) and every allowance: Grams {
           layer.exposure.is_suspect(allowance)
             == (carried.exposure.is_suspect(allowance)
               or belts_dropping(@units, place, step) >= 2

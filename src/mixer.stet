@@ -38,7 +38,7 @@ pub fn Mixer.charge(edit self, layer: Layer) {
   claim @exposure == (old @exposure).combined(layer.exposure)
   claim @has_received([layer], old self)
 
-  @contents.add(layer.lot, layer.grams)
+  layer.add_to(edit @contents)
   @exposure = @exposure.combined(layer.exposure)
   @fresh_exposure = @fresh_exposure.combined(layer.exposure)
 }

@@ -1,5 +1,5 @@
-const bad = Layer { lot: "bad", grams: 1000, exposure: :from_mingling(0) }
-const good = Layer { lot: "good", grams: 990, exposure: :unexposed }
+const bad = Layer.of_lot("bad", 1000, :from_mingling(0))
+const good = Layer.of_lot("good", 990, :unexposed)
 
 fn Mixer.make_batch(edit self, layer: Layer) -> List<(Text, Grams)> {
   @charge(layer)

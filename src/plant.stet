@@ -187,12 +187,8 @@ fn Plant.fill(edit self, silo: Str, lot: Str, grams: Amount) {
   }
 
   @weigh(grams)
-  @floor.fill(silo, Layer {
-    lot,
-    grams,
-    exposure: if lot == @bad_lot { :from_mingling(0) } else { :unexposed },
-  })
-
+  exposure: Exposure = if lot == @bad_lot { :from_mingling(0) } else { :unexposed }
+  @floor.fill(silo, Layer.of_lot(lot, grams, exposure))
   @delivered.add(lot, grams)
 }
 

@@ -65,9 +65,14 @@ pub fn Silo.draw(edit self, wanted: Grams) -> List<Layer> {
     bottom = @layers[used_up]
     grams = min(bottom.grams, end - @drawn)
     span = Span { start: @drawn, end: @drawn + grams }
-    pieces.push(Layer { lot: bottom.lot, grams, exposure: @sources.exposure_at(span) })
+    exposure = @sources.exposure_at(span)
     @drawn = span.end
-    if grams < bottom.grams { @layers[used_up].grams -= grams } else { used_up += 1 }
+    if grams < bottom.grams {
+      pieces.push(Layer { ..@layers[used_up].cut(grams), exposure })
+    } else {
+      pieces.push(Layer { ..bottom, exposure })
+      used_up += 1
+    }
   }
 
   @layers.remove_range(0, used_up)
@@ -80,7 +85,7 @@ pub fn Silo.draw(edit self, wanted: Grams) -> List<Layer> {
 // These layers have been put on top, in order. Each of their grams is remembered if it's suspect,
 // and nothing has been forgotten.
 pub spec fn Silo.has_received(self, layers: [Layer], before: Silo) -> Bool {
-  @layers == before.layers + layers
+  identical(@layers, before.layers + layers)
     and @drawn == before.drawn
     and before.sources.all().is_prefix_of(@sources.all())
 }
@@ -112,17 +117,16 @@ spec fn has_exposure_at(piece: Layer, start: Int, sources: [Source]) -> Bool {
 // Says whether cutting `whole` in two gives `bottom` and `top`. The cut may go through a layer.
 spec fn is_cut_from(whole: [Layer], bottom: [Layer], top: [Layer]) -> Bool {
   if bottom.size > whole.size { return false }
-  if bottom.is_empty() { return top == whole }
+  if bottom.is_empty() { return identical(top, whole) }
 
   last = bottom.size - 1
-  left_over = whole[last].grams - bottom[last].grams
-  (every at in 0..bottom.size { bottom[at].lot == whole[at].lot })
-    and (every at in 0..last { bottom[at].grams == whole[at].grams })
-    and left_over >= 0
-    and if left_over == 0 {
-      top == whole[bottom.size..]
+  (every at in 0..last { bottom[at].is_same_material_as(whole[at]) })
+    and if bottom[last].grams == whole[last].grams {
+      bottom[last].is_same_material_as(whole[last]) and identical(top, whole[bottom.size..])
     } else {
-      top == [Layer { ..whole[last], grams: left_over }] + whole[bottom.size..]
+      top.size > 0
+        and whole[last].is_cut_into(bottom[last], top[0])
+        and identical(top[1..], whole[bottom.size..])
     }
 }
 

@@ -1,5 +1,7 @@
-fn good(grams: Grams) -> Layer { Layer { lot: "good", grams, exposure: :unexposed } }
-fn bad(grams: Grams) -> Layer { Layer { lot: "bad", grams, exposure: :from_mingling(0) } }
+import ./blend { Blend }
+
+fn good(grams: Grams) -> Layer { Layer.of_lot("good", grams, :unexposed) }
+fn bad(grams: Grams) -> Layer { Layer.of_lot("bad", grams, :from_mingling(0)) }
 
 fn near(grams: Grams, least: Grams) -> Layer {
   Layer { ..good(grams), exposure: :from_mingling(least) }
@@ -48,4 +50,24 @@ test "the allowance applies afresh in each silo" {
   expect silo.draw(20) == [near(10, 30), near(10, 30)]
   _ = silo.draw(40)
   expect silo.draw(10) == [near(10, 51)]
+}
+
+fn rework(good_grams: Grams, bad_grams: Grams) -> Layer {
+  var lots = Blend()
+  lots.add("good", good_grams)
+  lots.add("bad", bad_grams)
+  Layer.of_rework(lots, :from_mingling(0))
+}
+
+test "a draw that cuts a blend takes its lots in proportion" {
+  var silo = silo_of([good(10), rework(300, 100), good(10)])
+  expect silo.draw(50) == [near(10, 1), rework(30, 10)]
+  expect silo.draw(4) == [rework(3, 1)]
+  expect silo.draw(360) == [rework(267, 89), near(4, 1)]
+}
+
+test "a piece of a blend is suspect even if its share of the bad lot is rounded to nothing" {
+  var silo = silo_of([rework(999, 1)])
+  expect silo.draw(10) == [rework(10, 0)]
+  expect silo.draw(990) == [rework(989, 1)]
 }
