@@ -69,6 +69,7 @@ The last line has to end in a line break too, or the log is refused, since it ma
 | `TIME batch NAME from MIXER` | All that's in the mixer, but for its residue, becomes a batch. |
 | `TIME bag NUMBERS with WEIGHT of BATCH` | Each bag gets this weight. Add `and WEIGHT of BATCH` for a top-up. |
 | `TIME scrap WEIGHT of BATCH` | Unbagged powder goes to waste. |
+| `TIME rework WEIGHT of BATCH to PLACE` | Unbagged powder goes back into the plant, as one even blend. |
 | `TIME clean EQUIPMENT` | All that's in a mixer or a silo, or on a belt, goes to waste. |
 
 A PLACE is a silo, a belt, a mixer or `waste`. A TIME is like `2027-01-04T08:30:00Z` or

@@ -25,6 +25,7 @@ pub type Event =
   | batch(name: Name, mixer: Name)
   | bag(numbers: BagRange, portions: List<Portion>)
   | scrap(batch: Name, grams: Amount)
+  | rework(batch: Name, destination: Name, grams: Amount)
   | clean(equipment: Name)
 
 pub type Entry = declaration(Name, Equipment) | event(Moment, Event)
@@ -46,6 +47,7 @@ table Keyword | form: Str {
   batch       | "TIME batch NAME from MIXER"
   bag         | "TIME bag NUMBERS with WEIGHT of BATCH [and WEIGHT of BATCH]..."
   scrap       | "TIME scrap WEIGHT of BATCH"
+  rework      | "TIME rework WEIGHT of BATCH to PLACE"
   clean       | "TIME clean EQUIPMENT"
 }
 
@@ -91,8 +93,10 @@ fn parse_event(words: [Str]) -> Event {
     ["batch", name, "from", mixer] => :batch(name, mixer)
     ["bag", numbers, "with", ..] => :bag(parse_bag_range(numbers), parse_portions(words[3..]))
     ["scrap", amount, "of", batch] => :scrap(batch, parse_amount(amount))
+    ["rework", amount, "of", batch, "to", place] => :rework(batch, place, parse_amount(amount))
     ["clean", name] => :clean(name)
-    else => fail malformed(words, "expected fill, draw, start, stop, batch, bag, scrap or clean")
+    else =>
+      fail malformed(words, "expected fill, draw, start, stop, batch, bag, scrap, rework or clean")
   }
 }
 

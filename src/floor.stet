@@ -73,7 +73,7 @@ pub fn Floor.declare(edit self, name: Str, equipment: Equipment) {
 
 pub fn Floor.fill(edit self, name: Str, layer: Layer) {
   claim succeeds == (old self).can_fill(name)
-  claim if succeeds { @has_filled(name, layer, old self) } else { identical(self, old self) }
+  claim if succeeds { @has_been_sent(name, layer, old self) } else { identical(self, old self) }
   claim every lot: Lot {
     @grams_of(lot) == (old self).grams_of(lot) + if succeeds { grams_in([layer], lot) } else { 0 }
   }
@@ -271,7 +271,7 @@ fn Floor.advance(edit self, at: Size, elapsed: Duration, landings: Map<Place, La
   @send(arrived, destination)
 }
 
-fn Floor.send(edit self, layers: [Layer], place: Place) {
+pub fn Floor.send(edit self, layers: [Layer], place: Place) {
   claim @has_received(layers, place, old self)
   claim every lot: Lot {
     if (old self).suspects_all_of(lot) and are_suspect_if_of(layers, lot) { @suspects_all_of(lot) }
@@ -310,6 +310,6 @@ fn Floor.position(self, name: Str) -> Size {
   @positions.get(name) else fail refusal("{name} hasn't been declared")
 }
 
-fn Floor.place(self, name: Str) -> Place {
+pub fn Floor.place(self, name: Str) -> Place {
   if name == "waste" { :waste } else { :unit(@position(name)) }
 }

@@ -128,6 +128,8 @@ pub spec fn Floor.can_draw(self, name: Str, destination: Str, grams: Grams) -> B
     and @place_named(destination) is not none
 }
 
+pub spec fn Floor.can_send_to(self, name: Str) -> Bool { @place_named(name) is not none }
+
 pub spec fn Floor.can_switch(self, name: Str, is_running: Bool) -> Bool {
   @unit(name) is some(:belt(belt, _)) and belt.is_running != is_running
 }
@@ -169,7 +171,7 @@ spec fn Unit.is_empty(self) -> Bool {
   }
 }
 
-pub spec fn Floor.has_filled(self, name: Str, layer: Layer, before: Floor) -> Bool {
+pub spec fn Floor.has_been_sent(self, name: Str, layer: Layer, before: Floor) -> Bool {
   before.place_named(name) is some(place) and @has_received([layer], place, before)
 }
 

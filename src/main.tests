@@ -67,9 +67,10 @@ test "a generated log gets the model's report, word for word" (
   seed: u32,
   allowance: SmallAllowance,
   has_transfers: Bool,
+  has_rework: Bool,
   rounds: Rounds,
 ) with scenarios {
-  var trial = Trial(seed, allowance, has_transfers)
+  var trial = Trial(seed, allowance, has_transfers, has_rework)
   trial.play(rounds)
   with_tool(() => {
     result = run_command("--lot bad --mingling {allowance}g", input: as_log(trial.model.lines))
@@ -116,9 +117,10 @@ test "there's no report for a log that can't be true, or for an unknown lot" wit
 test "a generated log with one wrong line is refused at that line" (
   seed: u32,
   has_transfers: Bool,
+  has_rework: Bool,
   rounds: Rounds,
 ) with scenarios {
-  var trial = Trial(seed, 0, has_transfers)
+  var trial = Trial(seed, 0, has_transfers, has_rework)
   trial.play(rounds)
   with_tool(() => {
     for mistake in Mistake.all {

@@ -41,7 +41,7 @@ pub data ModelBatch {
   was_given_suspect: Bool,  // Whether its mixer was, since the previous batch.
 }
 
-pub type Purpose = batch_from(Text) | bags | scrap
+pub type Purpose = batch_from(Text) | bags | scrap | rework_to(Text)
 
 // Powder that a line took from a mixer or a batch, in so many portions. The model leaves open how
 // shares are rounded to whole grams, so the caller has to `settle` it.
@@ -51,6 +51,7 @@ pub type Model {
   rng: random.Rng,
   pub readonly allowance: Int,
   has_transfers: Bool,
+  pub readonly has_rework: Bool,
   second: Int = 0,
   last_logged_at: Moment? = none,
   layers_made: Int = 0,
@@ -66,9 +67,10 @@ pub type Model {
   pub readonly lines: List<Text> = [],
 }
 
-// With `has_transfers`, material also goes from silo to silo.
-pub fn Model.new(seed: u32, allowance: Int, has_transfers: Bool) -> Model {
-  var model = Model { rng: random.new(seed), allowance, has_transfers }
+// With `has_transfers`, material also goes from silo to silo. With `has_rework`, some that has been
+// batched goes back into the plant.
+pub fn Model.new(seed: u32, allowance: Int, has_transfers: Bool, has_rework: Bool) -> Model {
+  var model = Model { rng: random.new(seed), allowance, has_transfers, has_rework }
   for name in ["S1", "S2"] {
     model.silos[name] = ModelSilo {}
     model.lines.push("silo {name}")
@@ -96,16 +98,20 @@ pub fn Model.new(seed: u32, allowance: Int, has_transfers: Bool) -> Model {
   model
 }
 
-// Lets a few seconds pass, and then does something that the plant could do.
-pub fn Model.step(edit self) {
+// Lets a few seconds pass, and then does something that the plant could do. If that cuts a blend,
+// it gives the log so far and the silo's name to `bottom_of`, to learn how the program rounded it.
+pub fn Model.step(edit self, bottom_of: fn([Text], Str) -> Tally) {
   for _ in 0..@rng.below(4) { @tick() }
   match @rng.below(22) {
     0..=3 => @fill()
-    4..=14 => @draw(@pick(belts + ["M1", "M1", "waste", if @has_transfers { "S2" } else { "M2" }]))
+    4..=14 => {
+      place = @pick(belts + ["M1", "M1", "waste", if @has_transfers { "S2" } else { "M2" }])
+      @draw(place, bottom_of)
+    }
     15..=17 => @switch_belt(@pick(belts))
     18 => @clean(@pick(["M1", "M2"]))
     19 => @clean(@pick(belts + ["S1", "S2"]))
-    else => @load_belts_to_meet()
+    else => @load_belts_to_meet(bottom_of)
   }
 }
 
@@ -137,6 +143,15 @@ pub fn Model.pack(edit self) -> List<Scoop> {
   if @rng.below(4) == 0 { @scrap() } else { @fill_bags() }
 }
 
+// Sends some of what's left of a batch to any place.
+pub fn Model.rework(edit self) -> List<Scoop> {
+  batch = @pick_batch(1) else return []
+  grams = 1 + @rng.below(@grams_left(batch))
+  place = @pick_place()
+  @log("rework {grams}g of {batch} to {place}")
+  [Scoop { batch, purpose: :rework_to(place), grams }]
+}
+
 // Takes the program's word for what's now unbagged in the batch, if each lot's share is right to
 // within a gram for each portion.
 pub fn Model.settle(edit self, scoop: Scoop, unbagged: Tally) {
@@ -147,7 +162,7 @@ pub fn Model.settle(edit self, scoop: Scoop, unbagged: Tally) {
   }
 
   total = whole.values().sum()
-  var taken = 0
+  var taken = 0, reworked = List<Text>()
   expect unbagged.all((lot, _) => whole.has(lot))
   for lot, grams in whole {
     left = unbagged.get(lot) else 0
@@ -158,12 +173,36 @@ pub fn Model.settle(edit self, scoop: Scoop, unbagged: Tally) {
       :batch_from(mixer) => @mixers[mixer].grams[lot] -= share
       :bags => @bagged.get_or_insert(lot, 0) += share
       :scrap => @scrapped.get_or_insert(lot, 0) += share
+      :rework_to(_) => reworked.grow_by(share, lot)
     }
   }
 
   expect taken == scoop.grams
   @batches[scoop.batch].unbagged = unbagged
   if scoop.purpose is :batch_from(_) { @batches[scoop.batch].ingredients = unbagged }
+  if scoop.purpose is :rework_to(place) { @send_back(reworked, [scoop.batch], place) }
+}
+
+// Lands a gram of each of these lots, all as suspect as the worst of the batches.
+fn Model.send_back(edit self, gram_lots: [Text], batches: [Text], place: Str) {
+  may_be_bad = batches.any(batch => @batches[batch].may_be_bad)
+  suspect_from = batches.filter_map(batch => @batches[batch].suspect_from).min()
+  @land_as_layer(gram_lots.map(lot => Gram { lot, may_be_bad, suspect_from }), place)
+}
+
+// Returns the lot of each gram that was taken, if each lot's share is right to within a gram.
+fn checked_share(whole: Tally, left: Tally, wanted: Int) -> List<Text> {
+  total = whole.values().sum()
+  var taken = List<Text>()
+  expect left.all((lot, _) => whole.has(lot))
+  for lot, grams in whole {
+    share = grams - (left.get(lot) else 0)
+    expect (share * total - grams * wanted).abs() < total
+    taken.grow_by(share, lot)
+  }
+
+  expect taken.size == wanted
+  taken
 }
 
 pub fn Model.in_equipment(self, lot: Str) -> Int {
@@ -215,6 +254,8 @@ fn Model.fill_bags(edit self) -> List<Scoop> {
 }
 
 fn Model.pick(edit self, names: [Str]) -> Text { names[@rng.below(names.size)] }
+
+fn Model.pick_place(edit self) -> Text { @pick(belts + ["S1", "S1", "S2", "M1", "M2", "waste"]) }
 
 fn Model.now(self) -> Moment { Moment.epoch() + @second * 1s }
 
@@ -284,13 +325,34 @@ fn Model.land_as_layer(edit self, grams: [Gram], place: Str) {
   @land(grams.map(gram => Gram { ..gram, suspect_from, layer }), place)
 }
 
-fn Model.draw(edit self, place: Str) {
+fn Model.draw(edit self, place: Str, bottom_of: fn([Text], Str) -> Tally) {
   silo = @pick(["S1", "S2"])
   count = min(1 + @rng.below(8), @silos[silo].grams.size - @silos[silo].next)
   if count == 0 { return }
   @log("draw {count}g from {silo} to {place}")
+  lines = @lines
+  @silos[silo].arrange_for_cut(count, () => bottom_of(lines, silo))
   drawn = @silos[silo].take_out(count, @allowance)
   for piece in drawn.chunks_by(gram => gram.layer) { @land_as_layer(piece, place) }
+}
+
+// If a draw of `count` would cut through a blend, this moves a fair share of its lots below the
+// cut.
+fn ModelSilo.arrange_for_cut(edit self, count: Int, left_by_program: fn() -> Tally) {
+  cut = @next + count
+  layer = @grams[cut - 1].layer
+  var places = List<Int>(), whole = Map<Text, Int>()
+  for at in @next..@grams.size {
+    if @grams[at].layer != layer { continue }
+    places.push(at)
+    whole.increment(@grams[at].lot)
+  }
+
+  if whole.size == 1 or not places.has(cut) { return }
+  left = left_by_program()
+  var arranged = checked_share(whole, left, cut - places[0])
+  for lot, grams in left { arranged.grow_by(grams, lot) }
+  for i, at in places { @grams[at].lot = arranged[i] }
 }
 
 fn ModelSilo.take_out(edit self, count: Int, allowance: Int) -> List<Gram> {
@@ -315,12 +377,12 @@ fn ModelSilo.take_out(edit self, count: Int, allowance: Int) -> List<Gram> {
 }
 
 // Loads some of the belts so that they'll drop at the same instant, which is rare by chance.
-fn Model.load_belts_to_meet(edit self) {
+fn Model.load_belts_to_meet(edit self, bottom_of: fn([Text], Str) -> Tally) {
   for seconds_left in reverse 2..=5 {
     for name in belts {
       if @belts[name].cells.size != seconds_left or @rng.below(4) == 0 { continue }
       if not @belts[name].is_running { @switch_belt(name) }
-      @draw(name)
+      @draw(name, bottom_of)
     }
 
     if seconds_left > 2 { @tick() }
@@ -363,6 +425,8 @@ pub type Mistake =
   | batch_name_taken
   | batch_not_made
   | overscrapped
+  | overreworked
+  | reworked_to_undeclared
   | overbagged
   | overbagged_by_top_up
   | bag_number_taken
@@ -434,6 +498,7 @@ pub fn Model.wrong_line(edit self, mistake: Mistake) -> WrongLine? {
       batch = try @pick_batch(1)
       event = @pick([
         "scrap 1g of new",
+        "rework 1g of new to M1",
         "bag 500 with 1g of new",
         "bag 500 with 1g of {batch} and 1g of new",
       ])
@@ -443,6 +508,15 @@ pub fn Model.wrong_line(edit self, mistake: Mistake) -> WrongLine? {
       batch = try @pick_batch(0)
       left = @grams_left(batch)
       @wrong("scrap {left + 1}g of {batch}", "batch {batch} has only {kg(left)} kg left")
+    }
+    :overreworked => {
+      batch = try @pick_batch(0)
+      left = @grams_left(batch)
+      @wrong("rework {left + 1}g of {batch} to {belt}", "batch {batch} has only {kg(left)} kg left")
+    }
+    :reworked_to_undeclared => {
+      batch = try @pick_batch(1)
+      @wrong("rework 1g of {batch} to X", "X hasn't been declared")
     }
     :overbagged => {
       batch = try @pick_batch(0)

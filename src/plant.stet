@@ -30,7 +30,8 @@ pub type Plant {
   pub readonly bagged: Blend = Blend(),
   pub readonly scrapped: Blend = Blend(),
   now: Moment? = none,
-  // The sum of all fills and draws. No other count of grams can be larger, so none can overflow.
+  // The sum of all fills, draws and rework. No other count of grams can be larger, so none can
+  // overflow.
   weighed: Grams = 0,
 }
   // Every gram delivered is on the floor or in its waste bin, waiting in a batch, bagged or
@@ -45,9 +46,11 @@ pub type Plant {
   // No gram of the bad lot is ever anywhere in the equipment without being suspect.
   claim @floor.suspects_all_of(@bad_lot)
   // A batch is affected just if it was made with a gram of the bad lot, and can't gain one later.
+  // Then all of it is suspect, even a part that's reworked without that gram.
   claim every _, batch in @batches {
     batch.finding.is_likely == (batch.ingredients.grams_of(@bad_lot) > 0)
       and batch.unbagged.grams_of(@bad_lot) <= batch.ingredients.grams_of(@bad_lot)
+      and (not batch.finding.is_likely or batch.finding.exposure.is_suspect(0))
   }
   claim every method { @bad_lot == old @bad_lot }
 
@@ -97,7 +100,7 @@ pub fn Plant.apply(edit self, entry: Entry) {
       :declaration(name, equipment) =>
         @now == old @now and @floor.has_declared(name, equipment, old @floor)
       :event(moment, event) => @now == moment and any ready: Plant {
-        ready.has_waited_until(moment, old self) and @has_changed_floor(event, ready.floor)
+        ready.has_waited_until(moment, old self) and @has_changed_floor(event, ready)
       }
     }
   }
@@ -156,7 +159,7 @@ fn Plant.run_until(edit self, moment: Moment) {
 
 fn Plant.record(edit self, moment: Moment, event: Event) {
   claim succeeds == (old self).can_record(event)
-  claim if succeeds { @has_changed_floor(event, old @floor) } else { identical(@floor, old @floor) }
+  claim if succeeds { @has_changed_floor(event, old self) } else { identical(@floor, old @floor) }
   claim if succeeds { @has_changed_batches(moment, event, old @batches) }
   claim if succeeds {
     @has_changed_bags(event, old self) and @has_changed_scrap(event, old @scrapped)
@@ -173,6 +176,7 @@ fn Plant.record(edit self, moment: Moment, event: Event) {
     :batch(name, mixer) => @make_batch(name, mixer, moment)
     :bag(numbers, portions) => @bag(numbers, portions)
     :scrap(batch, grams) => @scrapped.add_all(scoop(edit @batches, batch, grams))
+    :rework(batch, destination, grams) => @rework(batch, destination, grams)
     :clean(equipment) => @floor.clean(equipment)
   }
 }
@@ -260,6 +264,13 @@ fn Plant.bag(edit self, numbers: BagRange, portions: [Portion]) {
   }
 
   @bags.add(numbers, finding)
+}
+
+fn Plant.rework(edit self, batch: Str, destination: Str, grams: Amount) {
+  @weigh(grams)
+  place = @floor.place(destination)
+  lots = scoop(edit @batches, batch, grams)
+  @floor.send([Layer.of_rework(lots, @batches[batch].finding.exposure)], place)
 }
 
 // Takes from what's left of a batch. A range of bags can ask for more grams than an Int holds.

@@ -249,3 +249,34 @@ test "huge numbers are refused, and don't overflow" {
     "00 bag 0-{most} with {most}g of B",
   ]) == "batch B has only 0.99 kg left"
 }
+
+test "rework counts toward the limit each time that it goes round" {
+  quarter = 1 << 61
+  made: List<Text> = [
+    "00 fill S with {quarter}g of a",
+    "00 draw {quarter}g from S to M",
+    "00 batch B1 from M",
+    "00 rework {quarter - 10}g of B1 to M",
+    "00 batch B2 from M",
+    "00 rework {quarter - 10}g of B2 to M",
+    "00 batch B3 from M",
+  ]
+  expect reason(made + ["00 rework 19g of B3 to waste"]) == "accepted"
+  expect reason(made + ["00 rework 20g of B3 to waste"]) == "the weights are too large to add up"
+}
+
+test "rework is suspect after a cleaning, even with no whole gram of the lot" {
+  plant = replay([
+    "00 fill S with 5kg of good",
+    "00 fill S with 2g of bad",
+    "00 draw 5002g from S to M",
+    "00 batch B1 from M",
+    "01 clean M",
+    "01 rework 100g of B1 to {each("S", "M")}",
+    "01 fill S with 100g of good",
+    "01 draw 100g from S to M",
+    "01 batch B2 from M",
+  ])
+
+  expect plant.verdicts(0) == [:affected, :possibly_affected]
+}

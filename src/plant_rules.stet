@@ -13,6 +13,8 @@ spec fn Plant.can_record(self, event: Event) -> Bool {
     :batch(name, mixer) => not @batches.has(name) and @floor.can_discharge(mixer)
     :bag(numbers, portions) => @can_bag(numbers, portions)
     :scrap(batch, grams) => has_left(@batches, batch, grams)
+    :rework(batch, destination, grams) =>
+      @can_weigh(grams) and has_left(@batches, batch, grams) and @floor.can_send_to(destination)
     :clean(equipment) => @floor.can_clean(equipment)
   }
 }
@@ -20,7 +22,7 @@ spec fn Plant.can_record(self, event: Event) -> Bool {
 spec fn Plant.can_weigh(self, grams: Grams) -> Bool { @weighed + grams < 1 << 63 }
 
 spec fn weight_of(event: Event) -> Int {
-  if event is :fill(_, _, grams) | :draw(_, _, grams) { grams } else { 0 }
+  if event is :fill(_, _, grams) | :draw(_, _, grams) | :rework(_, _, grams) { grams } else { 0 }
 }
 
 spec fn Plant.can_bag(self, numbers: BagRange, portions: [Portion]) -> Bool {
@@ -52,10 +54,11 @@ spec fn Plant.has_books_of(self, before: Plant) -> Bool {
 }
 
 // The event has done to the floor just what it says.
-spec fn Plant.has_changed_floor(self, event: Event, before: Floor) -> Bool {
+spec fn Plant.has_changed_floor(self, event: Event, earlier: Plant) -> Bool {
+  before = earlier.floor
   match event {
     // This is where suspicion starts. The bad lot is suspect even with no mingling.
-    :fill(silo, lot, grams) => @floor.has_filled(
+    :fill(silo, lot, grams) => @floor.has_been_sent(
       silo,
       Layer.of_lot(lot, grams, if lot == @bad_lot { :from_mingling(0) } else { :unexposed }),
       before,
@@ -67,9 +70,24 @@ spec fn Plant.has_changed_floor(self, event: Event, before: Floor) -> Bool {
       and @floor.has_discharged(
         mixer, batch.ingredients, batch.finding.exposure, batch.fresh_exposure, before,
       )
+    :rework(name, destination, grams) => any layer: Layer {
+      earlier.batches.get(name) is some(batch)
+        and is_rework_of(layer, batch, grams)
+        and @floor.has_been_sent(destination, layer, before)
+    }
     :clean(equipment) => @floor.has_cleaned(equipment, before)
     :bag(_, _) | :scrap(_, _) => identical(@floor, before)
   }
+}
+
+// The layer has the batch's remaining lots in proportion, and is suspect just if the batch is.
+spec fn is_rework_of(layer: Layer, batch: Batch, grams: Grams) -> Bool {
+  layer.grams == grams
+    and layer.powder is :rework(lots)
+    and lots.is_share_of(batch.unbagged)
+    and every allowance: Grams {
+      layer.exposure.is_suspect(allowance) == (batch.finding.verdict(allowance) != :clear)
+    }
 }
 
 // A batch keeps its ingredients and its finding for good, and loses just the weight that's logged.
@@ -106,7 +124,7 @@ spec fn has_lost(now: Batch?, grams: Int, before: Batch?) -> Bool {
 spec fn taken_from(batch: Str, event: Event) -> Int {
   match event {
     :bag(numbers, portions) => bagged_from(batch, numbers, portions)
-    :scrap(name, grams) if name == batch => grams
+    :scrap(name, grams) | :rework(name, _, grams) if name == batch => grams
     else => 0
   }
 }

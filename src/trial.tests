@@ -7,24 +7,48 @@ import ./plant { Plant }
 
 pub type SmallAllowance = Int where 0 <= it <= 25
 
-pub type Trial { pub model: Model, plant: Plant = Plant("bad"), lines_read: Size = 0 }
+type Program { plant: Plant = Plant("bad"), lines_read: Size = 0 }
+
+pub type Trial { pub model: Model, program: Program = Program {} }
 
 fn tally(blend: Blend) -> Tally {
   Map.of(blend.by_lot.keys(), lot => (lot, Int(blend.grams_of(lot))))
 }
 
-pub fn Trial.new(seed: u32, allowance: Int, has_transfers: Bool) -> Trial {
-  Trial { model: Model(seed, allowance, has_transfers) }
+fn Program.catch_up(edit self, lines: [Text]) {
+  for line in lines[@lines_read..] {
+    @plant.apply(entry.parse(line) else panic("the line isn't blank")) catch e {
+      panic("{line}: {e.reason}")
+    }
+  }
+
+  @lines_read = lines.size
+}
+
+fn Program.bottom_of(edit self, lines: [Text], name: Str) -> Tally {
+  @catch_up(lines)
+  :silo(silo) = @plant.floor.units[@plant.floor.positions[name]] else panic("that's a silo")
+  var bottom = Blend()
+  silo.layers[0].add_to(edit bottom)
+  tally(bottom)
+}
+
+pub fn Trial.new(seed: u32, allowance: Int, has_transfers: Bool, has_rework: Bool) -> Trial {
+  Trial { model: Model(seed, allowance, has_transfers, has_rework) }
 }
 
 pub fn Trial.play(edit self, rounds: Int) {
   for round in 0..rounds {
-    for _ in 0..3 { @model.step() }
+    for _ in 0..3 {
+      @model.step((lines, silo) => @program.bottom_of(lines, silo))
+    }
+
     if @model.make_batch(if round % 2 == 0 { "M1" } else { "M2" }) is some(scoop) {
       @catch_up([scoop])
     }
 
     @catch_up(@model.pack())
+    if @model.has_rework and round % 3 == 0 { @catch_up(@model.rework()) }
   }
 
   @model.bring_log_up_to_date()
@@ -32,13 +56,9 @@ pub fn Trial.play(edit self, rounds: Int) {
 }
 
 fn Trial.catch_up(edit self, scoops: [Scoop]) {
-  for line in @model.lines[@lines_read..] {
-    @plant.apply(entry.parse(line) else panic("the line isn't blank"))
-  }
-
-  @lines_read = @model.lines.size
+  @program.catch_up(@model.lines)
   for scoop in scoops {
-    @model.settle(scoop, tally(@plant.batches[scoop.batch].unbagged))
+    @model.settle(scoop, tally(@program.plant.batches[scoop.batch].unbagged))
   }
 }
 
@@ -54,10 +74,11 @@ test "agrees with a model that follows every gram" (
   seed: u32,
   allowance: SmallAllowance,
   has_transfers: Bool,
+  has_rework: Bool,
 ) {
-  var trial = Trial(seed, allowance, has_transfers)
+  var trial = Trial(seed, allowance, has_transfers, has_rework)
   trial.play(40)
-  plant = trial.plant
+  plant = trial.program.plant
   model = trial.model
 
   // A layer that goes into a second silo is suspect as a whole, which errs on the safe side.
