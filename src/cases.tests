@@ -2,7 +2,7 @@
 import server/scenarios { run_command }
 import ./main
 
-fn report_on(log: Str, options: Str) -> Text {
+pub fn report_on(log: Str, options: Str) -> Text {
   var report = ""
   scenarios.run(main.main, autostart: false, files: [("plant.log", log)], () => {
     result = run_command("plant.log {options}")

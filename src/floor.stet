@@ -6,7 +6,7 @@ import ./blend { Blend, Lot }
 import ./entry { Equipment, Name, refusal }
 import ./exposure { Exposure }
 import ./layer { Layer, grams_in, total_grams }
-import ./mixer { Mixer }
+import ./mixer { Mixer, Output }
 import ./silo { Silo }
 import ./weight { Grams }
 
@@ -125,17 +125,13 @@ pub fn Floor.set_running(edit self, name: Str, is_running: Bool) {
   belt.set_running(is_running)
 }
 
-// Returns a batch's ingredients, its exposure and its fresh exposure.
-pub fn Floor.discharge(edit self, name: Str) -> (Blend, Exposure, Exposure) {
+pub fn Floor.discharge(edit self, name: Str) -> Output {
   claim succeeds == (old self).can_discharge(name)
-  claim if succeeds {
-    @has_discharged(name, result.0, result.1, result.2, old self)
-  } else {
-    identical(self, old self)
-  }
+  claim if succeeds { @has_discharged(name, result, old self) } else { identical(self, old self) }
 
   claim every lot: Lot {
-    @grams_of(lot) + (if succeeds { result.0.grams_of(lot) } else { 0 }) == (old self).grams_of(lot)
+    @grams_of(lot) + (if succeeds { result.ingredients.grams_of(lot) } else { 0 })
+      == (old self).grams_of(lot)
   }
 
   at = @position(name)
@@ -145,8 +141,7 @@ pub fn Floor.discharge(edit self, name: Str) -> (Blend, Exposure, Exposure) {
     fail refusal("{name} holds {held} kg, which is no more than the residue that it keeps")
   }
 
-  fresh_exposure = mixer.fresh_exposure
-  (mixer.discharge(), mixer.exposure, fresh_exposure)
+  mixer.discharge()
 }
 
 // Sends all that's in a silo or a mixer, or on a belt, to waste.

@@ -168,6 +168,7 @@ spec fn Unit.is_empty(self) -> Bool {
     :mixer(mixer) => mixer.contents.grams == 0
       and mixer.exposure is :unexposed
       and mixer.fresh_exposure is :unexposed
+      and mixer.reworked.is_empty()
   }
 }
 
@@ -210,28 +211,24 @@ pub spec fn Floor.has_switched(self, name: Str, is_running: Bool, before: Floor)
     and to == end
 }
 
-// The batch has the mixer's exposures, and all of its contents but for the residue.
-pub spec fn Floor.has_discharged(
-  self,
-  name: Str,
-  batch: Blend,
-  exposure: Exposure,
-  fresh_exposure: Exposure,
-  before: Floor,
-) -> Bool {
+// The batch has the mixer's exposures and rework, and all of its contents but for the residue.
+pub spec fn Floor.has_discharged(self, name: Str, batch: Output, before: Floor) -> Bool {
   @differs_only_in(name, before)
     and identical(@waste, before.waste)
     and before.unit(name) is some(:mixer(earlier))
     and @unit(name) is some(:mixer(mixer))
-    and exposure == earlier.exposure
+    and batch.exposure == earlier.exposure
     and mixer.exposure == earlier.exposure
-    and fresh_exposure == earlier.fresh_exposure
+    and batch.fresh_exposure == earlier.fresh_exposure
     and mixer.fresh_exposure is :unexposed
+    and identical(batch.reworked, earlier.reworked)
+    and mixer.reworked.is_empty()
     and mixer.residue == earlier.residue
     and mixer.contents.grams == earlier.residue
-    and batch.is_share_of(earlier.contents)
+    and batch.ingredients.is_share_of(earlier.contents)
     and every lot: Lot {
-      mixer.contents.grams_of(lot) + batch.grams_of(lot) == earlier.contents.grams_of(lot)
+      mixer.contents.grams_of(lot) + batch.ingredients.grams_of(lot)
+        == earlier.contents.grams_of(lot)
     }
 }
 

@@ -1,14 +1,16 @@
 // Until it reaches a mixer, material stays in layers. Each is of one lot, or is an even blend that
 // was sent back into the plant.
 import ./blend { Blend, Lot }
+import ./entry { Name }
 import ./exposure { Exposure }
 import ./weight { Grams }
 
-// A layer is copied each time that it moves, so a blend is shared between the copies.
-pub type Powder = delivery(Lot) | rework(lots: Frozen<Blend>)
+// A layer is copied each time that it moves, so the copies share a blend, and the names of the
+// batches that it was last in.
+pub type Powder = delivery(Lot) | rework(lots: Frozen<Blend>, batches: Frozen<Set<Name>>)
 
 pub data Layer { powder: Powder, grams: Grams, exposure: Exposure }
-  where grams > 0, if powder is :rework(lots) { lots.grams == grams } else { true }
+  where grams > 0, if powder is :rework(lots, _) { lots.grams == grams } else { true }
 
 pub fn Layer.of_lot(lot: Str, grams: Grams, exposure: Exposure) -> Layer {
   require grams > 0
@@ -16,11 +18,15 @@ pub fn Layer.of_lot(lot: Str, grams: Grams, exposure: Exposure) -> Layer {
   Layer { powder: :delivery(lot), grams, exposure }
 }
 
-pub fn Layer.of_rework(take lots: Blend, exposure: Exposure) -> Layer {
+pub fn Layer.of_rework(
+  take lots: Blend,
+  take batches: Frozen<Set<Name>>,
+  exposure: Exposure,
+) -> Layer {
   require lots.grams > 0
 
   grams = lots.grams
-  Layer { powder: :rework(Frozen.of(lots)), grams, exposure }
+  Layer { powder: :rework(Frozen.of(lots), batches), grams, exposure }
 }
 
 pub fn Layer.add_to(self, edit total: Blend) {
@@ -31,7 +37,7 @@ pub fn Layer.add_to(self, edit total: Blend) {
 
   match @powder {
     :delivery(lot) => total.add(lot, @grams)
-    :rework(lots) => total.add_all(lots.value)
+    :rework(lots, _) => total.add_all(lots.value)
   }
 }
 
@@ -41,14 +47,14 @@ pub fn Layer.cut(edit self, grams: Grams) -> Layer {
 
   claim result.grams == grams and (old self).is_cut_into(result, self)
 
-  :rework(lots) = @powder else {
+  :rework(lots, batches) = @powder else {
     @grams -= grams
     return Layer { ..self, grams }
   }
 
   var rest = copy lots.value
-  piece = Layer.of_rework(rest.scoop(grams), @exposure)
-  self = Layer.of_rework(rest, @exposure)
+  piece = Layer.of_rework(rest.scoop(grams), batches, @exposure)
+  self = Layer.of_rework(rest, batches, @exposure)
   piece
 }
 
@@ -57,8 +63,12 @@ pub spec fn Layer.grams_of(self, lot: Str) -> Int {
 
   match @powder {
     :delivery(own) => if own == lot { @grams } else { 0 }
-    :rework(lots) => lots.grams_of(lot)
+    :rework(lots, _) => lots.grams_of(lot)
   }
+}
+
+pub spec fn Layer.is_rework_of(self, batch: Str) -> Bool {
+  @powder is :rework(_, batches) and batches.has(batch)
 }
 
 pub spec fn grams_in(layers: [Layer], lot: Str) -> Int { layers.sum(layer => layer.grams_of(lot)) }
@@ -89,8 +99,10 @@ pub spec fn Layer.is_cut_into(self, piece: Layer, rest: Layer) -> Bool {
     and (every lot: Lot { piece.grams_of(lot) + rest.grams_of(lot) == @grams_of(lot) })
     and match @powder {
       :delivery(_) => identical(piece.powder, @powder) and identical(rest.powder, @powder)
-      :rework(lots) => piece.powder is :rework(share)
+      :rework(lots, batches) => piece.powder is :rework(share, piece_batches)
+        and rest.powder is :rework(_, rest_batches)
         and share.is_share_of(lots.value)
-        and rest.powder is :rework(_)
+        and identical(piece_batches, batches)
+        and identical(rest_batches, batches)
     }
 }

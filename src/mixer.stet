@@ -1,5 +1,6 @@
 // A mixer blends all that it's given, and keeps back a residue of each batch.
 import ./blend { Blend, Lot }
+import ./entry { Name }
 import ./exposure { Exposure }
 import ./layer { Layer, grams_in, total_grams }
 import ./weight { Grams }
@@ -11,6 +12,16 @@ pub type Mixer {
   pub readonly exposure: Exposure = :unexposed,
   // The exposure of just what it's been given since its last batch or cleaning.
   pub readonly fresh_exposure: Exposure = :unexposed,
+  // The batches whose rework it's been given in that time.
+  pub readonly reworked: Set<Name> = Set(),
+}
+
+// What a mixer makes a batch of, with what it knew just then.
+pub data Output {
+  ingredients: Blend,
+  exposure: Exposure,
+  fresh_exposure: Exposure,
+  reworked: Set<Name>,
 }
 
 // These layers have been added, and all that was in the mixer is still there.
@@ -22,6 +33,10 @@ pub spec fn Mixer.has_received(self, layers: [Layer], before: Mixer) -> Bool {
     })
     and has_gained(@exposure, layers, before.exposure)
     and has_gained(@fresh_exposure, layers, before.fresh_exposure)
+    and every batch: Name {
+      @reworked.has(batch)
+        == (before.reworked.has(batch) or any layer in layers { layer.is_rework_of(batch) })
+    }
 }
 
 spec fn has_gained(exposure: Exposure, layers: [Layer], before: Exposure) -> Bool {
@@ -41,22 +56,27 @@ pub fn Mixer.charge(edit self, layer: Layer) {
   layer.add_to(edit @contents)
   @exposure = @exposure.combined(layer.exposure)
   @fresh_exposure = @fresh_exposure.combined(layer.exposure)
+  if layer.powder is :rework(_, batches) { @reworked.add_all(batches.value) }
 }
 
 pub fn Mixer.has_batch(self) -> Bool { @contents.grams > @residue }
 
 // Returns all but the residue. The batch has the mixer's exposure.
-pub fn Mixer.discharge(edit self) -> Blend {
+pub fn Mixer.discharge(edit self) -> Output {
   require @has_batch()
 
   claim @contents.grams == @residue and @exposure == old @exposure
-  claim result.is_share_of(old @contents)
+  claim result.ingredients.is_share_of(old @contents)
   claim every lot: Lot {
-    @contents.grams_of(lot) + result.grams_of(lot) == (old @contents).grams_of(lot)
+    @contents.grams_of(lot) + result.ingredients.grams_of(lot) == (old @contents).grams_of(lot)
   }
 
-  @fresh_exposure = :unexposed
-  @contents.scoop(@contents.grams - @residue)
+  Output {
+    ingredients: @contents.scoop(@contents.grams - @residue),
+    exposure: @exposure,
+    fresh_exposure: replace(edit @fresh_exposure, :unexposed),
+    reworked: replace(edit @reworked, Set()),
+  }
 }
 
 // Returns all that was in the mixer.
@@ -66,5 +86,6 @@ pub fn Mixer.clean(edit self) -> Blend {
 
   @exposure = :unexposed
   @fresh_exposure = :unexposed
+  @reworked = Set()
   replace(edit @contents, Blend())
 }

@@ -3,7 +3,7 @@ const good = Layer.of_lot("good", 990, :unexposed)
 
 fn Mixer.make_batch(edit self, layer: Layer) -> List<(Text, Grams)> {
   @charge(layer)
-  @discharge().by_lot.map((lot, grams) => (lot, grams))
+  @discharge().ingredients.by_lot.map((lot, grams) => (lot, grams))
 }
 
 test "residue thins out in later batches, and still exposes them once it's under a gram" {

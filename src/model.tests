@@ -8,7 +8,13 @@ const belts: List<Text> = ["C1", "C2", "C3", "C4"]
 // `may_be_bad` is whether the gram in this place could really be one of the bad lot's.
 // `suspect_from` is the least mingling at which the report should suspect it. That can err on the
 // safe side, since it's the same for all the grams of a `layer`.
-data Gram { lot: Text, may_be_bad: Bool, suspect_from: Int? = none, layer: Int = 0 }
+data Gram {
+  lot: Text,
+  may_be_bad: Bool,
+  suspect_from: Int? = none,
+  layer: Int = 0,
+  rework_of: List<Text> = [],  // The batches of the line that sent it back, if one did.
+}
 
 fn Gram.is_suspect(self, allowance: Int) -> Bool {
   @may_be_bad or @suspect_from is some(least) and least <= allowance
@@ -28,7 +34,8 @@ data ModelMixer {
   grams: Tally = Map(),
   may_be_bad: Bool = false,
   suspect_from: Int? = none,
-  given: List<Gram> = [],  // Since its previous batch.
+  given: List<Gram> = [],      // Since its previous batch.
+  rework_of: List<Text> = [],  // Since its previous batch or cleaning, with repeats.
 }
 
 pub data ModelBatch {
@@ -39,6 +46,7 @@ pub data ModelBatch {
   may_be_bad: Bool,
   suspect_from: Int?,
   was_given_suspect: Bool,  // Whether its mixer was, since the previous batch.
+  rework_of: List<Text>,
 }
 
 pub type Purpose = batch_from(Text) | bags | scrap | rework_to(Text)
@@ -127,12 +135,14 @@ pub fn Model.make_batch(edit self, mixer: Str) -> Scoop? {
   batch = "B{@batches.size}"
   @log("batch {batch} from {mixer}")
   given = replace(edit @mixers[mixer].given, [])
+  rework_of = replace(edit @mixers[mixer].rework_of, [])
   @batches[batch] = ModelBatch {
     mixer,
     made_at: @now(),
     may_be_bad: @mixers[mixer].may_be_bad,
     suspect_from: @mixers[mixer].suspect_from,
     was_given_suspect: given.any(gram => gram.is_suspect(@allowance)),
+    rework_of: @batches.keys().filter(earlier => rework_of.has(earlier)),
   }
 
   Scoop { batch, purpose: :batch_from(mixer), grams }
@@ -187,7 +197,10 @@ pub fn Model.settle(edit self, scoop: Scoop, unbagged: Tally) {
 fn Model.send_back(edit self, gram_lots: [Text], batches: [Text], place: Str) {
   may_be_bad = batches.any(batch => @batches[batch].may_be_bad)
   suspect_from = batches.filter_map(batch => @batches[batch].suspect_from).min()
-  @land_as_layer(gram_lots.map(lot => Gram { lot, may_be_bad, suspect_from }), place)
+  @land_as_layer(
+    gram_lots.map(lot => Gram { lot, may_be_bad, suspect_from, rework_of: batches }),
+    place,
+  )
 }
 
 // Returns the lot of each gram that was taken, if each lot's share is right to within a gram.
@@ -295,6 +308,7 @@ fn Model.land(edit self, grams: [Gram], place: Str) {
     if edit @mixers.get(place) is some(mixer) {
       mixer.grams.increment(gram.lot)
       mixer.given.push(gram)
+      mixer.rework_of.extend(gram.rework_of)
       if gram.may_be_bad { mixer.may_be_bad = true }
       mixer.suspect_from = [mixer.suspect_from, gram.suspect_from].filter_map(least => least).min()
     }

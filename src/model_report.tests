@@ -72,6 +72,7 @@ fn batch_lines(name: Str, batch: ModelBatch, allowance: Int) -> List<Text> {
     heading,
     "{kg(whole)} kg from {batch.mixer} at {time_text(batch.made_at)}",
   ]
+  if not batch.rework_of.is_empty() { lines.push("with rework of {batch.rework_of.join(", ")}") }
   for lot in batch.ingredients.keys().sorted() {
     grams = batch.ingredients[lot]
     lines.push("{lot} {kg(grams)} kg {(F64(grams * 100) / F64(whole)).to_fixed(1)}%")

@@ -9,6 +9,7 @@ import ./exposure { Exposure }
 import ./finding { Finding }
 import ./floor { Floor }
 import ./layer { Layer }
+import ./mixer { Output }
 import ./spelling { is_mistakable, spelled_out }
 import ./weight { Grams }
 
@@ -19,6 +20,7 @@ pub data Batch {
   unbagged: Blend,
   finding: Finding,
   fresh_exposure: Exposure,  // That of what its mixer was given for it, without the residue.
+  reworked: Set<Name>,       // The batches whose rework was part of that.
 }
 
 pub type Plant {
@@ -204,7 +206,7 @@ fn Plant.make_batch(edit self, name: Str, mixer: Str, made_at: Moment) {
   }
 
   if @batches.has(name) { fail refusal("batch {name} was already made") }
-  (ingredients, exposure, fresh_exposure) = @floor.discharge(mixer)
+  Output { ingredients, exposure, fresh_exposure, reworked } = take @floor.discharge(mixer)
   finding = Finding { is_likely: ingredients.grams_of(@bad_lot) > 0, exposure }
   @batches[name] = Batch {
     mixer,
@@ -213,6 +215,7 @@ fn Plant.make_batch(edit self, name: Str, mixer: Str, made_at: Moment) {
     unbagged: ingredients,
     finding,
     fresh_exposure,
+    reworked,
   }
 }
 
@@ -270,7 +273,8 @@ fn Plant.rework(edit self, batch: Str, destination: Str, grams: Amount) {
   @weigh(grams)
   place = @floor.place(destination)
   lots = scoop(edit @batches, batch, grams)
-  @floor.send([Layer.of_rework(lots, @batches[batch].finding.exposure)], place)
+  layer = Layer.of_rework(lots, Frozen.of(Set.of([batch])), @batches[batch].finding.exposure)
+  @floor.send([layer], place)
 }
 
 // Takes from what's left of a batch. A range of bags can ask for more grams than an Int holds.

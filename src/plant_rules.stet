@@ -66,25 +66,32 @@ spec fn Plant.has_changed_floor(self, event: Event, earlier: Plant) -> Bool {
     :draw(silo, destination, grams) => @floor.has_drawn(silo, destination, grams, before)
     :start(belt) => @floor.has_switched(belt, true, before)
     :stop(belt) => @floor.has_switched(belt, false, before)
-    :batch(name, mixer) => @batches.get(name) is some(batch)
-      and @floor.has_discharged(
-        mixer, batch.ingredients, batch.finding.exposure, batch.fresh_exposure, before,
-      )
+    :batch(name, mixer) =>
+      @batches.get(name) is some(batch) and @floor.has_discharged(mixer, batch.as_output(), before)
     :rework(name, destination, grams) => any layer: Layer {
-      earlier.batches.get(name) is some(batch)
-        and is_rework_of(layer, batch, grams)
-        and @floor.has_been_sent(destination, layer, before)
+      earlier.can_rework_as(layer, name, grams) and @floor.has_been_sent(destination, layer, before)
     }
     :clean(equipment) => @floor.has_cleaned(equipment, before)
     :bag(_, _) | :scrap(_, _) => identical(@floor, before)
   }
 }
 
+spec fn Batch.as_output(self) -> Output {
+  Output {
+    ingredients: @ingredients,
+    exposure: @finding.exposure,
+    fresh_exposure: @fresh_exposure,
+    reworked: @reworked,
+  }
+}
+
 // The layer has the batch's remaining lots in proportion, and is suspect just if the batch is.
-spec fn is_rework_of(layer: Layer, batch: Batch, grams: Grams) -> Bool {
-  layer.grams == grams
-    and layer.powder is :rework(lots)
+spec fn Plant.can_rework_as(self, layer: Layer, name: Str, grams: Grams) -> Bool {
+  @batches.get(name) is some(batch)
+    and layer.grams == grams
+    and layer.powder is :rework(lots, _)
     and lots.is_share_of(batch.unbagged)
+    and (every other: Name { layer.is_rework_of(other) == (other == name) })
     and every allowance: Grams {
       layer.exposure.is_suspect(allowance) == (batch.finding.verdict(allowance) != :clear)
     }

@@ -33,10 +33,10 @@ fn range_text(range: BagRange) -> Text {
 
 fn batch_section(plant: Plant, allowance: Grams) -> Text {
   if plant.batches.is_empty() { return "No batches were made.\n" }
-  plant.batches.map((name, batch) => batch_text(name, batch, allowance)).join("\n")
+  plant.batches.map((name, batch) => batch_text(name, batch, plant, allowance)).join("\n")
 }
 
-fn batch_text(name: Str, batch: Batch, allowance: Grams) -> Text {
+fn batch_text(name: Str, batch: Batch, plant: Plant, allowance: Grams) -> Text {
   whole = batch.ingredients.grams
   var rows = List<List<Text>>()
   for (lot, grams) in batch.ingredients.by_lot.map((lot, grams) => (lot, grams)).sorted() {
@@ -45,7 +45,17 @@ fn batch_text(name: Str, batch: Batch, allowance: Grams) -> Text {
 
   "Batch {name}: {verdict_text(batch, allowance)}\n"
     + "  {kilograms(whole)} kg from {batch.mixer} at {time.Timestamp.of(batch.made_at)}\n"
+    + rework_text(batch, plant)
     + unicode.format_table(rows, [:left, :right, :right])
+}
+
+fn rework_text(batch: Batch, plant: Plant) -> Text {
+  if batch.reworked.is_empty() { return "" }
+  in_order_made = batch.reworked.keys().sorted_by(name => {
+    plant.batches.position(name) else panic("only a batch that was made can be reworked")
+  })
+
+  "  with rework of {in_order_made.join(", ")}\n"
 }
 
 // Nobody knows the mingling exactly, so this says how much the verdict depends on it.

@@ -56,7 +56,7 @@ fn rework(good_grams: Grams, bad_grams: Grams) -> Layer {
   var lots = Blend()
   lots.add("good", good_grams)
   lots.add("bad", bad_grams)
-  Layer.of_rework(lots, :from_mingling(0))
+  Layer.of_rework(lots, Frozen.of(Set.of(["B"])), :from_mingling(0))
 }
 
 test "a draw that cuts a blend takes its lots in proportion" {
