@@ -1,23 +1,22 @@
 // The register of filled bags. It keeps them in ranges, as the log does.
+import ./blend { Lot }
 import ./entry { BagNumber, BagRange, refusal }
-import ./finding { Finding, Verdict }
+import ./finding { Verdict }
+import ./run { Run, includes }
 import ./weight { Grams }
 
-pub data Run { numbers: BagRange, finding: Finding }
-
-pub type Bags { pub readonly runs: List<Run> = [] }
+// The runs are boxed, since one that's filled out of order moves all those after it.
+pub type Bags { pub readonly runs: List<Box<Run>> = [] }
   // The runs are in order, and no bag is in two of them.
   claim every later in 0..@runs.size {
     every earlier in 0..later { @runs[earlier].numbers.last < @runs[later].numbers.first }
   }
 
-pub spec fn includes(ranges: [BagRange], bag: Int) -> Bool {
-  any range in ranges { range.first <= bag <= range.last }
-}
+pub spec fn Bags.grams_of(self, lot: Str) -> Int { @runs.sum(run => run.contents.grams_of(lot)) }
 
-spec fn has_verdict(runs: [Run], bag: Int, verdict: Verdict, allowance: Grams) -> Bool {
+spec fn has_verdict(runs: [Box<Run>], bag: Int, verdict: Verdict, allowance: Grams) -> Bool {
   any run in runs {
-    run.numbers.first <= bag <= run.numbers.last and run.finding.verdict(allowance) == verdict
+    run.is_full(bag) and run.finding.verdict(allowance) == verdict
   }
 }
 
@@ -27,11 +26,13 @@ pub spec fn Bags.has_any_of(self, numbers: BagRange) -> Bool {
   }
 }
 
-// These bags are now in the register with this finding, and no other bag's has changed.
-pub spec fn Bags.has_added(self, numbers: BagRange, finding: Finding, before: Bags) -> Bool {
-  @runs.has(Run { numbers, finding })
-    and (every run in before.runs { @runs.has(run) })
-    and every run in @runs { before.runs.has(run) or run == Run { numbers, finding } }
+// This run is now in the register, and no other has changed.
+pub spec fn Bags.has_added(self, added: Run, before: Bags) -> Bool {
+  @runs.size == before.runs.size + 1 and any at in 0..@runs.size {
+    identical(@runs[at].value, added)
+      and identical(@runs[..at], before.runs[..at])
+      and identical(@runs[at + 1..], before.runs[at..])
+  }
 }
 
 pub spec fn Bags.are_affected(self, numbers: BagRange) -> Bool {
@@ -42,16 +43,22 @@ pub spec fn Bags.are_affected(self, numbers: BagRange) -> Bool {
 
 pub fn Bags.new() -> Bags { Bags {} }
 
-pub fn Bags.add(edit self, numbers: BagRange, finding: Finding) {
-  claim if succeeds { @has_added(numbers, finding, old self) } else { @runs == old @runs }
-  claim fails == (old self).has_any_of(numbers)
+pub fn Bags.add(edit self, take added: Run) {
+  claim if succeeds { @has_added(old added, old self) } else { identical(self, old self) }
+  claim fails == (old self).has_any_of(old added.numbers)
+  claim every lot: Lot {
+    if succeeds {
+      @grams_of(lot) == (old self).grams_of(lot) + (old added).contents.grams_of(lot)
+    }
+  }
 
+  numbers = added.numbers
   at = @runs.partition_point(run => run.numbers.last < numbers.first)
   if at < @runs.size and @runs[at].numbers.first <= numbers.last {
     fail refusal("bag {max(numbers.first, @runs[at].numbers.first)} was already filled")
   }
 
-  @runs.insert(at, Run { numbers, finding })
+  @runs.insert(at, Box.of(added))
 }
 
 // Lists the bags that get this verdict, in rising order, with neighbors joined into one range.
@@ -62,7 +69,8 @@ pub fn Bags.list(self, verdict: Verdict, allowance: Grams) -> List<BagRange> {
 
   var ranges = List<BagRange>()
   for run in @runs {
-    if run.finding.verdict(allowance) == verdict { append(edit ranges, run.numbers) }
+    if run.finding.verdict(allowance) != verdict { continue }
+    for full in run.list_full() { append(edit ranges, full) }
   }
 
   ranges
@@ -95,7 +103,7 @@ pub proof fn more_mingling_never_shortens_the_suspect_list(
 }
 
 pub proof fn each_filled_bag_gets_one_verdict(bags: Bags, bag: BagNumber, allowance: Grams) {
-  spec is_filled = any run in bags.runs { run.numbers.first <= bag <= run.numbers.last }
+  spec is_filled = any run in bags.runs { run.is_full(bag) }
   spec is_affected = includes(bags.list(:affected, allowance), bag)
   spec is_possible = includes(bags.list(:possibly_affected, allowance), bag)
   spec is_clear = includes(bags.list(:clear, allowance), bag)

@@ -10,6 +10,7 @@ import ./finding { Finding }
 import ./floor { Floor }
 import ./layer { Layer }
 import ./mixer { Output }
+import ./run { Run }
 import ./spelling { is_mistakable, spelled_out }
 import ./weight { Grams }
 
@@ -53,6 +54,11 @@ pub type Plant {
     batch.finding.is_likely == (batch.ingredients.grams_of(@bad_lot) > 0)
       and batch.unbagged.grams_of(@bad_lot) <= batch.ingredients.grams_of(@bad_lot)
       and (not batch.finding.is_likely or batch.finding.exposure.is_suspect(0))
+  }
+  // The same goes for bags.
+  claim every run in @bags.runs {
+    (run.finding.is_likely or run.contents.grams_of(@bad_lot) == 0)
+      and (not run.finding.is_likely or run.finding.exposure.is_suspect(0))
   }
   claim every method { @bad_lot == old @bad_lot }
 
@@ -233,7 +239,7 @@ fn Plant.bag(edit self, numbers: BagRange, portions: [Portion]) {
     }
   }
 
-  var finding = Finding {}
+  var finding = Finding {}, contents = Blend()
   for at, portion in portions {
     invariant every name: Name {
       has_lost(
@@ -245,6 +251,11 @@ fn Plant.bag(edit self, numbers: BagRange, portions: [Portion]) {
 
     invariant @bagged.grams
       == old @bagged.grams + portions[..at].sum(each => portion_total(each, numbers))
+    invariant contents.grams == @bagged.grams - old @bagged.grams
+    invariant every lot: Lot {
+      contents.grams_of(lot) == @bagged.grams_of(lot) - (old @bagged).grams_of(lot)
+    }
+
     invariant finding.is_likely or @bagged.grams_of(@bad_lot) == (old @bagged).grams_of(@bad_lot)
     invariant every done in portions[..at] { (old @batches).has(done.batch) }
     invariant is_worst_of(finding, portions[..at], old @batches)
@@ -252,7 +263,9 @@ fn Plant.bag(edit self, numbers: BagRange, portions: [Portion]) {
     prove bagged_from(portion.batch, numbers, portions[..at]) + portion_total(portion, numbers)
       <= bagged_from(portion.batch, numbers, portions)
     grams = (i128(numbers.last - numbers.first) + 1) * portion.grams
-    @bagged.add_all(scoop(edit @batches, portion.batch, grams))
+    scooped = scoop(edit @batches, portion.batch, grams)
+    @bagged.add_all(scooped)
+    contents.add_all(scooped)
     finding = finding.combined(@batches[portion.batch].finding)
   }
 
@@ -266,7 +279,8 @@ fn Plant.bag(edit self, numbers: BagRange, portions: [Portion]) {
     )
   }
 
-  @bags.add(numbers, finding)
+  batches = portions.map(portion => portion.batch)
+  @bags.add(Run(numbers, finding, batches, portions.sum(portion => portion.grams), contents))
 }
 
 fn Plant.rework(edit self, batch: Str, destination: Str, grams: Amount) {

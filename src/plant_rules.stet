@@ -157,10 +157,23 @@ spec fn Plant.has_changed_bags(self, event: Event, before: Plant) -> Bool {
 // The bags weigh what the line says, and get the findings of all their batches.
 spec fn Plant.has_bagged(self, numbers: BagRange, portions: [Portion], before: Plant) -> Bool {
   @bagged.grams == before.bagged.grams + portions.sum(portion => portion_total(portion, numbers))
-    and any finding: Finding {
-      is_worst_of(finding, portions, before.batches)
-        and @bags.has_added(numbers, finding, before.bags)
+    and @counts_bags_since(before)
+    and any run: Run {
+      run.numbers == numbers
+        and run.emptied.is_empty()
+        and run.batches == portions.map(portion => portion.batch)
+        and run.grams_each == portions.sum(portion => portion.grams)
+        and is_worst_of(run.finding, portions, before.batches)
+        and @bags.has_added(run, before.bags)
     }
+}
+
+// The total that's bagged has changed by just as much as what's in the bags.
+spec fn Plant.counts_bags_since(self, before: Plant) -> Bool {
+  every lot: Lot {
+    @bagged.grams_of(lot) - before.bagged.grams_of(lot)
+      == @bags.grams_of(lot) - before.bags.grams_of(lot)
+  }
 }
 
 spec fn Plant.has_changed_scrap(self, event: Event, before: Blend) -> Bool {

@@ -1,0 +1,101 @@
+// The bags that one line of the log filled. They all weigh the same, and hold one even blend.
+import ./blend { Blend, Lot }
+import ./entry { Amount, BagNumber, BagRange, Name, refusal }
+import ./finding { Finding }
+
+pub type Run {
+  pub readonly numbers: BagRange,
+  pub readonly finding: Finding,
+  pub readonly batches: List<Name>,
+  pub readonly grams_each: Amount,
+  pub readonly contents: Blend,  // All that's in the bags that are still full.
+  pub readonly emptied: List<BagRange> = [],
+}
+  claim @contents.grams == @grams_each * (count_of(@numbers) - @emptied.sum(gone => count_of(gone)))
+  // The emptied ranges are among these bags, and in order, and no bag is in two of them.
+  claim every gone in @emptied { @numbers.first <= gone.first and gone.last <= @numbers.last }
+  claim every later in 0..@emptied.size {
+    every earlier in 0..later { @emptied[earlier].last < @emptied[later].first }
+  }
+
+pub spec fn count_of(range: BagRange) -> Int { range.last - range.first + 1 }
+
+pub spec fn includes(ranges: [BagRange], bag: Int) -> Bool {
+  any range in ranges { range.first <= bag <= range.last }
+}
+
+pub spec fn Run.is_full(self, bag: Int) -> Bool {
+  @numbers.first <= bag <= @numbers.last and not includes(@emptied, bag)
+}
+
+// These are the same bags, with the same history, and nothing has been added to them.
+pub spec fn Run.is_left_of(self, before: Run) -> Bool {
+  @numbers == before.numbers
+    and @finding == before.finding
+    and @batches == before.batches
+    and @grams_each == before.grams_each
+    and every lot: Lot { @contents.grams_of(lot) <= before.contents.grams_of(lot) }
+}
+
+pub fn Run.new(
+  numbers: BagRange,
+  finding: Finding,
+  take batches: List<Name>,
+  grams_each: Amount,
+  take contents: Blend,
+) -> Run {
+  require contents.grams == grams_each * (numbers.last - numbers.first + 1)
+
+  Run { numbers, finding, batches, grams_each, contents }
+}
+
+// Returns what was in these bags.
+pub fn Run.empty(edit self, bags: BagRange) -> Blend {
+  proved require @numbers.first <= bags.first and bags.last <= @numbers.last
+
+  claim succeeds == every bag in bags.first..=bags.last { (old self).is_full(bag) }
+  claim if succeeds { @is_left_of(old self) } else { identical(self, old self) }
+  claim if succeeds {
+    result.grams == @grams_each * count_of(bags) and result.is_share_of(old @contents)
+  }
+
+  claim every lot: Lot {
+    if succeeds {
+      @contents.grams_of(lot) + result.grams_of(lot) == (old @contents).grams_of(lot)
+    }
+  }
+
+  claim every bag: BagNumber {
+    if succeeds {
+      includes(@emptied, bag) == (includes(old @emptied, bag) or bags.first <= bag <= bags.last)
+    }
+  }
+
+  at = @emptied.partition_point(gone => gone.last < bags.first)
+  if at < @emptied.size and @emptied[at].first <= bags.last {
+    fail refusal("bag {max(bags.first, @emptied[at].first)} was already emptied")
+  }
+
+  @emptied.insert(at, bags)
+  @contents.scoop(@grams_each * (bags.last - bags.first + 1))
+}
+
+// Lists the bags that haven't been emptied, in rising order.
+pub fn Run.list_full(self) -> List<BagRange> {
+  claim every bag: BagNumber { includes(result, bag) == @is_full(bag) }
+
+  var full = List<BagRange>(), passed = @numbers.first - 1
+  for gone in @emptied {
+    if passed < gone.first - 1 {
+      full.push(BagRange { first: passed + 1, last: gone.first - 1 })
+    }
+
+    passed = gone.last
+  }
+
+  if passed < @numbers.last {
+    full.push(BagRange { first: passed + 1, last: @numbers.last })
+  }
+
+  full
+}
