@@ -70,6 +70,7 @@ The last line has to end in a line break too, or the log is refused, since it ma
 | `TIME bag NUMBERS with WEIGHT of BATCH` | Each bag gets this weight. Add `and WEIGHT of BATCH` for a top-up. |
 | `TIME scrap WEIGHT of BATCH` | Unbagged powder goes to waste. |
 | `TIME rework WEIGHT of BATCH to PLACE` | Unbagged powder goes back into the plant, as one even blend. |
+| `TIME empty NUMBERS to PLACE` | So does all that's in these bags, which may be from several `bag` lines. |
 | `TIME clean EQUIPMENT` | All that's in a mixer or a silo, or on a belt, goes to waste. |
 
 A PLACE is a silo, a belt, a mixer or `waste`. A TIME is like `2027-01-04T08:30:00Z` or

@@ -1,8 +1,10 @@
 // The register of filled bags. It keeps them in ranges, as the log does.
-import ./blend { Lot }
-import ./entry { BagNumber, BagRange, refusal }
+import ./blend { Blend, Lot }
+import ./entry { BagNumber, BagRange, Name, refusal }
+import ./exposure { Exposure }
 import ./finding { Verdict }
-import ./run { Run, includes }
+import ./layer { Layer }
+import ./run { Run, count_in_both, includes }
 import ./weight { Grams }
 
 // The runs are boxed, since one that's filled out of order moves all those after it.
@@ -41,6 +43,44 @@ pub spec fn Bags.are_affected(self, numbers: BagRange) -> Bool {
   }
 }
 
+pub spec fn Bags.are_full(self, numbers: BagRange) -> Bool {
+  every bag in numbers.first..=numbers.last {
+    any run in @runs { run.is_full(bag) }
+  }
+}
+
+// What these bags weighed when they were filled.
+pub spec fn Bags.weight_of(self, numbers: BagRange) -> Int {
+  @runs.sum(run => run.grams_each * count_in_both(run.numbers, numbers))
+}
+
+// Just these bags have been emptied, and all that left them is in the layer. It's as suspect as the
+// most suspect of them, and names just the batches that filled them.
+pub spec fn Bags.has_emptied(self, numbers: BagRange, layer: Layer, before: Bags) -> Bool {
+  @runs.size == before.runs.size
+    and (every at, run in before.runs { @runs[at].has_emptied(numbers, run.value) })
+    and layer.grams == before.weight_of(numbers)
+    and (every lot: Lot { @grams_of(lot) + layer.grams_of(lot) == before.grams_of(lot) })
+    and (every allowance: Grams {
+      layer.exposure.is_suspect(allowance) == is_any_suspect(before.runs, numbers, allowance)
+    })
+    and every batch: Name {
+      layer.is_rework_of(batch) == is_any_filled_from(before.runs, numbers, batch)
+    }
+}
+
+spec fn is_any_suspect(runs: [Box<Run>], numbers: BagRange, allowance: Grams) -> Bool {
+  any run in runs {
+    count_in_both(run.numbers, numbers) > 0 and run.finding.exposure.is_suspect(allowance)
+  }
+}
+
+spec fn is_any_filled_from(runs: [Box<Run>], numbers: BagRange, batch: Name) -> Bool {
+  any run in runs {
+    count_in_both(run.numbers, numbers) > 0 and run.batches.has(batch)
+  }
+}
+
 pub fn Bags.new() -> Bags { Bags {} }
 
 pub fn Bags.add(edit self, take added: Run) {
@@ -61,7 +101,29 @@ pub fn Bags.add(edit self, take added: Run) {
   @runs.insert(at, Box.of(added))
 }
 
-// Lists the bags that get this verdict, in rising order, with neighbors joined into one range.
+// Returns all that was in these bags, as one even blend. If it fails, it may have emptied some.
+pub fn Bags.empty(edit self, numbers: BagRange) -> Layer {
+  claim succeeds == (old self).are_full(numbers)
+  claim if succeeds { @has_emptied(numbers, result, old self) }
+  claim @runs.size == old @runs.size
+    and every at, run in @runs { run.is_left_of((old @runs)[at].value) }
+
+  var lots = Blend(), batches = Set<Name>(), exposure = Exposure.unexposed, first = numbers.first
+  for at in @runs.partition_point(run => run.numbers.last < numbers.first)..@runs.size {
+    edit run = @runs[at]
+    if run.numbers.first > first { break }
+    last = min(run.numbers.last, numbers.last)
+    lots.add_all(run.empty(BagRange { first, last }))
+    batches.extend(run.batches)
+    exposure = exposure.combined(run.finding.exposure)
+    if last == numbers.last { return Layer.of_rework(lots, Frozen.of(batches), exposure) }
+    first = last + 1
+  }
+
+  fail refusal("bag {first} was never filled")
+}
+
+// Lists the full bags that get this verdict, in rising order, with neighbors joined into one range.
 pub fn Bags.list(self, verdict: Verdict, allowance: Grams) -> List<BagRange> {
   claim every bag: BagNumber {
     includes(result, bag) == has_verdict(@runs, bag, verdict, allowance)
@@ -71,6 +133,20 @@ pub fn Bags.list(self, verdict: Verdict, allowance: Grams) -> List<BagRange> {
   for run in @runs {
     if run.finding.verdict(allowance) != verdict { continue }
     for full in run.list_full() { append(edit ranges, full) }
+  }
+
+  ranges
+}
+
+// Lists the emptied bags in the same way.
+pub fn Bags.list_emptied(self) -> List<BagRange> {
+  claim every bag: BagNumber {
+    includes(result, bag) == any run in @runs { includes(run.emptied, bag) }
+  }
+
+  var ranges = List<BagRange>()
+  for run in @runs {
+    for emptied in run.emptied { append(edit ranges, emptied) }
   }
 
   ranges
@@ -102,12 +178,14 @@ pub proof fn more_mingling_never_shortens_the_suspect_list(
   }
 }
 
-pub proof fn each_filled_bag_gets_one_verdict(bags: Bags, bag: BagNumber, allowance: Grams) {
-  spec is_filled = any run in bags.runs { run.is_full(bag) }
+pub proof fn each_filled_bag_is_in_one_list(bags: Bags, bag: BagNumber, allowance: Grams) {
+  spec is_filled = any run in bags.runs { run.numbers.first <= bag <= run.numbers.last }
+  spec is_emptied = includes(bags.list_emptied(), bag)
   spec is_affected = includes(bags.list(:affected, allowance), bag)
   spec is_possible = includes(bags.list(:possibly_affected, allowance), bag)
   spec is_clear = includes(bags.list(:clear, allowance), bag)
-  claim is_filled == (is_affected or is_possible or is_clear)
+  claim is_filled == (is_affected or is_possible or is_clear or is_emptied)
+  claim not (is_emptied and (is_affected or is_possible or is_clear))
   claim not (is_affected and is_possible)
   claim not (is_clear and (is_affected or is_possible))
 }

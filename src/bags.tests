@@ -36,3 +36,38 @@ test "a bag number can't be used twice" {
   expect bags.add(filled(range(1, 30), near)) fails Refusal { reason: "bag 10 was already filled" }
   expect bags.add(filled(range(20, 30), near)) fails Refusal { reason: "bag 20 was already filled" }
 }
+
+test "bags from several lines are emptied as one blend, as suspect as the worst of them" {
+  var bags = Bags()
+  bags.add(filled(range(21, 30), likely))
+  bags.add(filled(range(1, 10), Finding {}))
+  bags.add(filled(range(11, 20), near))
+
+  var lots = Blend()
+  lots.add("K1", 20)
+  lots.add("K11", 100)
+  expect bags.empty(range(9, 20))
+    == Layer.of_rework(lots, Frozen.of(Set.of(["B1", "B11"])), :from_mingling(50))
+  expect bags.empty(range(1, 2)).exposure == :unexposed
+  expect bags.list_emptied() == [range(1, 2), range(9, 20)]
+  expect Verdict.all.map(verdict => bags.list(verdict, 50)) == [[range(21, 30)], [], [range(3, 8)]]
+}
+
+test "the lowest bag that isn't full is named, whether it was emptied or never filled" {
+  var bags = Bags()
+  for numbers in [range(10, 19), range(21, 30)] { bags.add(filled(numbers, near)) }
+  for numbers in [range(12, 13), range(25, 25)] { _ = bags.empty(numbers) }
+  (numbers, reason) = each(
+    (range(0, Int.max_value()), "bag 0 was never filled"),
+    (range(10, 30), "bag 12 was already emptied"),
+    (range(14, 30), "bag 20 was never filled"),
+    (range(21, 31), "bag 25 was already emptied"),
+    (range(26, 40), "bag 31 was never filled"),
+  )
+  _ = bags.empty(numbers) catch e {
+    expect e.reason == reason
+    return
+  }
+
+  panic("the bags were emptied")
+}

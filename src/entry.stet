@@ -26,6 +26,7 @@ pub type Event =
   | bag(numbers: BagRange, portions: List<Portion>)
   | scrap(batch: Name, grams: Amount)
   | rework(batch: Name, destination: Name, grams: Amount)
+  | empty(numbers: BagRange, destination: Name)
   | clean(equipment: Name)
 
 pub type Entry = declaration(Name, Equipment) | event(Moment, Event)
@@ -48,6 +49,7 @@ table Keyword | form: Str {
   bag         | "TIME bag NUMBERS with WEIGHT of BATCH [and WEIGHT of BATCH]..."
   scrap       | "TIME scrap WEIGHT of BATCH"
   rework      | "TIME rework WEIGHT of BATCH to PLACE"
+  empty       | "TIME empty NUMBERS to PLACE"
   clean       | "TIME clean EQUIPMENT"
 }
 
@@ -94,9 +96,12 @@ fn parse_event(words: [Str]) -> Event {
     ["bag", numbers, "with", ..] => :bag(parse_bag_range(numbers), parse_portions(words[3..]))
     ["scrap", amount, "of", batch] => :scrap(batch, parse_amount(amount))
     ["rework", amount, "of", batch, "to", place] => :rework(batch, place, parse_amount(amount))
+    ["empty", numbers, "to", place] => :empty(parse_bag_range(numbers), place)
     ["clean", name] => :clean(name)
-    else =>
-      fail malformed(words, "expected fill, draw, start, stop, batch, bag, scrap, rework or clean")
+    else => fail malformed(
+      words,
+      "expected fill, draw, start, stop, batch, bag, scrap, rework, empty or clean",
+    )
   }
 }
 

@@ -23,6 +23,7 @@ test "each kind of event is read" {
   expect event("batch B from M") == :batch("B", "M")
   expect event("scrap 1g of B") == :scrap("B", 1)
   expect event("rework 1kg of B to M") == :rework("B", "M", 1000)
+  expect event("empty 7-9 to M") == :empty(BagRange { first: 7, last: 9 }, "M")
   expect event("clean M") == :clean("M")
   expect event("bag 7-9 with 2g of B")
     == :bag(BagRange { first: 7, last: 9 }, [Portion { batch: "B", grams: 2 }])
@@ -33,7 +34,7 @@ test "each kind of event is read" {
 }
 
 const own_words = "and of with from to takes keeps waste silo belt mixer fill draw start stop "
-  + "batch bag scrap rework clean 1g 7"
+  + "batch bag scrap rework empty clean 1g 7"
 
 test "a word is a name by where it stands, even if it's one of the log's own" {
   for a in own_words.words() {
@@ -42,6 +43,7 @@ test "a word is a name by where it stands, even if it's one of the log's own" {
     expect event("start {a}") == :start(a)
     expect event("stop {a}") == :stop(a)
     expect event("clean {a}") == :clean(a)
+    expect event("empty 7 to {a}") == :empty(BagRange { first: 7, last: 7 }, a)
     expect event("scrap 1g of {a}") == :scrap(a, 1)
     for b in own_words.words() {
       expect parse("belt {a} takes 1s to {b}") == :declaration(a, :belt(1s, b))
@@ -87,10 +89,13 @@ test "a line that can't be read is refused with a reason" {
   expect reason("silo S T") == "expected: silo NAME"
   expect reason("belt C takes 0s to M") == "0s isn't a travel time, such as 90s or 2m30s"
   expect reason("08:00 start C") == "08:00 isn't a time, such as 2027-01-04T08:30:00Z"
-  expect reason(noon) == "expected fill, draw, start, stop, batch, bag, scrap, rework or clean"
+  expect reason(noon)
+    == "expected fill, draw, start, stop, batch, bag, scrap, rework, empty or clean"
   expect reason("{noon} scrap 0kg of B") == "the weight has to be more than 0"
   expect reason("{noon} rework 0kg of B to M") == "the weight has to be more than 0"
   expect reason("{noon} rework 1kg of B") == "expected: TIME rework WEIGHT of BATCH to PLACE"
+  expect reason("{noon} empty 7") == "expected: TIME empty NUMBERS to PLACE"
+  expect reason("{noon} empty 9-7 to M").starts_with("9-7 isn't a bag number")
   expect reason("{noon} scrap 5 of B").starts_with("5 isn't a weight")
 }
 

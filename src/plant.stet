@@ -33,8 +33,8 @@ pub type Plant {
   pub readonly bagged: Blend = Blend(),
   pub readonly scrapped: Blend = Blend(),
   now: Moment? = none,
-  // The sum of all fills, draws and rework. No other count of grams can be larger, so none can
-  // overflow.
+  // The sum of all fills, draws, rework and emptied bags. No other count of grams can be larger, so
+  // none can overflow.
   weighed: Grams = 0,
 }
   // Every gram delivered is on the floor or in its waste bin, waiting in a batch, bagged or
@@ -119,7 +119,7 @@ pub fn Plant.apply(edit self, entry: Entry) {
       :event(moment, event) => @has_changed_batches(moment, event, old @batches)
         and @has_changed_bags(event, old self)
         and @has_changed_scrap(event, old @scrapped)
-        and @weighed == old @weighed + weight_of(event)
+        and @weighed == old @weighed + (old self).weight_of(event)
     }
   }
 
@@ -185,6 +185,7 @@ fn Plant.record(edit self, moment: Moment, event: Event) {
     :bag(numbers, portions) => @bag(numbers, portions)
     :scrap(batch, grams) => @scrapped.add_all(scoop(edit @batches, batch, grams))
     :rework(batch, destination, grams) => @rework(batch, destination, grams)
+    :empty(numbers, destination) => @empty(numbers, destination)
     :clean(equipment) => @floor.clean(equipment)
   }
 }
@@ -288,6 +289,17 @@ fn Plant.rework(edit self, batch: Str, destination: Str, grams: Amount) {
   place = @floor.place(destination)
   lots = scoop(edit @batches, batch, grams)
   layer = Layer.of_rework(lots, Frozen.of(Set.of([batch])), @batches[batch].finding.exposure)
+  @floor.send([layer], place)
+}
+
+fn Plant.empty(edit self, numbers: BagRange, destination: Str) {
+  place = @floor.place(destination)
+  layer = @bags.empty(numbers)
+  @weigh(layer.grams)
+
+  var lots = Blend()
+  layer.add_to(edit lots)
+  @bagged.remove_all(lots)
   @floor.send([layer], place)
 }
 

@@ -280,3 +280,21 @@ test "rework is suspect after a cleaning, even with no whole gram of the lot" {
 
   expect plant.verdicts(0) == [:affected, :possibly_affected]
 }
+
+test "emptied bags count toward the limit too" {
+  quarter = 1 << 61
+  made: List<Text> = [
+    "00 fill S with {quarter}g of a",
+    "00 draw {quarter}g from S to M",
+    "00 batch B1 from M",
+    "00 bag 1-{quarter - 10} with 1g of B1",
+    "00 empty 1-{quarter - 10} to M",
+    "00 batch B2 from M",
+    "00 rework {quarter - 10}g of B2 to M",
+    "00 batch B3 from M",
+    "00 bag {quarter + 1}-{quarter + 20} with 1g of B3",
+  ]
+  expect reason(made + ["00 empty {quarter + 1}-{quarter + 19} to S"]) == "accepted"
+  expect reason(made + ["00 empty {quarter + 1}-{quarter + 20} to S"])
+    == "the weights are too large to add up"
+}

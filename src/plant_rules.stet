@@ -15,14 +15,21 @@ spec fn Plant.can_record(self, event: Event) -> Bool {
     :scrap(batch, grams) => has_left(@batches, batch, grams)
     :rework(batch, destination, grams) =>
       @can_weigh(grams) and has_left(@batches, batch, grams) and @floor.can_send_to(destination)
+    :empty(numbers, destination) => @can_weigh(@bags.weight_of(numbers))
+      and @bags.are_full(numbers)
+      and @floor.can_send_to(destination)
     :clean(equipment) => @floor.can_clean(equipment)
   }
 }
 
-spec fn Plant.can_weigh(self, grams: Grams) -> Bool { @weighed + grams < 1 << 63 }
+spec fn Plant.can_weigh(self, grams: Int) -> Bool { @weighed + grams < 1 << 63 }
 
-spec fn weight_of(event: Event) -> Int {
-  if event is :fill(_, _, grams) | :draw(_, _, grams) | :rework(_, _, grams) { grams } else { 0 }
+spec fn Plant.weight_of(self, event: Event) -> Int {
+  match event {
+    :fill(_, _, grams) | :draw(_, _, grams) | :rework(_, _, grams) => grams
+    :empty(numbers, _) => @bags.weight_of(numbers)
+    else => 0
+  }
 }
 
 spec fn Plant.can_bag(self, numbers: BagRange, portions: [Portion]) -> Bool {
@@ -70,6 +77,10 @@ spec fn Plant.has_changed_floor(self, event: Event, earlier: Plant) -> Bool {
       @batches.get(name) is some(batch) and @floor.has_discharged(mixer, batch.as_output(), before)
     :rework(name, destination, grams) => any layer: Layer {
       earlier.can_rework_as(layer, name, grams) and @floor.has_been_sent(destination, layer, before)
+    }
+    :empty(numbers, destination) => any layer: Layer {
+      @bags.has_emptied(numbers, layer, earlier.bags)
+        and @floor.has_been_sent(destination, layer, before)
     }
     :clean(equipment) => @floor.has_cleaned(equipment, before)
     :bag(_, _) | :scrap(_, _) => identical(@floor, before)
@@ -147,10 +158,12 @@ spec fn portion_total(portion: Portion, numbers: BagRange) -> Int {
 }
 
 spec fn Plant.has_changed_bags(self, event: Event, before: Plant) -> Bool {
-  if event is :bag(numbers, portions) {
-    @has_bagged(numbers, portions, before)
-  } else {
-    identical(@bags, before.bags) and identical(@bagged, before.bagged)
+  match event {
+    :bag(numbers, portions) => @has_bagged(numbers, portions, before)
+    // `has_changed_floor` says which bags are emptied, and where their powder goes.
+    :empty(numbers, _) => @counts_bags_since(before)
+      and @bagged.grams == before.bagged.grams - before.bags.weight_of(numbers)
+    else => identical(@bags, before.bags) and identical(@bagged, before.bagged)
   }
 }
 

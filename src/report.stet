@@ -19,12 +19,17 @@ pub fn render(plant: Plant, allowance: Grams) -> Text {
 fn bag_section(plant: Plant, allowance: Grams) -> Text {
   var rows: List<List<Text>> = [["Verdict", "Bags", "Numbers"]]
   for verdict in Verdict.all {
-    ranges = plant.bags.list(verdict, allowance)
-    count = ranges.sum(range => range.last - range.first + 1)
-    rows.push([verdict.label, "{count}", ranges.map(range_text).join(", ")])
+    rows.push(bag_row(verdict.label, plant.bags.list(verdict, allowance)))
   }
 
+  emptied = plant.bags.list_emptied()
+  if not emptied.is_empty() { rows.push(bag_row("emptied", emptied)) }
   unicode.format_table(rows, [:left, :right])
+}
+
+fn bag_row(label: Str, ranges: [BagRange]) -> List<Text> {
+  count = ranges.sum(range => range.last - range.first + 1)
+  [label, "{count}", ranges.map(range_text).join(", ")]
 }
 
 fn range_text(range: BagRange) -> Text {

@@ -20,6 +20,10 @@ pub type Run {
 
 pub spec fn count_of(range: BagRange) -> Int { range.last - range.first + 1 }
 
+pub spec fn count_in_both(a: BagRange, b: BagRange) -> Int {
+  max(0, min(a.last, b.last) - max(a.first, b.first) + 1)
+}
+
 pub spec fn includes(ranges: [BagRange], bag: Int) -> Bool {
   any range in ranges { range.first <= bag <= range.last }
 }
@@ -35,6 +39,14 @@ pub spec fn Run.is_left_of(self, before: Run) -> Bool {
     and @batches == before.batches
     and @grams_each == before.grams_each
     and every lot: Lot { @contents.grams_of(lot) <= before.contents.grams_of(lot) }
+}
+
+// Those of these bags that are in this run have been emptied, and no others.
+pub spec fn Run.has_emptied(self, bags: BagRange, before: Run) -> Bool {
+  if count_in_both(before.numbers, bags) == 0 { return identical(self, before) }
+  @is_left_of(before) and every bag: BagNumber {
+    @is_full(bag) == (before.is_full(bag) and not bags.first <= bag <= bags.last)
+  }
 }
 
 pub fn Run.new(
