@@ -1,6 +1,18 @@
 // Whole logs with rework or emptied bags, each with the answer that the owner has asked for.
-import server/scenarios
+import server/scenarios { run_command }
 import ./cases { report_on }
+import ./main
+
+fn refusal_of(log: Str) -> Text {
+  var message = ""
+  scenarios.run(main.main, autostart: false, files: [("plant.log", log)], () => {
+    result = run_command("plant.log --lot K2 --mingling 0g")
+    expect (result.exit_code, result.stdout) == (1, "")
+    message = result.stderr
+  })
+
+  message
+}
 
 test "rework keeps its lots through two batches, whatever is cleaned" with scenarios {
   log = """
@@ -155,4 +167,245 @@ test "rework is a layer in a silo, which mingles and is cut in proportion" with 
     All lots       2200           400         0    1800      0
 
     """
+}
+
+test "bags from two lines wait on a stopped belt, and name all their batches" with scenarios {
+  log = """
+    silo north
+    silo south
+    mixer M keeps 0g
+    belt C takes 5m to M
+    2027-01-04T06:00:00Z fill north with 2t of K1
+    2027-01-04T06:00:00Z fill south with 1t of K2
+    2027-01-04T07:00:00Z draw 300kg from north to M
+    2027-01-04T07:10:00Z batch P9 from M
+    2027-01-04T07:20:00Z draw 300kg from south to M
+    2027-01-04T07:30:00Z batch P10 from M
+    2027-01-04T07:35:00Z clean M
+    2027-01-04T07:40:00Z bag 1-8 with 25kg of P9
+    2027-01-04T07:41:00Z bag 9-12 with 5kg of P10 and 20kg of P9
+    2027-01-04T07:42:00Z bag 13-22 with 25kg of P10
+    2027-01-04T08:00:00Z start C
+    2027-01-04T08:00:00Z empty 7-10 to C
+    2027-01-04T08:02:00Z stop C
+    2027-01-04T08:05:00Z draw 400kg from north to M
+    2027-01-04T08:10:00Z batch P11 from M
+    2027-01-04T08:15:00Z bag 23-38 with 25kg of P11
+    2027-01-04T08:20:00Z start C
+    2027-01-04T08:21:00Z draw 400kg from north to M
+    2027-01-04T08:23:00Z batch P12 from M
+    2027-01-04T08:30:00Z bag 39-58 with 25kg of P12
+    2027-01-04T08:40:00Z empty 15-20 to waste
+    2027-01-04T08:41:00Z empty 22 to south
+
+    """
+  expect report_on(log, "--lot K2 --mingling 100kg") == """
+    Lot K2, allowing 100 kg of mingling in each silo
+
+    Verdict            Bags  Numbers
+    affected             25  11-14, 21, 39-58
+    possibly affected     0
+    clear                22  1-6, 23-38
+    emptied              11  7-10, 15-20, 22
+
+    Batch P9: clear
+      300 kg from M at 2027-01-04T07:10:00Z
+      K1  300 kg  100.0%
+
+    Batch P10: affected
+      300 kg from M at 2027-01-04T07:30:00Z
+      K2  300 kg  100.0%
+
+    Batch P11: clear
+      400 kg from M at 2027-01-04T08:10:00Z
+      K1  400 kg  100.0%
+
+    Batch P12: affected
+      500 kg from M at 2027-01-04T08:23:00Z
+      with rework of P9, P10
+      K1  490 kg  98.0%
+      K2   10 kg   2.0%
+
+    Lot (kg)  Delivered  In equipment  Unbagged  Bagged  Waste
+    K1             2000           900        20    1080      0
+    K2             1000           725        30      95    150
+    All lots       3000          1625        50    1175    150
+
+    """
+}
+
+test "an emptying is as suspect as its most suspect bag, at every allowance" with scenarios {
+  log = """
+    silo clay
+    silo other
+    mixer M1 keeps 0g
+    mixer M2 keeps 0g
+    2027-01-04T06:00:00Z fill clay with 1t of K1
+    2027-01-04T06:00:00Z fill clay with 500kg of K2
+    2027-01-04T06:00:00Z fill other with 2t of K5
+    2027-01-04T08:00:00Z draw 400kg from clay to M1
+    2027-01-04T08:10:00Z batch B1 from M1
+    2027-01-04T08:15:00Z bag 1-12 with 25kg of B1
+    2027-01-04T08:20:00Z draw 500kg from clay to M1
+    2027-01-04T08:30:00Z batch B2 from M1
+    2027-01-04T08:35:00Z bag 13-32 with 25kg of B2
+    2027-01-04T09:00:00Z rework 100kg of B1 to M2
+    2027-01-04T09:00:00Z draw 400kg from other to M2
+    2027-01-04T09:10:00Z batch B3 from M2
+    2027-01-04T09:15:00Z bag 33-52 with 25kg of B3
+    2027-01-04T09:20:00Z empty 11-14 to other
+    2027-01-04T09:30:00Z draw 1650kg from other to M2
+    2027-01-04T09:40:00Z batch B4 from M2
+    2027-01-04T09:45:00Z bag 53-118 with 25kg of B4
+
+    """
+  expect report_on(log, "--lot K2 --mingling 200kg") == """
+    Lot K2, allowing 200 kg of mingling in each silo
+
+    Verdict            Bags  Numbers
+    affected              0
+    possibly affected    84  15-32, 53-118
+    clear                30  1-10, 33-52
+    emptied               4  11-14
+
+    Batch B1: clear, unless mingling reaches 600.001 kg
+      400 kg from M1 at 2027-01-04T08:10:00Z
+      K1  400 kg  100.0%
+
+    Batch B2: possibly affected, if mingling reaches 100.001 kg
+      500 kg from M1 at 2027-01-04T08:30:00Z
+      K1  500 kg  100.0%
+
+    Batch B3: clear, unless mingling reaches 600.001 kg
+      500 kg from M2 at 2027-01-04T09:10:00Z
+      with rework of B1
+      K1  100 kg  20.0%
+      K5  400 kg  80.0%
+
+    Batch B4: possibly affected, if mingling reaches 100.001 kg
+      1650 kg from M2 at 2027-01-04T09:40:00Z
+      with rework of B1, B2
+      K1    50 kg   3.0%
+      K5  1600 kg  97.0%
+
+    Lot (kg)  Delivered  In equipment  Unbagged  Bagged  Waste
+    K1             1000           150         0     850      0
+    K2              500           500         0       0      0
+    K5             2000             0         0    2000      0
+    All lots       3500           650         0    2850      0
+
+    """
+}
+
+test "suspect rework isn't put down to residue, and a cleaning forgets it" with scenarios {
+  log = """
+    silo north
+    silo south
+    mixer M1 keeps 0g
+    mixer M2 keeps 100kg
+    2027-01-04T06:00:00Z fill north with 3t of K1
+    2027-01-04T06:00:00Z fill south with 400kg of K2
+    2027-01-04T08:00:00Z draw 400kg from south to M1
+    2027-01-04T08:10:00Z batch B1 from M1
+    2027-01-04T08:15:00Z scrap 400kg of B1
+    2027-01-04T08:20:00Z draw 400kg from north to M1
+    2027-01-04T08:30:00Z batch B2 from M1
+    2027-01-04T08:35:00Z bag 1-12 with 25kg of B2
+    2027-01-04T08:40:00Z clean M1
+    2027-01-04T09:00:00Z rework 100kg of B2 to M2
+    2027-01-04T09:00:00Z draw 400kg from north to M2
+    2027-01-04T09:10:00Z batch B3 from M2
+    2027-01-04T09:15:00Z bag 13-28 with 25kg of B3
+    2027-01-04T09:20:00Z draw 400kg from north to M2
+    2027-01-04T09:30:00Z batch B4 from M2
+    2027-01-04T09:35:00Z bag 29-44 with 25kg of B4
+    2027-01-04T09:40:00Z empty 1-4 to M2
+    2027-01-04T09:50:00Z clean M2
+    2027-01-04T10:00:00Z draw 500kg from north to M2
+    2027-01-04T10:10:00Z batch B5 from M2
+    2027-01-04T10:15:00Z bag 45-60 with 25kg of B5
+
+    """
+  expect report_on(log, "--lot K2 --mingling 0g") == """
+    Lot K2, allowing 0 kg of mingling in each silo
+
+    Verdict            Bags  Numbers
+    affected              0
+    possibly affected    40  5-44
+    clear                16  45-60
+    emptied               4  1-4
+
+    Batch B1: affected
+      400 kg from M1 at 2027-01-04T08:10:00Z
+      K2  400 kg  100.0%
+
+    Batch B2: possibly affected, by mixer residue
+      400 kg from M1 at 2027-01-04T08:30:00Z
+      K1  400 kg  100.0%
+
+    Batch B3: possibly affected, even with no mingling
+      400 kg from M2 at 2027-01-04T09:10:00Z
+      with rework of B2
+      K1  400 kg  100.0%
+
+    Batch B4: possibly affected, by mixer residue
+      400 kg from M2 at 2027-01-04T09:30:00Z
+      K1  400 kg  100.0%
+
+    Batch B5: clear
+      400 kg from M2 at 2027-01-04T10:10:00Z
+      K1  400 kg  100.0%
+
+    Lot (kg)  Delivered  In equipment  Unbagged  Bagged  Waste
+    K1             3000          1400         0    1400    200
+    K2              400             0         0       0    400
+    All lots       3400          1400         0    1400    600
+
+    """
+}
+
+test "a bag can't be emptied twice" with scenarios {
+  log = """
+    silo clay
+    mixer M keeps 0g
+    2027-01-04T06:00:00Z fill clay with 1t of K2
+    2027-01-04T08:00:00Z draw 500kg from clay to M
+    2027-01-04T08:10:00Z batch B1 from M
+    2027-01-04T08:15:00Z bag 1-8 with 25kg of B1
+    2027-01-04T08:20:00Z empty 3-4 to clay
+    2027-01-04T08:30:00Z empty 1-8 to waste
+
+    """
+  expect refusal_of(log) == "whichclay: line 8: bag 3 was already emptied\n"
+}
+
+test "a bag that was never filled can't be emptied" with scenarios {
+  log = """
+    silo clay
+    mixer M keeps 0g
+    2027-01-04T06:00:00Z fill clay with 1t of K2
+    2027-01-04T08:00:00Z draw 500kg from clay to M
+    2027-01-04T08:10:00Z batch B1 from M
+    2027-01-04T08:15:00Z bag 1-8 with 25kg of B1
+    2027-01-04T08:16:00Z bag 10-12 with 25kg of B1
+    2027-01-04T08:20:00Z empty 7-11 to M
+
+    """
+  expect refusal_of(log) == "whichclay: line 8: bag 9 was never filled\n"
+}
+
+test "emptied bags don't go back to their batch" with scenarios {
+  log = """
+    silo clay
+    mixer M keeps 0g
+    2027-01-04T06:00:00Z fill clay with 1t of K2
+    2027-01-04T08:00:00Z draw 500kg from clay to M
+    2027-01-04T08:10:00Z batch B1 from M
+    2027-01-04T08:15:00Z bag 1-8 with 25kg of B1
+    2027-01-04T08:20:00Z empty 1-8 to clay
+    2027-01-04T08:25:00Z rework 200kg of B1 to M
+    2027-01-04T08:30:00Z rework 101kg of B1 to M
+
+    """
+  expect refusal_of(log) == "whichclay: line 9: batch B1 has only 100 kg left\n"
 }
