@@ -49,7 +49,9 @@ pub data ModelBatch {
   rework_of: List<Text>,
 }
 
-pub type Purpose = batch_from(Text) | bags | scrap | rework_to(Text)
+data ModelBagLine { count: Int, grams_each: Int, contents: Tally = Map() }
+
+pub type Purpose = batch_from(Text) | bags_from(Int) | scrap | rework_to(Text)
 
 // Powder that a line took from a mixer or a batch, in so many portions. The model leaves open how
 // shares are rounded to whole grams, so the caller has to `settle` it.
@@ -68,6 +70,8 @@ pub type Model {
   mixers: Map<Text, ModelMixer> = Map(),
   pub readonly batches: Map<Text, ModelBatch> = Map(),
   pub readonly bags: Map<Int, List<Text>> = Map(),  // The batches that each was filled from.
+  bag_lines: Map<Int, ModelBagLine> = Map(),        // By their first bags.
+  pub readonly emptied: Set<Int> = Set(),
   pub readonly delivered: Tally = Map(),
   pub readonly bagged: Tally = Map(),
   pub readonly scrapped: Tally = Map(),
@@ -162,6 +166,36 @@ pub fn Model.rework(edit self) -> List<Scoop> {
   [Scoop { batch, purpose: :rework_to(place), grams }]
 }
 
+// Empties a range of bags to any place. It gives the log so far and the first bag of a line to
+// `left_in`, to learn how the program rounded that line's share.
+pub fn Model.empty_bags(edit self, left_in: fn([Text], Int) -> Tally) {
+  var first = @pick_full_bag() else return
+  var last = first
+  while @is_full(first - 1) and @rng.below(2) == 0 { first -= 1 }
+  while @is_full(last + 1) and @rng.below(2) == 0 { last += 1 }
+  place = @pick_place()
+  @log("empty {range_text(first, last)} to {place}")
+
+  var gram_lots = List<Text>(), batches = List<Text>(), counts = Map<Int, Int>()
+  for bag in first..=last {
+    @emptied.add(bag)
+    batches.extend(@bags[bag])
+    for start, line in @bag_lines {
+      if start <= bag < start + line.count { counts.increment(start) }
+    }
+  }
+
+  for start, count in counts {
+    left = left_in(@lines, start)
+    edit line = @bag_lines[start]
+    gram_lots.append(checked_share(line.contents, left, count * line.grams_each))
+    line.contents = left
+  }
+
+  for lot in gram_lots { @bagged[lot] -= 1 }
+  @send_back(gram_lots, batches, place)
+}
+
 // Takes the program's word for what's now unbagged in the batch, if each lot's share is right to
 // within a gram for each portion.
 pub fn Model.settle(edit self, scoop: Scoop, unbagged: Tally) {
@@ -181,7 +215,10 @@ pub fn Model.settle(edit self, scoop: Scoop, unbagged: Tally) {
     taken += share
     match scoop.purpose {
       :batch_from(mixer) => @mixers[mixer].grams[lot] -= share
-      :bags => @bagged.get_or_insert(lot, 0) += share
+      :bags_from(first) => {
+        @bagged.get_or_insert(lot, 0) += share
+        @bag_lines[first].contents.get_or_insert(lot, 0) += share
+      }
       :scrap => @scrapped.get_or_insert(lot, 0) += share
       :rework_to(_) => reworked.grow_by(share, lot)
     }
@@ -254,16 +291,33 @@ fn Model.fill_bags(edit self) -> List<Scoop> {
     if most == 0 { continue }
     grams = 1 + @rng.below(most)
     portions.push("{grams}g of {batch}")
-    edit scoop = scoops.get_or_insert(batch, Scoop { batch, purpose: :bags, grams: 0, portions: 0 })
+    edit scoop = scoops.get_or_insert(batch, Scoop {
+      batch,
+      purpose: :bags_from(first),
+      grams: 0,
+      portions: 0,
+    })
+
     scoop.grams += grams * count
     scoop.portions += 1
   }
 
   if portions.is_empty() { return [] }
   for bag in first..first + count { @bags[bag] = scoops.keys() }
-  numbers = if count == 1 { "{first}" } else { "{first}-{first + count - 1}" }
-  @log("bag {numbers} with {portions.join(" and ")}")
+  grams_each = scoops.values().sum(scoop => scoop.grams) / count
+  @bag_lines[first] = ModelBagLine { count, grams_each }
+  @log("bag {range_text(first, first + count - 1)} with {portions.join(" and ")}")
   scoops.values()
+}
+
+fn range_text(first: Int, last: Int) -> Text {
+  if first == last { "{first}" } else { "{first}-{last}" }
+}
+
+fn Model.is_full(self, bag: Int) -> Bool { @bags.has(bag) and not @emptied.has(bag) }
+
+fn Model.pick_full_bag(edit self) -> Int? {
+  copy try @rng.choice(@bags.keys().filter(bag => @is_full(bag)))
 }
 
 fn Model.pick(edit self, names: [Str]) -> Text { names[@rng.below(names.size)] }
@@ -444,6 +498,8 @@ pub type Mistake =
   | overbagged
   | overbagged_by_top_up
   | bag_number_taken
+  | bag_not_full
+  | emptied_to_undeclared
 
 pub data WrongLine { line: Text, reason: Text }
 
@@ -551,6 +607,20 @@ pub fn Model.wrong_line(edit self, mistake: Mistake) -> WrongLine? {
       lowest = if @bags.has(first) { first } else { taken }
       last = taken + @rng.below(2)
       @wrong("bag {first}-{last} with 1g of {batch}", "bag {lowest} was already filled")
+    }
+    :bag_not_full => {
+      filled: Int = copy try @rng.choice(@bags.keys())
+      first = max(0, filled - @rng.below(3))
+      var lowest = first
+      while @is_full(lowest) { lowest += 1 }
+      @wrong(
+        "empty {range_text(first, lowest + @rng.below(9))} to {silo}",
+        "bag {lowest} was {if @bags.has(lowest) { "already emptied" } else { "never filled" }}",
+      )
+    }
+    :emptied_to_undeclared => {
+      bag = try @pick_full_bag()
+      @wrong("empty {bag} to X", "X hasn't been declared")
     }
   }
 }

@@ -15,6 +15,9 @@ pub fn expected_report(model: Model) -> List<Text> {
     lines.push("{verdict} {bags.size} {as_ranges(bags)}".trim())
   }
 
+  emptied = model.emptied.keys().sorted()
+  if not emptied.is_empty() { lines.push("emptied {emptied.size} {as_ranges(emptied)}") }
+
   lines.push("")
   if model.batches.is_empty() { lines.append(["No batches were made.", ""]) }
   for name, batch in model.batches { lines.append(batch_lines(name, batch, model.allowance)) }
@@ -35,6 +38,7 @@ fn batch_verdict(batch: ModelBatch, allowance: Int) -> Text {
 }
 
 fn bag_verdict(model: Model, bag: Int) -> Text {
+  if model.emptied.has(bag) { return "emptied" }
   found = model.bags[bag].map(name => batch_verdict(model.batches[name], model.allowance))
   verdicts.first_where(verdict => found.has(verdict)) else panic("a bag has a batch")
 }

@@ -33,6 +33,13 @@ fn Program.bottom_of(edit self, lines: [Text], name: Str) -> Tally {
   tally(bottom)
 }
 
+fn Program.left_in(edit self, lines: [Text], first_bag: Int) -> Tally {
+  @catch_up(lines)
+  run = @plant.bags.runs.first_where(run => run.numbers.first == first_bag)
+    else panic("it's filled")
+  tally(run.contents)
+}
+
 pub fn Trial.new(seed: u32, allowance: Int, has_transfers: Bool, has_rework: Bool) -> Trial {
   Trial { model: Model(seed, allowance, has_transfers, has_rework) }
 }
@@ -49,6 +56,9 @@ pub fn Trial.play(edit self, rounds: Int) {
 
     @catch_up(@model.pack())
     if @model.has_rework and round % 3 == 0 { @catch_up(@model.rework()) }
+    if @model.has_rework and round % 4 == 3 {
+      @model.empty_bags((lines, first_bag) => @program.left_in(lines, first_bag))
+    }
   }
 
   @model.bring_log_up_to_date()
@@ -100,7 +110,7 @@ test "agrees with a model that follows every gram" (
     }
   }
 
-  expect listed.sorted() == model.bags.keys().sorted()
+  expect listed.sorted() == model.bags.keys().filter(bag => not model.emptied.has(bag)).sorted()
   for lot in ["bad", "x", "y"] {
     expect plant.delivered.grams_of(lot) == (model.delivered.get(lot) else 0)
     expect plant.floor.contents().grams_of(lot) == model.in_equipment(lot)
