@@ -83,6 +83,15 @@ spec fn is_any_filled_from(runs: [Box<Run>], numbers: BagRange, batch: Name) -> 
 
 pub fn Bags.new() -> Bags { Bags {} }
 
+fn Bags.count_runs_below(self, bag: BagNumber) -> Size {
+  claim result <= @runs.size
+  claim every at, run in @runs { (run.numbers.last < bag) == (at < result) }
+
+  // Most bags are filled in rising order, and a search through the boxes waits on memory.
+  if @runs.last() is some(highest) and highest.numbers.last < bag { return @runs.size }
+  @runs.partition_point(run => run.numbers.last < bag)
+}
+
 pub fn Bags.add(edit self, take added: Run) {
   claim if succeeds { @has_added(old added, old self) } else { identical(self, old self) }
   claim fails == (old self).has_any_of(old added.numbers)
@@ -93,7 +102,7 @@ pub fn Bags.add(edit self, take added: Run) {
   }
 
   numbers = added.numbers
-  at = @runs.partition_point(run => run.numbers.last < numbers.first)
+  at = @count_runs_below(numbers.first)
   if at < @runs.size and @runs[at].numbers.first <= numbers.last {
     fail refusal("bag {max(numbers.first, @runs[at].numbers.first)} was already filled")
   }
@@ -109,7 +118,7 @@ pub fn Bags.empty(edit self, numbers: BagRange) -> Layer {
     and every at, run in @runs { run.is_left_of((old @runs)[at].value) }
 
   var lots = Blend(), batches = Set<Name>(), exposure = Exposure.unexposed, first = numbers.first
-  for at in @runs.partition_point(run => run.numbers.last < numbers.first)..@runs.size {
+  for at in @count_runs_below(numbers.first)..@runs.size {
     edit run = @runs[at]
     if run.numbers.first > first { break }
     last = min(run.numbers.last, numbers.last)
