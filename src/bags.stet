@@ -43,6 +43,10 @@ pub spec fn Bags.are_affected(self, numbers: BagRange) -> Bool {
   }
 }
 
+pub spec fn Bags.are_clear(self, numbers: BagRange, allowance: Grams) -> Bool {
+  every bag in numbers.first..=numbers.last { has_verdict(@runs, bag, :clear, allowance) }
+}
+
 pub spec fn Bags.are_full(self, numbers: BagRange) -> Bool {
   every bag in numbers.first..=numbers.last {
     any run in @runs { run.is_full(bag) }
@@ -50,8 +54,10 @@ pub spec fn Bags.are_full(self, numbers: BagRange) -> Bool {
 }
 
 // What these bags weighed when they were filled.
-pub spec fn Bags.weight_of(self, numbers: BagRange) -> Int {
-  @runs.sum(run => run.grams_each * count_in_both(run.numbers, numbers))
+pub spec fn Bags.weight_of(self, numbers: BagRange) -> Int { weight_in(@runs, numbers) }
+
+spec fn weight_in(runs: [Box<Run>], numbers: BagRange) -> Int {
+  runs.sum(run => run.grams_each * count_in_both(run.numbers, numbers))
 }
 
 // Just these bags have been emptied, and all that left them is in the layer. It's as suspect as the
@@ -119,13 +125,49 @@ pub fn Bags.empty(edit self, numbers: BagRange) -> Layer {
 
   var lots = Blend(), batches = Set<Name>(), exposure = Exposure.unexposed, first = numbers.first
   for at in @count_runs_below(numbers.first)..@runs.size {
+    // The bags below `first` have been emptied, and the runs from this one on haven't been touched.
+    invariant numbers.first <= first <= numbers.last and @runs.size == old @runs.size
+    invariant every bag in numbers.first..first {
+      any run in old @runs { run.is_full(bag) }
+    }
+
+    invariant every done in 0..at {
+      (old @runs)[done].numbers.last < first
+        and @runs[done].is_left_of((old @runs)[done].value)
+        and @runs[done].has_emptied(numbers, (old @runs)[done].value)
+    }
+
+    invariant every later in at..@runs.size {
+      identical(@runs[later], (old @runs)[later])
+        and first <= @runs[later].numbers.last
+        and (first == numbers.first or first <= @runs[later].numbers.first)
+    }
+
+    invariant lots.grams == weight_in((old @runs)[..at], numbers)
+    invariant every lot: Lot {
+      @grams_of(lot) + lots.grams_of(lot) == (old self).grams_of(lot)
+    }
+
+    invariant every allowance: Grams {
+      exposure.is_suspect(allowance) == is_any_suspect((old @runs)[..at], numbers, allowance)
+    }
+
+    invariant every batch: Name {
+      batches.has(batch) == is_any_filled_from((old @runs)[..at], numbers, batch)
+    }
+
     edit run = @runs[at]
     if run.numbers.first > first { break }
     last = min(run.numbers.last, numbers.last)
     lots.add_all(run.empty(BagRange { first, last }))
     batches.extend(run.batches)
     exposure = exposure.combined(run.finding.exposure)
-    if last == numbers.last { return Layer.of_rework(lots, Frozen.of(batches), exposure) }
+    if last == numbers.last {
+      prove lots.grams == weight_in((old @runs)[..at + 1], numbers)
+      proof later_runs_add_no_weight(old @runs, at + 1, numbers)
+      return Layer.of_rework(lots, Frozen.of(batches), exposure)
+    }
+
     first = last + 1
   }
 
@@ -140,8 +182,7 @@ pub fn Bags.list(self, verdict: Verdict, allowance: Grams) -> List<BagRange> {
 
   var ranges = List<BagRange>()
   for run in @runs {
-    if run.finding.verdict(allowance) != verdict { continue }
-    for full in run.list_full() { append(edit ranges, full) }
+    if run.finding.verdict(allowance) == verdict { append_all(edit ranges, run.list_full()) }
   }
 
   ranges
@@ -154,11 +195,16 @@ pub fn Bags.list_emptied(self) -> List<BagRange> {
   }
 
   var ranges = List<BagRange>()
-  for run in @runs {
-    for emptied in run.emptied { append(edit ranges, emptied) }
+  for run in @runs { append_all(edit ranges, run.emptied) }
+  ranges
+}
+
+fn append_all(edit ranges: List<BagRange>, more: [BagRange]) {
+  claim every bag: BagNumber {
+    includes(ranges, bag) == (includes(old ranges, bag) or includes(more, bag))
   }
 
-  ranges
+  for next in more { append(edit ranges, next) }
 }
 
 fn append(edit ranges: List<BagRange>, next: BagRange) {
@@ -171,6 +217,16 @@ fn append(edit ranges: List<BagRange>, next: BagRange) {
   } else {
     ranges.push(next)
   }
+}
+
+proof fn later_runs_add_no_weight(runs: [Box<Run>], end: Int, numbers: BagRange) {
+  require 0 <= end <= runs.size
+  require every later in end..runs.size { numbers.last < runs[later].numbers.first }
+  decreases runs.size - end
+
+  claim weight_in(runs, numbers) == weight_in(runs[..end], numbers)
+
+  if end < runs.size { later_runs_add_no_weight(runs, end + 1, numbers) }
 }
 
 pub proof fn more_mingling_never_shortens_the_suspect_list(

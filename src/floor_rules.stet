@@ -362,6 +362,18 @@ spec fn Unit.can_run_for(self, elapsed: Duration) -> Bool {
   not belt.is_running or every parcel in belt.parcels { elapsed <= parcel.time_left }
 }
 
+// Says whether the last thing that was put in this place is suspect. Waste can't reach a bag.
+pub spec fn Floor.was_given_suspect(self, name: Str, allowance: Grams) -> Bool {
+  unit = @unit(name) else return name == "waste"
+  match unit {
+    :silo(silo) => silo.layers.last() is some(top) and top.exposure.is_suspect(allowance)
+    :belt(belt, _) =>
+      belt.parcels.last() is some(parcel) and parcel.layer.exposure.is_suspect(allowance)
+    :mixer(mixer) =>
+      mixer.exposure.is_suspect(allowance) and mixer.fresh_exposure.is_suspect(allowance)
+  }
+}
+
 // Wherever there's a gram of this lot, it's suspect, even with no mingling.
 pub spec fn Floor.suspects_all_of(self, lot: Str) -> Bool {
   every unit in @units { unit.suspects_all_of(lot) }

@@ -128,6 +128,14 @@ pub fn Plant.apply(edit self, entry: Entry) {
     entry is :event(_, :bag(numbers, _)) and @bags.are_affected(numbers)
   }
 
+  // Rework never washes powder clean. What wasn't clear in a batch or a bag is suspect where it
+  // goes.
+  claim every allowance: Grams {
+    if succeeds and entry is :event(_, event) {
+      @has_kept_suspect(event, allowance, old @batches, old @bags)
+    }
+  }
+
   claim @floor.keeps_residue_of(old @floor, exempt: cleaned)
   claim @floor.mixers_keep_grams_of(old @floor, exempt: cleaned, discharged)
   claim @floor.stopped_belts_stood_still_since(old @floor, exempt: cleaned else started)
@@ -171,6 +179,10 @@ fn Plant.record(edit self, moment: Moment, event: Event) {
   claim if succeeds { @has_changed_batches(moment, event, old @batches) }
   claim if succeeds {
     @has_changed_bags(event, old self) and @has_changed_scrap(event, old @scrapped)
+  }
+
+  claim every allowance: Grams {
+    if succeeds { @has_kept_suspect(event, allowance, old @batches, old @bags) }
   }
 
   match event {

@@ -108,6 +108,23 @@ spec fn Plant.can_rework_as(self, layer: Layer, name: Str, grams: Grams) -> Bool
     }
 }
 
+// If the event sent back any powder that wasn't clear, its destination now has something suspect.
+spec fn Plant.has_kept_suspect(
+  self,
+  event: Event,
+  allowance: Grams,
+  batches: Map<Name, Batch>,
+  bags: Bags,
+) -> Bool {
+  match event {
+    :rework(name, destination, _) => @floor.was_given_suspect(destination, allowance)
+      or batches.get(name) is some(batch) and batch.finding.verdict(allowance) == :clear
+    :empty(numbers, destination) =>
+      @floor.was_given_suspect(destination, allowance) or bags.are_clear(numbers, allowance)
+    else => true
+  }
+}
+
 // A batch keeps its ingredients and its finding for good, and loses just the weight that's logged.
 spec fn Plant.has_changed_batches(
   self,

@@ -85,6 +85,7 @@ pub fn Run.empty(edit self, bags: BagRange) -> Blend {
 
   at = @emptied.partition_point(gone => gone.last < bags.first)
   if at < @emptied.size and @emptied[at].first <= bags.last {
+    prove not @is_full(max(bags.first, @emptied[at].first))
     fail refusal("bag {max(bags.first, @emptied[at].first)} was already emptied")
   }
 
@@ -97,7 +98,10 @@ pub fn Run.list_full(self) -> List<BagRange> {
   claim every bag: BagNumber { includes(result, bag) == @is_full(bag) }
 
   var full = List<BagRange>(), passed = @numbers.first - 1
-  for gone in @emptied {
+  for at, gone in @emptied {
+    invariant passed == if at == 0 { @numbers.first - 1 } else { @emptied[at - 1].last }
+    invariant every bag: BagNumber { includes(full, bag) == (bag <= passed and @is_full(bag)) }
+
     if passed < gone.first - 1 {
       full.push(BagRange { first: passed + 1, last: gone.first - 1 })
     }

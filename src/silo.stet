@@ -76,6 +76,7 @@ pub fn Silo.draw(edit self, wanted: Grams) -> List<Layer> {
   }
 
   @layers.remove_range(0, used_up)
+  proof a_cut_loses_nothing(old @layers, pieces, @layers)
 
   // Nothing can lag behind in an empty silo.
   if @layers.is_empty() { @sources = Sources() }
@@ -160,4 +161,15 @@ proof fn one_more_is_remembered(
   if layers.first() is some(bottom) {
     one_more_is_remembered(layers[1..], top, start + bottom.grams, before, sources)
   }
+}
+
+proof fn a_cut_loses_nothing(whole: [Layer], bottom: [Layer], top: [Layer]) {
+  require is_cut_from(whole, bottom, top)
+
+  claim total_grams(bottom) + total_grams(top) == total_grams(whole)
+  claim every lot: Lot {
+    grams_in(bottom, lot) + grams_in(top, lot) == grams_in(whole, lot)
+  }
+
+  if bottom.size > 1 { a_cut_loses_nothing(whole[1..], bottom[1..], top) }
 }
