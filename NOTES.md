@@ -1,7 +1,11 @@
 # Notes
 
 ## Open questions
-None.
+- **Should one gram that keeps going round make every batch "affected"?** Shares are whole grams.
+  When each batch is reworked into the next, the lot's last gram may be rounded into the rework every
+  time. Then each batch shows 0.001 kg of the lot and is affected, where exact shares would make it
+  possibly affected. That's within the ticket's gram, and never clears a bag. Avoiding it would take
+  a change to how bag lines are rounded, and so to the figures for logs without rework.
 
 ## Rules that must always hold
 1. Every gram delivered, of every lot, is still in the plant, bagged or recorded as waste. It's

@@ -1,7 +1,7 @@
 # Which Clay Is in the Bag
 
-`whichclay` replays a plant's log of silo fills, draws, belts, batches and bagging, and says which
-bags could contain a bad delivery.
+`whichclay` replays a plant's log of silo fills, draws, belts, batches, bagging and rework, and
+says which bags could contain a bad delivery.
 
     stet build -o tmp/whichclay
     tmp/whichclay examples/morning.log --lot BC-102 --mingling 200kg
@@ -34,9 +34,9 @@ early, as by `| head`, ends it quietly with 141.
 - **`--mingling`** is how much earlier or later than its layer a gram may leave each silo. Each
   batch's line says how much it would take to make that batch suspect.
 - A bag is **affected** if its batch's likely ingredients include the lot. It's **possibly affected**
-  if the lot could have reached it some other way: by mingling, in heaps that landed at once, or in a
-  mixer that wasn't cleaned. Otherwise it's **clear**. A bag that's filled from several batches gets
-  the worst of their verdicts.
+  if the lot could have reached it some other way: by mingling, in heaps that landed at once, in a
+  mixer that wasn't cleaned, or in suspect rework. Otherwise it's **clear**. A bag that's filled from
+  several batches gets the worst of their verdicts.
 - If a batch is possibly affected and needs no mingling to be so, its line says **"even with no
   mingling"**. It says **"by mixer residue"** instead if its mixer has been given nothing suspect, at
   the stated allowance, since its previous batch.
@@ -52,6 +52,42 @@ A verdict is only as good as the log. Each of these can leave a bad bag clear:
 - **A slip in a name makes another lot,** such as `BC102` for `BC-102`. The report's last table has
   every lot's name, so look there for one that shouldn't exist.
 - **A log that's cut between two lines looks whole.** Check that it ends where it should.
+- **Rework that's logged as scrap and a new fill** looks like a new lot. Use `rework` or `empty`.
+
+## Rework and returned bags
+In [examples/rework.log](examples/rework.log), B1 is all of the bad lot. The mixer is cleaned after
+every batch, but some of B1 goes into B2, and then a bag of each goes into B3:
+
+    2027-01-05T08:31:00Z rework 100kg of B1 to M1
+    2027-01-05T09:01:00Z empty 16-17 to M1
+
+[Its report](examples/rework.report) includes:
+
+```text
+Verdict            Bags  Numbers
+affected             54  1-15, 18-56
+possibly affected     0
+clear                20  57-76
+emptied               2  16-17
+
+Batch B3: affected
+  500 kg from M1 at 2027-01-05T09:10:00Z
+  with rework of B1, B2
+  BC-102   30 kg   6.0%
+  BC-103  470 kg  94.0%
+```
+
+- The powder keeps its lots, and is just as suspect as its batch, whatever has been cleaned since.
+  All that one `empty` line sends is one even blend, as suspect as its most suspect bag.
+- An **emptied** bag leaves the three lists, since nobody need fetch it back. Its number can't be
+  used again.
+- **"With rework of"** names the batches of each `rework` or `empty` line whose powder the mixer was
+  given since its previous batch or cleaning, in the order they were made. It doesn't name their own
+  ancestors, or what could have come only by mingling or as residue.
+
+**A plant that always reworks one batch into the next stays suspect until it breaks that chain and
+cleans.** Once one batch is suspect, so is every later one, however little of the lot is left. Cleaning
+alone doesn't end that, since the rework brings it back, and breaking the chain alone leaves residue.
 
 ## The log
 Each line declares a piece of equipment or records an event, and a word that starts with `#` begins
@@ -85,11 +121,14 @@ or can't crash.
 
 Proved about the grams:
 - For each lot, the grams delivered equal those in equipment, unbagged, bagged and in waste. That
-  holds after every line, and for the figures of the last table, each in its own column.
-- A fill, a draw, a bag line and a scrap line move just the weight that they give, between the places
-  that they name. A cleaning sends just what was in that equipment to waste.
+  holds after every line, and for the figures of the last table, each in its own column, however
+  often the powder is reworked.
+- A fill, a draw, a bag line, a scrap line and a rework line move just the weight that they give,
+  between the places that they name. An `empty` line empties just its bags, and moves just what they
+  weighed. A cleaning sends just what was in that equipment to waste.
 - A draw gives a silo's bottom layers, in order. A batch has the mixer's lots in proportion, to
-  within a gram, and so does each portion that's taken from a batch.
+  within a gram. So does each portion that's taken from a batch, from a bag line's remaining bags or
+  from a layer of rework.
 - A logged start or stop starts or stops that belt. What's on a stopped belt stays just where it is,
   until that belt is started or cleaned. A running belt moves each heap by just the time that has
   passed, on along any later belts, and into the place at the end.
@@ -106,9 +145,12 @@ Proved about the verdicts:
      place at once is all as suspect as its most suspect part, and no other drop is made more suspect.
   5. A mixer that's been given anything suspect stays suspect until it's cleaned, and a batch that's
      made from it meanwhile isn't clear.
-  6. A bag gets the worst verdict of all its batches, and no later line changes it.
+  6. A bag gets the worst verdict of all its batches, and no later line changes it while it's full.
+  7. Rework is suspect just if its batch isn't clear, and an emptying just if one of its bags isn't.
+     Then the silo, belt or mixer that gets it has been given something suspect.
 - More mingling leaves the list of affected bags the same, and takes no bag off the list of those
-  possibly affected. Each bag that's been filled is in exactly one of the three lists.
+  possibly affected. Each bag that's been filled is in exactly one of the three lists, or is listed
+  as emptied instead.
 - A batch isn't put down to residue if its mixer has been given anything suspect since its last batch
   or cleaning.
 
@@ -121,16 +163,23 @@ Proved about refusals:
   while it's read.
 
 Only tested, mostly on generated logs, against a model that follows every gram through every second:
-- That those six links add up to the rule that a bag which could hold the lot is never called clear.
-  No one claim follows a mingled gram the whole way.
+- That those seven links add up to the rule that a bag which could hold the lot is never called clear.
+  No one claim follows a mingled or reworked gram the whole way.
 - That it stays so whichever of the heaps that land at once really came first.
 - That no more bags are suspected than need be, so long as no clay goes from silo to silo.
 - The order in which heaps from belts land, and the total that lands in each place between two lines.
+- Which batches are named after "with rework of", and their order.
 - Which names count as another spelling of the bad lot's.
-- Reading the log and the options, the line number and wording of a refusal, and the exit codes.
+- Reading the log and the options, the line number and wording of a refusal, the bag that it names,
+  and the exit codes.
 - The printed report, including the weight in "unless mingling reaches".
 
-A log of 100,000 batches takes under a second, even if all of its clay goes through a second silo.
+A log of 100,000 batches takes under a second, even if all of its clay goes through a second silo, or
+each batch is reworked into the next.
 Clay that's circulated costs more, since each draw cuts a layer and the layers never leave. Its time
 and memory grow with about the square of the draws: 8,000 draws of 500 kg from a 21 t silo back into
 itself take a third of a second and 100 MB.
+
+A draw also takes longer the more layers its silo holds, and each `empty` line makes one. Emptying
+100,000 bags into a silo one by one, and drawing them out in 9,000 batches, adds about a second.
+A million bags take a minute.

@@ -19,6 +19,9 @@ expect_exit() {
 expect_exit 0 "$PROGRAM" "$examples/morning.log" --lot BC-102 --mingling 200kg
 diff "$examples/morning.report" out
 
+expect_exit 0 "$PROGRAM" "$examples/rework.log" --lot BC-102 --mingling 200kg
+diff "$examples/rework.report" out
+
 expect_exit 1 "$PROGRAM" "$examples/morning.log" --lot BC-999 --mingling 200kg
 test ! -s out
 
