@@ -67,7 +67,11 @@ spec fn Plant.has_changed_floor(self, event: Event, earlier: Plant) -> Bool {
     // This is where suspicion starts. The bad lot is suspect even with no mingling.
     :fill(silo, lot, grams) => @floor.has_been_sent(
       silo,
-      Layer.of_lot(lot, grams, if lot == @bad_lot { :from_mingling(0) } else { :unexposed }),
+      Layer {
+        powder: :delivery(lot),
+        grams,
+        exposure: if lot == @bad_lot { :from_mingling(0) } else { :unexposed },
+      },
       before,
     )
     :draw(silo, destination, grams) => @floor.has_drawn(silo, destination, grams, before)
