@@ -1,11 +1,12 @@
 # Notes
 
 ## Open questions
-- **Should one gram that keeps going round make every batch "affected"?** Shares are whole grams.
-  When each batch is reworked into the next, the lot's last gram may be rounded into the rework every
-  time. Then each batch shows 0.001 kg of the lot and is affected, where exact shares would make it
-  possibly affected. That's within the ticket's gram, and never clears a bag. Avoiding it would take
-  a change to how bag lines are rounded, and so to the figures for logs without rework.
+- **Is a silo really clear once the bad lot has been skimmed off it?** The ticket that added `skim`
+  says that the silo goes on "as if that powder had never been put in". But within the allowance, some
+  of it may already have sunk below the cut, so forgetting it would break rule 5. The rule is kept:
+  weights and likely ingredients follow the ticket, but the silo remembers a suspect layer that's
+  skimmed, as set out below. With no mingling, the verdicts are the ticket's. If a skim is known to
+  get every gram, rule 5 needs that exception.
 
 ## Rules that must always hold
 1. Every gram delivered, of every lot, is still in the plant, bagged or recorded as waste. It's
@@ -32,30 +33,38 @@
   rounded to whole grams, up or down. If that leaves all of the lot in the residue, the batch is
   possibly affected.
 - Rework takes a batch's remaining lots in proportion, to within a gram. So does emptying some of a
-  bag line's remaining bags, wherever they lie in its range, and so does a draw that cuts a layer of
-  rework. A piece whose share of the bad lot is rounded to nothing is still suspect.
+  bag line's remaining bags, wherever they lie in its range, and so does a draw or a skim that cuts a
+  layer of rework. A piece whose share of the bad lot is rounded to nothing is still suspect.
+- When each batch is reworked into the next, the lot's last gram may be rounded into the rework every
+  time. Each such batch is affected, by 0.001 kg. The owner has chosen to keep that rounding.
 - All that one `rework` or `empty` line sends is one even blend, in one layer or heap. It's as
   suspect as its batch, or as its most suspect bag, whatever has been cleaned since. It changes the
   verdict of no earlier batch, and of no bag that's still full.
 - "With rework of" follows the likely ingredients, so it takes heaps that land at once in the order
   that their belts were declared. It names every batch of an `empty` line, even for one gram of it.
-- A silo that's drawn to exactly nothing is empty, so nothing mingles from before that draw into
+- A skim sends just its weight from the top of just that silo to waste, newest powder first. The next
+  fill lies directly on what's left, and mingling is measured with no gap. No earlier batch or bag
+  changes.
+- A skim leaves the stock under it just as suspect as it was. If a suspect layer is skimmed off, but
+  the allowance would have let some of it sink below the cut, that may also lag into later fills, by
+  up to the allowance from the cut. If the skim went at least the allowance below the layer, it's gone.
+- A silo that's drawn or skimmed to exactly nothing is empty, so nothing mingles from before then into
   later fills. If one gram is left, it can.
 - A fill is refused if its lot differs from the bad one only in case, in the kind of dash, in
   invisible characters, in how Unicode writes the same letter, or by a `#` and more at its end. So if
   `k1` and `K1` really are two lots, one has to be renamed to trace either. Any other slip, such as
   `BC-1O2` or a Cyrillic `В`, makes another lot.
 - A draw, a rework or an emptying happens in an instant, and goes along a belt as one heap. A belt
-  doesn't mingle anything.
+  doesn't mingle anything. A skim is instant too.
 - What reaches the end of a belt at the very time of a line lands before that line takes effect.
   Lines with the same time take effect in the order they're written.
 - The trace ends at the log's last event, even if a belt is still running.
 - A mixer that `keeps 0g` still carries a trace until it's cleaned.
-- A log is refused if it draws, bags, scraps or reworks more than there is, makes a batch of no more
-  than the residue, starts a running belt or stops a stopped one, goes back in time, or uses an
-  equipment name, a batch name or a bag number twice, even an emptied bag's. So is one whose fills,
-  draws, rework and emptied bags add up to 2^63 grams. So is one that names equipment or a batch that
-  isn't there yet, or the wrong kind of equipment.
+- A log is refused if it draws, skims, bags, scraps or reworks nothing or more than there is, makes a
+  batch of no more than the residue, starts a running belt or stops a stopped one, goes back in time,
+  or uses an equipment name, a batch name or a bag number twice, even an emptied bag's. So is one whose
+  fills, draws, rework and emptied bags add up to 2^63 grams. So is one that names equipment or a batch
+  that isn't there yet, or the wrong kind of equipment.
 - An `empty` line is refused if any of its bags was never filled or is already emptied, and the
   message names the lowest such bag.
 - A last line with no line break is refused as cut off, even if it's blank, a comment or malformed,
