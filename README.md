@@ -88,6 +88,8 @@ Batch B3: affected
 **A plant that always reworks one batch into the next stays suspect until it breaks that chain and
 cleans.** Once one batch is suspect, so is every later one, however little of the lot is left. Cleaning
 alone doesn't end that, since the rework brings it back, and breaking the chain alone leaves residue.
+Shares are whole grams, so the lot's last gram may be rounded into the rework every time. Such a batch
+can be "affected" by 0.001 kg, however far down the chain it is.
 
 ## The log
 Each line declares a piece of equipment or records an event, and a word that starts with `#` begins

@@ -281,6 +281,22 @@ test "rework is suspect after a cleaning, even with no whole gram of the lot" {
   expect plant.verdicts(0) == [:affected, :possibly_affected]
 }
 
+test "a last gram that's rounded into the rework makes each batch of a chain affected" {
+  var events: List<Text> = ["00 fill S with 1g of bad", "00 fill S with 9kg of good"]
+  for batch in 0..9 {
+    events.append([
+      "00 draw 400g from S to M",
+      "00 batch B{batch} from M",
+      "00 clean M",
+      "00 rework 100g of B{batch} to M",
+    ])
+  }
+
+  plant = replay(events)
+  expect plant.verdicts(0) == List.filled(9, Verdict.affected)
+  expect plant.batches.all((_, batch) => batch.ingredients.grams_of("bad") == 1)
+}
+
 test "emptied bags count toward the limit too" {
   quarter = 1 << 61
   made: List<Text> = [
