@@ -1,8 +1,8 @@
 // A silo is filled at the top and drawn from the bottom, so its layers leave in the order they
-// came.
+// came, unless they're skimmed off the top.
 import ./blend { Lot }
 import ./layer { Layer, grams_in, total_grams }
-import ./sources { Source, Sources, Span }
+import ./sources { Source, Sources, Span, cut_down }
 import ./weight { Grams }
 
 pub type Silo {
@@ -22,11 +22,11 @@ pub fn Silo.grams(self) -> Grams { @filled - @drawn }
 pub fn Silo.fill(edit self, layer: Layer) {
   claim @has_received([layer], old self)
 
-  span = Span { start: @filled, end: @filled + layer.grams }
-  if layer.exposure is not :unexposed { @sources.add(Source { span, exposure: layer.exposure }) }
+  source = Source { start: @filled, end: @filled + layer.grams, exposure: layer.exposure }
+  if layer.exposure is not :unexposed { @sources.add(source) }
   proof one_more_is_remembered(@layers, layer, @drawn, (old @sources).all(), @sources.all())
   @layers.push(layer)
-  @filled = span.end
+  @filled = source.end
 }
 
 // Returns the bottom `wanted` grams, in the order that they come out.
@@ -83,6 +83,29 @@ pub fn Silo.draw(edit self, wanted: Grams) -> List<Layer> {
   pieces
 }
 
+// Returns the top `wanted` grams, in the order that they came in.
+pub fn Silo.skim(edit self, wanted: Grams) -> List<Layer> {
+  require wanted <= @grams()
+
+  claim total_grams(result) == wanted
+  claim @has_lost_top(result, old self)
+  claim every lot: Lot {
+    grams_in(@layers, lot) + grams_in(result, lot) == grams_in(old @layers, lot)
+  }
+
+  var kept = @layers.size, still_wanted = wanted
+  while still_wanted > 0 and @layers[kept - 1].grams <= still_wanted {
+    kept -= 1
+    still_wanted -= @layers[kept].grams
+  }
+
+  var pieces = @layers.split_off(kept)
+  if still_wanted > 0 { pieces.insert(0, @layers[kept - 1].cut(still_wanted)) }
+  @filled -= wanted
+  if @layers.is_empty() { @sources = Sources() } else { @sources.skim_to(@filled) }
+  pieces
+}
+
 // These layers have been put on top, in order. Each of their grams is remembered if it's suspect,
 // and nothing has been forgotten.
 pub spec fn Silo.has_received(self, layers: [Layer], before: Silo) -> Bool {
@@ -104,6 +127,14 @@ pub spec fn Silo.has_given(self, pieces: [Layer], before: Silo) -> Bool {
     and every at, piece in pieces {
       has_exposure_at(piece, before.drawn + total_grams(pieces[..at]), before.sources.all())
     }
+}
+
+// These pieces have been skimmed off the top. Unless that emptied the silo, every source is still
+// remembered, as far up as the cut.
+pub spec fn Silo.has_lost_top(self, pieces: [Layer], before: Silo) -> Bool {
+  is_skimmed_from(before.layers, pieces, @layers)
+    and @drawn == before.drawn
+    and (@layers.is_empty() or @sources.all() == cut_down(before.sources.all(), @filled))
 }
 
 // The piece whose first gram has the number `start` is suspect just if a suspect layer, even one
@@ -131,6 +162,17 @@ spec fn is_cut_from(whole: [Layer], bottom: [Layer], top: [Layer]) -> Bool {
     }
 }
 
+// Says whether taking `top` off `whole` leaves `rest`. The cut may go through a layer.
+spec fn is_skimmed_from(whole: [Layer], top: [Layer], rest: [Layer]) -> Bool {
+  last = rest.size - 1
+  identical(whole, rest + top)
+    or 0 <= last < whole.size
+      and top.size > 0
+      and identical(rest[..last], whole[..last])
+      and whole[last].is_cut_into(top[0], rest[last])
+      and identical(top[1..], whole[rest.size..])
+}
+
 // Each exposed layer has a source that covers it, where the bottom gram has the number `start`.
 spec fn are_remembered(layers: [Layer], start: Int, sources: [Source]) -> Bool {
   bottom = layers.first() else return true
@@ -141,8 +183,8 @@ spec fn are_remembered(layers: [Layer], start: Int, sources: [Source]) -> Bool {
 spec fn is_remembered(layer: Layer, start: Int, sources: [Source]) -> Bool {
   layer.exposure is :unexposed or any source in sources {
     source.exposure == layer.exposure
-      and source.span.start <= start
-      and source.span.end == start + layer.grams
+      and source.start <= start
+      and source.end == start + layer.grams
   }
 }
 

@@ -71,3 +71,50 @@ test "a piece of a blend is suspect even if its share of the bad lot is rounded 
   expect silo.draw(10) == [rework(10, 0)]
   expect silo.draw(990) == [rework(989, 1)]
 }
+
+test "a skim takes the newest layers, and the next fill lies directly on what's left" {
+  var silo = silo_of([bad(50), good(100), good(30), good(20)])
+  expect silo.skim(130) == [good(80), good(30), good(20)]
+  silo.fill(good(10))
+  expect silo.draw(80) == [bad(50), near(20, 1), near(10, 21)]
+}
+
+test "a skim that cuts a blend takes its lots in proportion, and the rest is still suspect" {
+  var silo = silo_of([rework(300, 100), good(10)])
+  expect silo.skim(50) == [rework(30, 10), good(10)]
+  expect silo.skim(359) == [rework(270, 89)]
+  expect silo.draw(1) == [rework(0, 1)]
+}
+
+test "some of a skimmed layer may have sunk below the cut, and may lag into the next fill" {
+  var silo = silo_of([good(100), bad(50)])
+  _ = silo.skim(50)
+  silo.fill(good(100))
+  expect silo.draw(60) == [near(60, 41)]
+  expect silo.draw(60) == [near(40, 1), near(20, 1)]
+  expect silo.draw(10) == [near(10, 21)]
+}
+
+test "the further below a layer a skim goes, the more mingling it takes to leave any of it" {
+  var silo = silo_of([good(100), bad(50)])
+  _ = silo.skim(60)
+  silo.fill(good(5))
+  _ = silo.skim(25)
+  silo.fill(good(100))
+  expect silo.draw(60) == [near(60, 41)]
+  expect silo.draw(50) == [near(10, 31), near(40, 31)]
+  expect silo.draw(10) == [near(10, 41)]
+}
+
+test "a silo that's skimmed to nothing forgets even what was drawn, but not if a gram is left" {
+  var emptied = silo_of([bad(50), good(10)])
+  _ = emptied.draw(50)
+  var nearly_emptied = copy emptied
+  _ = emptied.skim(10)
+  emptied.fill(good(5))
+  expect emptied.draw(5) == [good(5)]
+
+  _ = nearly_emptied.skim(9)
+  nearly_emptied.fill(good(5))
+  expect nearly_emptied.draw(6) == [near(1, 1), near(5, 2)]
+}
