@@ -103,6 +103,7 @@ The last line has to end in a line break too, or the log is refused, since it ma
 | `belt NAME takes DURATION to PLACE` | A belt, which starts stopped, and its running time from end to end. |
 | `TIME fill SILO with WEIGHT of LOT` | A delivery. One lot may come in several fills. |
 | `TIME draw WEIGHT from SILO to PLACE` | A weighed draw. |
+| `TIME skim WEIGHT from SILO` | This weight goes from the top of the silo to waste, newest powder first. |
 | `TIME start BELT`, `TIME stop BELT` | |
 | `TIME batch NAME from MIXER` | All that's in the mixer, but for its residue, becomes a batch. |
 | `TIME bag NUMBERS with WEIGHT of BATCH` | Each bag gets this weight. Add `and WEIGHT of BATCH` for a top-up. |

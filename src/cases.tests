@@ -13,6 +13,17 @@ pub fn report_on(log: Str, options: Str) -> Text {
   report
 }
 
+pub fn refusal_of(log: Str, lot: Str) -> Text {
+  var message = ""
+  scenarios.run(main.main, autostart: false, files: [("plant.log", log)], () => {
+    result = run_command("plant.log --lot {lot} --mingling 0g")
+    expect (result.exit_code, result.stdout) == (1, "")
+    message = result.stderr
+  })
+
+  message
+}
+
 test "a clean mixer's first batch isn't put down to residue" with scenarios {
   log = """
     silo north

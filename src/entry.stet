@@ -20,6 +20,7 @@ pub type Equipment = silo | belt(travel_time: TravelTime, destination: Name) | m
 pub type Event =
   | fill(silo: Name, lot: Lot, grams: Amount)
   | draw(silo: Name, destination: Name, grams: Amount)
+  | skim(silo: Name, grams: Amount)
   | start(belt: Name)
   | stop(belt: Name)
   | batch(name: Name, mixer: Name)
@@ -43,6 +44,7 @@ table Keyword | form: Str {
   mixer       | "mixer NAME keeps WEIGHT"
   fill        | "TIME fill SILO with WEIGHT of LOT"
   draw        | "TIME draw WEIGHT from SILO to PLACE"
+  skim        | "TIME skim WEIGHT from SILO"
   start       | "TIME start BELT"
   stop        | "TIME stop BELT"
   batch       | "TIME batch NAME from MIXER"
@@ -90,6 +92,7 @@ fn parse_event(words: [Str]) -> Event {
   match words {
     ["fill", silo, "with", amount, "of", lot] => :fill(silo, lot, parse_amount(amount))
     ["draw", amount, "from", silo, "to", place] => :draw(silo, place, parse_amount(amount))
+    ["skim", amount, "from", silo] => :skim(silo, parse_amount(amount))
     ["start", name] => :start(name)
     ["stop", name] => :stop(name)
     ["batch", name, "from", mixer] => :batch(name, mixer)
@@ -100,7 +103,7 @@ fn parse_event(words: [Str]) -> Event {
     ["clean", name] => :clean(name)
     else => fail malformed(
       words,
-      "expected fill, draw, start, stop, batch, bag, scrap, rework, empty or clean",
+      "expected fill, draw, skim, start, stop, batch, bag, scrap, rework, empty or clean",
     )
   }
 }

@@ -18,6 +18,7 @@ test "equipment is declared" {
 test "each kind of event is read" {
   expect event("fill S with 2t of K#1") == :fill("S", "K#1", 2_000_000)
   expect event("draw 5kg from S to C") == :draw("S", "C", 5000)
+  expect event("skim 5kg from S") == :skim("S", 5000)
   expect event("start C") == :start("C")
   expect event("stop C") == :stop("C")
   expect event("batch B from M") == :batch("B", "M")
@@ -34,7 +35,7 @@ test "each kind of event is read" {
 }
 
 const own_words = "and of with from to takes keeps waste silo belt mixer fill draw start stop "
-  + "batch bag scrap rework empty clean 1g 7"
+  + "batch bag scrap rework empty skim clean 1g 7"
 
 test "a word is a name by where it stands, even if it's one of the log's own" {
   for a in own_words.words() {
@@ -90,10 +91,12 @@ test "a line that can't be read is refused with a reason" {
   expect reason("belt C takes 0s to M") == "0s isn't a travel time, such as 90s or 2m30s"
   expect reason("08:00 start C") == "08:00 isn't a time, such as 2027-01-04T08:30:00Z"
   expect reason(noon)
-    == "expected fill, draw, start, stop, batch, bag, scrap, rework, empty or clean"
+    == "expected fill, draw, skim, start, stop, batch, bag, scrap, rework, empty or clean"
   expect reason("{noon} scrap 0kg of B") == "the weight has to be more than 0"
   expect reason("{noon} rework 0kg of B to M") == "the weight has to be more than 0"
   expect reason("{noon} rework 1kg of B") == "expected: TIME rework WEIGHT of BATCH to PLACE"
+  expect reason("{noon} skim 0kg from S") == "the weight has to be more than 0"
+  expect reason("{noon} skim 1kg from S to M") == "expected: TIME skim WEIGHT from SILO"
   expect reason("{noon} empty 7") == "expected: TIME empty NUMBERS to PLACE"
   expect reason("{noon} empty 9-7 to M").starts_with("9-7 isn't a bag number")
   expect reason("{noon} scrap 5 of B").starts_with("5 isn't a weight")

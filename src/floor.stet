@@ -109,6 +109,26 @@ pub fn Floor.draw(edit self, name: Str, destination: Str, grams: Grams) {
   @send(drawn, place)
 }
 
+// Sends the top of a silo to waste.
+pub fn Floor.skim(edit self, name: Str, grams: Grams) {
+  claim succeeds == (old self).can_skim(name, grams)
+  claim if succeeds { @has_skimmed(name, grams, old self) } else { identical(self, old self) }
+  claim @differs_only_in(name, old self)
+  claim every lot: Lot {
+    if (old self).suspects_all_of(lot) { @suspects_all_of(lot) }
+  }
+
+  claim every lot: Lot { @grams_of(lot) == (old self).grams_of(lot) }
+
+  at = @position(name)
+  :silo(silo) = edit @units[at] else fail refusal("{name} isn't a silo")
+  if grams > silo.grams() {
+    fail refusal("{name} holds only {weight.kilograms(silo.grams())} kg")
+  }
+
+  @send(silo.skim(grams), :waste)
+}
+
 // A second start or stop means that a line is missing, and so the belt's running time is unknown.
 pub fn Floor.set_running(edit self, name: Str, is_running: Bool) {
   claim succeeds == (old self).can_switch(name, is_running)

@@ -59,6 +59,10 @@ test "what can't have happened is refused" {
   expect floor.fill("M", good("a", 1)) fails Refusal { reason: "M isn't a silo" }
   expect floor.draw("M", "A", 1) fails Refusal { reason: "M isn't a silo" }
   expect floor.draw("A", "M", 101) fails Refusal { reason: "A holds only 0.1 kg" }
+  expect floor.skim("M", 1) fails Refusal { reason: "M isn't a silo" }
+  expect floor.skim("main", 1) fails Refusal { reason: "main isn't a silo" }
+  expect floor.skim("waste", 1) fails Refusal { reason: "waste hasn't been declared" }
+  expect floor.skim("A", 101) fails Refusal { reason: "A holds only 0.1 kg" }
   expect floor.set_running("A", true) fails Refusal { reason: "A isn't a belt" }
   expect floor.set_running("main", false) fails Refusal { reason: "main is already stopped" }
   expect floor.discharge("A") fails Refusal { reason: "A isn't a mixer" }

@@ -128,6 +128,10 @@ pub spec fn Floor.can_draw(self, name: Str, destination: Str, grams: Grams) -> B
     and @place_named(destination) is not none
 }
 
+pub spec fn Floor.can_skim(self, name: Str, grams: Grams) -> Bool {
+  @unit(name) is some(:silo(silo)) and grams <= total_grams(silo.layers)
+}
+
 pub spec fn Floor.can_send_to(self, name: Str) -> Bool { @place_named(name) is not none }
 
 pub spec fn Floor.can_switch(self, name: Str, is_running: Bool) -> Bool {
@@ -198,6 +202,17 @@ spec fn Floor.has_given(self, pieces: [Layer], name: Str, before: Floor) -> Bool
     and before.unit(name) is some(:silo(earlier))
     and @unit(name) is some(:silo(silo))
     and silo.has_given(pieces, earlier)
+}
+
+pub spec fn Floor.has_skimmed(self, name: Str, grams: Grams, before: Floor) -> Bool {
+  @differs_only_in(name, before)
+    and before.unit(name) is some(:silo(earlier))
+    and @unit(name) is some(:silo(silo))
+    and any pieces: List<Layer> {
+      total_grams(pieces) == grams and silo.has_lost_top(pieces, earlier) and every lot: Lot {
+        @waste.grams_of(lot) == before.waste.grams_of(lot) + grams_in(pieces, lot)
+      }
+    }
 }
 
 pub spec fn Floor.has_switched(self, name: Str, is_running: Bool, before: Floor) -> Bool {

@@ -191,6 +191,7 @@ fn Plant.record(edit self, moment: Moment, event: Event) {
       @weigh(grams)
       @floor.draw(silo, destination, grams)
     }
+    :skim(silo, grams) => @floor.skim(silo, grams)
     :start(belt) => @floor.set_running(belt, true)
     :stop(belt) => @floor.set_running(belt, false)
     :batch(name, mixer) => @make_batch(name, mixer, moment)

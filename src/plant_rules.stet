@@ -8,6 +8,7 @@ spec fn Plant.can_record(self, event: Event) -> Bool {
       @can_weigh(grams) and @floor.can_fill(silo) and not is_mistakable(lot, @bad_lot)
     :draw(silo, destination, grams) =>
       @can_weigh(grams) and @floor.can_draw(silo, destination, grams)
+    :skim(silo, grams) => @floor.can_skim(silo, grams)
     :start(belt) => @floor.can_switch(belt, true)
     :stop(belt) => @floor.can_switch(belt, false)
     :batch(name, mixer) => not @batches.has(name) and @floor.can_discharge(mixer)
@@ -75,6 +76,7 @@ spec fn Plant.has_changed_floor(self, event: Event, earlier: Plant) -> Bool {
       before,
     )
     :draw(silo, destination, grams) => @floor.has_drawn(silo, destination, grams, before)
+    :skim(silo, grams) => @floor.has_skimmed(silo, grams, before)
     :start(belt) => @floor.has_switched(belt, true, before)
     :stop(belt) => @floor.has_switched(belt, false, before)
     :batch(name, mixer) =>

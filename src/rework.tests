@@ -1,18 +1,6 @@
 // Whole logs with rework or emptied bags, each with the answer that the owner has asked for.
-import server/scenarios { run_command }
-import ./cases { report_on }
-import ./main
-
-fn refusal_of(log: Str) -> Text {
-  var message = ""
-  scenarios.run(main.main, autostart: false, files: [("plant.log", log)], () => {
-    result = run_command("plant.log --lot K2 --mingling 0g")
-    expect (result.exit_code, result.stdout) == (1, "")
-    message = result.stderr
-  })
-
-  message
-}
+import server/scenarios
+import ./cases { refusal_of, report_on }
 
 test "rework keeps its lots through two batches, whatever is cleaned" with scenarios {
   log = """
@@ -376,7 +364,7 @@ test "a bag can't be emptied twice" with scenarios {
     2027-01-04T08:30:00Z empty 1-8 to waste
 
     """
-  expect refusal_of(log) == "whichclay: line 8: bag 3 was already emptied\n"
+  expect refusal_of(log, "K2") == "whichclay: line 8: bag 3 was already emptied\n"
 }
 
 test "a bag that was never filled can't be emptied" with scenarios {
@@ -391,7 +379,7 @@ test "a bag that was never filled can't be emptied" with scenarios {
     2027-01-04T08:20:00Z empty 7-11 to M
 
     """
-  expect refusal_of(log) == "whichclay: line 8: bag 9 was never filled\n"
+  expect refusal_of(log, "K2") == "whichclay: line 8: bag 9 was never filled\n"
 }
 
 test "emptied bags don't go back to their batch" with scenarios {
@@ -407,5 +395,5 @@ test "emptied bags don't go back to their batch" with scenarios {
     2027-01-04T08:30:00Z rework 101kg of B1 to M
 
     """
-  expect refusal_of(log) == "whichclay: line 9: batch B1 has only 100 kg left\n"
+  expect refusal_of(log, "K2") == "whichclay: line 9: batch B1 has only 100 kg left\n"
 }
