@@ -68,9 +68,10 @@ test "a generated log gets the model's report, word for word" (
   allowance: SmallAllowance,
   has_transfers: Bool,
   has_rework: Bool,
+  has_skims: Bool,
   rounds: Rounds,
 ) with scenarios {
-  var trial = Trial(seed, allowance, has_transfers, has_rework)
+  var trial = Trial(seed, allowance, has_transfers, has_rework, has_skims)
   trial.play(rounds)
   with_tool(() => {
     result = run_command("--lot bad --mingling {allowance}g", input: as_log(trial.model.lines))
@@ -118,9 +119,10 @@ test "a generated log with one wrong line is refused at that line" (
   seed: u32,
   has_transfers: Bool,
   has_rework: Bool,
+  has_skims: Bool,
   rounds: Rounds,
 ) with scenarios {
-  var trial = Trial(seed, 0, has_transfers, has_rework)
+  var trial = Trial(seed, 0, has_transfers, has_rework, has_skims)
   trial.play(rounds)
   with_tool(() => {
     for mistake in Mistake.all {

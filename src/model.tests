@@ -20,8 +20,17 @@ fn Gram.is_suspect(self, allowance: Int) -> Bool {
   @may_be_bad or @suspect_from is some(least) and least <= allowance
 }
 
+// A gram that's logged as skimmed from `place`. To be in the silo still, it must have sunk as far
+// as `sunk_to`, the top gram that the deepest skim since then has left.
+data SkimmedGram { gram: Gram, place: Int, sunk_to: Int }
+
+// The least mingling at which it could leave in this place.
+fn SkimmedGram.mingling_to(self, at: Int) -> Int {
+  if at <= @sunk_to { @place - at } else { max(@place - @sunk_to, at - @sunk_to) }
+}
+
 // It has all the grams that came in since it was last empty, and `next` is the first still inside.
-data ModelSilo { grams: List<Gram> = [], next: Int = 0 }
+data ModelSilo { grams: List<Gram> = [], next: Int = 0, skimmed: List<SkimmedGram> = [] }
 
 // It has a cell for each second of travel, and the first is at the far end.
 data ModelBelt { destination: Text, cells: List<List<Gram>>, is_running: Bool = false }
@@ -155,6 +164,18 @@ pub fn Model.make_batch(edit self, mixer: Str) -> Scoop? {
 // Bags or scraps some of what's left of the batches.
 pub fn Model.pack(edit self) -> List<Scoop> {
   if @rng.below(4) == 0 { @scrap() } else { @fill_bags() }
+}
+
+// Skims a silo, often just after a delivery or two. If that cuts a blend, it gives the log so far
+// and the silo's name to `top_of`, to learn how the program rounded it.
+pub fn Model.skim(edit self, top_of: fn([Text], Str) -> Tally) {
+  for _ in 0..@rng.below(3) { @fill() }
+  silo = @pick(["S1", "S2"])
+  count = min(1 + @rng.below(20), @silos[silo].grams.size - @silos[silo].next)
+  if count == 0 { return }
+  @log("skim {count}g from {silo}")
+  lines = @lines
+  @land(@silos[silo].take_off_top(count, () => top_of(lines, silo)), "waste")
 }
 
 // Sends some of what's left of a batch to any place.
@@ -404,23 +425,49 @@ fn Model.draw(edit self, place: Str, bottom_of: fn([Text], Str) -> Tally) {
   for piece in drawn.chunks_by(gram => gram.layer) { @land_as_layer(piece, place) }
 }
 
-// If a draw of `count` would cut through a blend, this moves a fair share of its lots below the
-// cut.
-fn ModelSilo.arrange_for_cut(edit self, count: Int, left_by_program: fn() -> Tally) {
-  cut = @next + count
-  layer = @grams[cut - 1].layer
+// The places and the lots of what's still inside, of the layer that has this gram.
+fn ModelSilo.layer_at(self, place: Int) -> (List<Int>, Tally) {
   var places = List<Int>(), whole = Map<Text, Int>()
   for at in @next..@grams.size {
-    if @grams[at].layer != layer { continue }
+    if @grams[at].layer != @grams[place].layer { continue }
     places.push(at)
     whole.increment(@grams[at].lot)
   }
 
+  (places, whole)
+}
+
+// If a draw of `count` would cut through a blend, this moves a fair share of its lots below the
+// cut.
+fn ModelSilo.arrange_for_cut(edit self, count: Int, left_by_program: fn() -> Tally) {
+  cut = @next + count
+  (places, whole) = @layer_at(cut - 1)
   if whole.size == 1 or not places.has(cut) { return }
   left = left_by_program()
   var arranged = checked_share(whole, left, cut - places[0])
   for lot, grams in left { arranged.grow_by(grams, lot) }
   for i, at in places { @grams[at].lot = arranged[i] }
+}
+
+fn ModelSilo.take_off_top(edit self, count: Int, left_by_program: fn() -> Tally) -> List<Gram> {
+  cut = @grams.size - count
+  (places, whole) = @layer_at(cut)
+  if whole.size > 1 and places[0] < cut {
+    left = left_by_program()
+    var arranged = List<Text>()
+    for lot, grams in left { arranged.grow_by(grams, lot) }
+    arranged.append(checked_share(whole, left, places.count(at => at >= cut)))
+    for i, at in places { @grams[at].lot = arranged[i] }
+  }
+
+  taken = @grams.split_off(cut)
+  for edit earlier in @skimmed { earlier.sunk_to = min(earlier.sunk_to, cut - 1) }
+  for i, gram in taken {
+    @skimmed.push(SkimmedGram { gram, place: cut + i, sunk_to: cut - 1 })
+  }
+
+  if @next == @grams.size { self = ModelSilo {} }
+  taken
 }
 
 fn ModelSilo.take_out(edit self, count: Int, allowance: Int) -> List<Gram> {
@@ -432,9 +479,14 @@ fn ModelSilo.take_out(edit self, count: Int, allowance: Int) -> List<Gram> {
       if gram.suspect_from is some(least) { routes.push(max(least, (at - other).abs())) }
     }
 
+    for gone in @skimmed {
+      if gone.gram.suspect_from is some(least) { routes.push(max(least, gone.mingling_to(at))) }
+    }
+
     drawn.push(Gram {
       ..@grams[at],
-      may_be_bad: within_reach.any(gram => gram.may_be_bad),
+      may_be_bad: within_reach.any(gram => gram.may_be_bad)
+        or @skimmed.any(gone => gone.gram.may_be_bad and gone.mingling_to(at) <= allowance),
       suspect_from: routes.min(),
     })
   }
@@ -489,6 +541,8 @@ pub type Mistake =
   | time_backward
   | switched_twice
   | overdrawn
+  | overskimmed
+  | skimmed_from_non_silo
   | only_residue
   | batch_name_taken
   | batch_not_made
@@ -523,6 +577,7 @@ pub fn Model.wrong_line(edit self, mistake: Mistake) -> WrongLine? {
         "fill X with 1g of x",
         "draw 1g from X to M1",
         "draw 1g from S1 to X",
+        "skim 1g from X",
         "start X",
         "stop X",
         "batch new from X",
@@ -551,6 +606,14 @@ pub fn Model.wrong_line(edit self, mistake: Mistake) -> WrongLine? {
     :overdrawn => {
       held = @silos[silo].grams.size - @silos[silo].next
       @wrong("draw {held + 1}g from {silo} to {belt}", "{silo} holds only {kg(held)} kg")
+    }
+    :overskimmed => {
+      held = @silos[silo].grams.size - @silos[silo].next
+      @wrong("skim {held + 1}g from {silo}", "{silo} holds only {kg(held)} kg")
+    }
+    :skimmed_from_non_silo => {
+      name = @pick([belt, mixer])
+      @wrong("skim 1g from {name}", "{name} isn't a silo")
     }
     :only_residue => {
       held = @mixers[mixer].grams.values().sum()

@@ -3,13 +3,14 @@ import ./blend { Blend }
 import ./entry
 import ./finding { Verdict }
 import ./model { Model, Scoop, Tally }
+import ./layer { Layer }
 import ./plant { Plant }
 
 pub type SmallAllowance = Int where 0 <= it <= 25
 
 type Program { plant: Plant = Plant("bad"), lines_read: Size = 0 }
 
-pub type Trial { pub model: Model, program: Program = Program {} }
+pub type Trial { pub model: Model, has_skims: Bool, program: Program = Program {} }
 
 fn tally(blend: Blend) -> Tally {
   Map.of(blend.by_lot.keys(), lot => (lot, Int(blend.grams_of(lot))))
@@ -25,12 +26,25 @@ fn Program.catch_up(edit self, lines: [Text]) {
   @lines_read = lines.size
 }
 
+fn Program.layers_in(self, name: Str) -> List<Layer> {
+  :silo(silo) = @plant.floor.units[@plant.floor.positions[name]] else panic("that's a silo")
+  silo.layers
+}
+
+fn lots_in(layers: [Layer]) -> Tally {
+  var lots = Blend()
+  for layer in layers { layer.add_to(edit lots) }
+  tally(lots)
+}
+
 fn Program.bottom_of(edit self, lines: [Text], name: Str) -> Tally {
   @catch_up(lines)
-  :silo(silo) = @plant.floor.units[@plant.floor.positions[name]] else panic("that's a silo")
-  var bottom = Blend()
-  silo.layers[0].add_to(edit bottom)
-  tally(bottom)
+  lots_in(@layers_in(name).first_items(1))
+}
+
+fn Program.top_of(edit self, lines: [Text], name: Str) -> Tally {
+  @catch_up(lines)
+  lots_in(@layers_in(name).last_items(1))
 }
 
 fn Program.left_in(edit self, lines: [Text], first_bag: Int) -> Tally {
@@ -40,8 +54,14 @@ fn Program.left_in(edit self, lines: [Text], first_bag: Int) -> Tally {
   tally(run.contents)
 }
 
-pub fn Trial.new(seed: u32, allowance: Int, has_transfers: Bool, has_rework: Bool) -> Trial {
-  Trial { model: Model(seed, allowance, has_transfers, has_rework) }
+pub fn Trial.new(
+  seed: u32,
+  allowance: Int,
+  has_transfers: Bool,
+  has_rework: Bool,
+  has_skims: Bool,
+) -> Trial {
+  Trial { model: Model(seed, allowance, has_transfers, has_rework), has_skims }
 }
 
 pub fn Trial.play(edit self, rounds: Int) {
@@ -59,6 +79,8 @@ pub fn Trial.play(edit self, rounds: Int) {
     if @model.has_rework and round % 4 == 3 {
       @model.empty_bags((lines, first_bag) => @program.left_in(lines, first_bag))
     }
+
+    if @has_skims { @model.skim((lines, silo) => @program.top_of(lines, silo)) }
   }
 
   @model.bring_log_up_to_date()
@@ -85,8 +107,9 @@ test "agrees with a model that follows every gram" (
   allowance: SmallAllowance,
   has_transfers: Bool,
   has_rework: Bool,
+  has_skims: Bool,
 ) {
-  var trial = Trial(seed, allowance, has_transfers, has_rework)
+  var trial = Trial(seed, allowance, has_transfers, has_rework, has_skims)
   trial.play(40)
   plant = trial.program.plant
   model = trial.model
