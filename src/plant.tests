@@ -131,8 +131,9 @@ type Few = Int where 1 <= it <= 6
 // milliseconds late it really lands.
 data Heap { below: Few, bad: Few?, above: Few, lag: u8, is_by_shared_belt: Bool }
 
-// Each heap goes by a belt of its own to one silo, which is then drawn into batches of a gram.
-fn plant_after(heaps: [Heap], logs_lag: Bool) -> Plant {
+// Each heap goes by a belt of its own to one silo, which is then skimmed of up to `skimmed`
+// grams, and drawn into batches of a gram.
+fn plant_after(heaps: [Heap], skimmed: Int, logs_lag: Bool) -> Plant {
   var lines: List<Text> = ["silo S", "silo day", "mixer M keeps 0g", "belt shared takes 1m to day"]
   var events: List<Text> = ["start shared"], total = 0
   for at, heap in heaps {
@@ -152,7 +153,12 @@ fn plant_after(heaps: [Heap], logs_lag: Bool) -> Plant {
   }
 
   lines.append(events.map(event => "2027-01-04T08:00:00Z {event}"))
-  for gram in 0..total {
+  left = max(0, total - skimmed)
+  if left < total {
+    lines.push("2027-01-04T09:00:00Z skim {total - left}g from day")
+  }
+
+  for gram in 0..left {
     for event in ["draw 1g from day to M", "batch B{gram} from M", "clean M"] {
       lines.push("2027-01-04T09:00:00Z {event}")
     }
@@ -165,8 +171,9 @@ test "whichever belt really dropped first, nothing that could hold the lot is cl
   heaps: List<Heap>,
   allowance: u8,
 ) {
-  logged = plant_after(heaps, logs_lag: false)
-  real = plant_after(heaps, logs_lag: true)
+  skimmed = each(0, 4, 13)
+  logged = plant_after(heaps, skimmed, logs_lag: false)
+  real = plant_after(heaps, skimmed, logs_lag: true)
   for mingling in [0, allowance] {
     for batch, verdict in real.verdicts(mingling) {
       if verdict != :clear {
@@ -279,6 +286,24 @@ test "rework is suspect after a cleaning, even with no whole gram of the lot" {
   ])
 
   expect plant.verdicts(0) == [:affected, :possibly_affected]
+}
+
+test "skimming off the bad lot clears only what's beyond the allowance of the cut" {
+  var events: List<Text> = [
+    "00 fill S with 1kg of good",
+    "00 fill S with 400g of bad",
+    "00 skim 400g from S",
+    "00 fill S with 1kg of good",
+  ]
+  for batch in 0..4 {
+    events.append(["01 draw 500g from S to M", "01 batch B{batch} from M", "01 clean M"])
+  }
+
+  plant = replay(events)
+  expect plant.floor.waste.grams_of("bad") == 400
+  expect plant.verdicts(0) == [:clear, :clear, :clear, :clear]
+  expect plant.verdicts(each(1, 500)) == [:clear, :possibly_affected, :possibly_affected, :clear]
+  expect plant.verdicts(501) == List.filled(4, Verdict.possibly_affected)
 }
 
 test "a last gram that's rounded into the rework makes each batch of a chain affected" {

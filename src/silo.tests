@@ -1,3 +1,4 @@
+import random
 import ./blend { Blend }
 
 fn good(grams: Grams) -> Layer { Layer.of_lot("good", grams, :unexposed) }
@@ -117,4 +118,48 @@ test "a silo that's skimmed to nothing forgets even what was drawn, but not if a
   _ = nearly_emptied.skim(9)
   nearly_emptied.fill(good(5))
   expect nearly_emptied.draw(6) == [near(1, 1), near(5, 2)]
+}
+
+// A gram in a real silo, and how many places it has moved each way.
+data RealGram { is_bad: Bool, sunk: Int = 0, risen: Int = 0 }
+
+// Has some neighbors change places. None sinks or rises by more than the allowance.
+fn mingle(edit grams: List<RealGram>, allowance: Int, edit rng: random.Rng) {
+  for upper in reverse 1..grams.size {
+    if rng.below(3) > 0 and grams[upper].sunk < allowance and grams[upper - 1].risen < allowance {
+      grams[upper].sunk += 1
+      grams[upper - 1].risen += 1
+      grams.swap(upper - 1, upper)
+    }
+  }
+}
+
+type SmallAllowance = Int where 0 <= it <= 8
+
+// This knows nothing of how a silo remembers. It just mingles the grams, and sees where they go.
+test "however a silo is skimmed, a bad gram that really comes out of it is suspect" (
+  seed: u32,
+  allowance: SmallAllowance,
+) {
+  var rng = random.new(seed), silo = Silo(), real = List<RealGram>()
+  for _ in 0..200 {
+    grams = 1 + rng.below(6)
+    match rng.below(4) {
+      0 | 1 => {
+        is_bad = rng.below(5) == 0
+        silo.fill(if is_bad { bad(grams) } else { good(grams) })
+        real.grow_by(grams, RealGram { is_bad })
+      }
+      2 if grams <= real.size => {
+        _ = silo.skim(grams)
+        real.truncate(real.size - grams)
+      }
+      else => for _ in 0..min(grams, real.size) {
+        piece = silo.draw(1)[0]
+        if real.remove(0).is_bad { expect piece.exposure.is_suspect(allowance) }
+      }
+    }
+
+    if rng.below(2) == 0 { mingle(edit real, allowance, edit rng) }
+  }
 }
