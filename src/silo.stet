@@ -93,6 +93,18 @@ pub fn Silo.skim(edit self, wanted: Grams) -> List<Layer> {
     grams_in(@layers, lot) + grams_in(result, lot) == grams_in(old @layers, lot)
   }
 
+  // A skim clears nothing that it leaves, and makes none of it more suspect.
+  claim every gram in @drawn..@filled {
+    every allowance: Grams {
+      @suspects(gram, allowance) == (old self).suspects(gram, allowance)
+    }
+  }
+
+  // With no mingling, nothing that came before makes a later fill suspect.
+  claim every gram: Grams {
+    if gram >= @filled { not @suspects(gram, 0) }
+  }
+
   var kept = @layers.size, still_wanted = wanted
   while still_wanted > 0 and @layers[kept - 1].grams <= still_wanted {
     kept -= 1
@@ -102,6 +114,7 @@ pub fn Silo.skim(edit self, wanted: Grams) -> List<Layer> {
   var pieces = @layers.split_off(kept)
   if still_wanted > 0 { pieces.insert(0, @layers[kept - 1].cut(still_wanted)) }
   @filled -= wanted
+  proof the_rest_is_remembered(old @layers, pieces, @layers, @drawn, @filled, @sources.all())
   if @layers.is_empty() { @sources = Sources() } else { @sources.skim_to(@filled) }
   pieces
 }
@@ -135,6 +148,11 @@ pub spec fn Silo.has_lost_top(self, pieces: [Layer], before: Silo) -> Bool {
   is_skimmed_from(before.layers, pieces, @layers)
     and @drawn == before.drawn
     and (@layers.is_empty() or @sources.all() == cut_down(before.sources.all(), @filled))
+}
+
+// Says whether the gram with this number would come out suspect, if it were drawn now.
+spec fn Silo.suspects(self, gram: Int, allowance: Grams) -> Bool {
+  any source in @sources.all() { source.reaches(gram, gram + 1, allowance) }
 }
 
 // The piece whose first gram has the number `start` is suspect just if a suspect layer, even one
@@ -202,6 +220,24 @@ proof fn one_more_is_remembered(
 
   if layers.first() is some(bottom) {
     one_more_is_remembered(layers[1..], top, start + bottom.grams, before, sources)
+  }
+}
+
+proof fn the_rest_is_remembered(
+  whole: [Layer],
+  top: [Layer],
+  rest: [Layer],
+  start: Int,
+  cut: Grams,
+  sources: [Source],
+) {
+  require are_remembered(whole, start, sources), is_skimmed_from(whole, top, rest)
+  require cut == start + total_grams(rest)
+
+  claim are_remembered(rest, start, cut_down(sources, cut))
+
+  if rest.size > 1 {
+    the_rest_is_remembered(whole[1..], top, rest[1..], start + rest[0].grams, cut, sources)
   }
 }
 
