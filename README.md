@@ -1,7 +1,7 @@
 # Which Clay Is in the Bag
 
-`whichclay` replays a plant's log of silo fills, draws, belts, batches, bagging and rework, and
-says which bags could contain a bad delivery.
+`whichclay` replays a plant's log of silo fills, draws, skims, belts, batches, bagging and rework,
+and says which bags could contain a bad delivery.
 
     stet build -o tmp/whichclay
     tmp/whichclay examples/morning.log --lot BC-102 --mingling 200kg
@@ -91,6 +91,18 @@ alone doesn't end that, since the rework brings it back, and breaking the chain 
 Shares are whole grams, so the lot's last gram may be rounded into the rework every time. Such a batch
 can be "affected" by 0.001 kg, however far down the chain it is.
 
+## Skimming a silo
+    2027-01-04T06:10:00Z fill clay with 400kg of BC-102
+    2027-01-04T06:20:00Z skim 400kg from clay
+
+A skim sends the top of a silo to waste. The next fill lies directly on what's left, and weights and
+likely ingredients go on as if the skimmed powder had never been put in.
+
+**Skimming off the bad lot doesn't always clear the silo.** With mingling, some of the lot may already
+have sunk below the cut. So the stock under it is just as suspect as it was, and the next fill is
+suspect for up to the allowance above the cut. To be rid of it, skim at least the allowance deeper than the lot
+lay, or empty the silo.
+
 ## The log
 Each line declares a piece of equipment or records an event, and a word that starts with `#` begins
 a comment. Declare equipment before any line that names it, and give events in order of time.
@@ -129,6 +141,7 @@ Proved about the grams:
 - A fill, a draw, a bag line, a scrap line and a rework line move just the weight that they give,
   between the places that they name. An `empty` line empties just its bags, and moves just what they
   weighed. A cleaning sends just what was in that equipment to waste.
+- A skim moves just the weight that it gives, from the top layers of just that silo, to waste.
 - A draw gives a silo's bottom layers, in order. A batch has the mixer's lots in proportion, to
   within a gram. So does each portion that's taken from a batch, from a bag line's remaining bags or
   from a layer of rework.
@@ -142,8 +155,10 @@ Proved about the verdicts:
   of it, all of that line's bags are affected.
 - With mingling, each link from delivery to bag is proved:
   1. A fill of the bad lot is suspect.
-  2. A silo remembers a suspect layer, even after it's drawn, until that silo is empty.
-  3. A layer that's drawn is suspect if any of it is within the allowance of such a layer.
+  2. A silo remembers a suspect layer, even after it's drawn or skimmed, until that silo is empty.
+  3. A layer that's drawn is suspect if any of it is within the allowance of such a layer. One that
+     was skimmed off counts only if the stock that was left is within the allowance of it too, and
+     later fills are measured from the cut.
   4. What's suspect is still so when it lands, directly or by belts. What two or more belts drop in one
      place at once is all as suspect as its most suspect part, and no other drop is made more suspect.
   5. A mixer that's been given anything suspect stays suspect until it's cleaned, and a batch that's
@@ -151,6 +166,8 @@ Proved about the verdicts:
   6. A bag gets the worst verdict of all its batches, and no later line changes it while it's full.
   7. Rework is suspect just if its batch isn't clear, and an emptying just if one of its bags isn't.
      Then the silo, belt or mixer that gets it has been given something suspect.
+- A skim leaves each gram under it just as suspect as it was, and changes no earlier batch or bag. With
+  no mingling, what's skimmed makes no later fill suspect.
 - More mingling leaves the list of affected bags the same, and takes no bag off the list of those
   possibly affected. Each bag that's been filled is in exactly one of the three lists, or is listed
   as emptied instead.
@@ -169,6 +186,8 @@ Only tested, mostly on generated logs, against a model that follows every gram t
 - That those seven links add up to the rule that a bag which could hold the lot is never called clear.
   No one claim follows a mingled or reworked gram the whole way.
 - That it stays so whichever of the heaps that land at once really came first.
+- That a bad gram which really sinks below a skim's cut comes out suspect. That test mingles the grams
+  at random.
 - That no more bags are suspected than need be, so long as no clay goes from silo to silo.
 - The order in which heaps from belts land, and the total that lands in each place between two lines.
 - Which batches are named after "with rework of", and their order.
@@ -186,3 +205,6 @@ itself take a third of a second and 100 MB.
 A draw also takes longer the more layers its silo holds, and each `empty` line makes one. Emptying
 100,000 bags into a silo one by one, and drawing them out in 9,000 batches, adds about a second.
 A million bags take a minute.
+
+A million skims, each followed by a draw, take under two seconds. A draw is slower if thousands of
+suspect layers were skimmed off at nearly the same level: 40,000 skims a gram apart take ten seconds.
