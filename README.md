@@ -100,8 +100,8 @@ likely ingredients go on as if the skimmed powder had never been put in.
 
 **Skimming off the bad lot doesn't always clear the silo.** With mingling, some of the lot may already
 have sunk below the cut. So the stock under it is just as suspect as it was, and the next fill is
-suspect for up to the allowance above the cut. To be rid of it, skim at least the allowance deeper than the lot
-lay, or empty the silo.
+suspect for up to the allowance above the cut. To be rid of it, skim at least the allowance deeper
+than the lot lay, or empty the silo.
 
 ## The log
 Each line declares a piece of equipment or records an event, and a word that starts with `#` begins
