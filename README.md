@@ -129,10 +129,11 @@ A PLACE is a silo, a belt, a mixer or `waste`. A TIME is like `2027-01-04T08:30:
 and NUMBERS like `1001-1040` or `1041`.
 
 ## What's proved, and what's tested
-Nearly all the proofs start from a line that has been read, and stop at the figures and lists that
-the report is printed from. Most are claims on `Plant` and `Plant.apply`, in
-[src/plant.stet](src/plant.stet). They hold for every log, but they don't show that the program ends
-or can't crash.
+The proofs cover what happens between reading the log and printing the report. They start once a line
+has been understood as a declaration or an event, and stop at the report's figures and lists. Reading
+and printing are only tested, except where this section says so. The proofs hold for every log,
+but they don't show that the program ends or can't crash. Most are claims on `Plant` and
+`Plant.apply`, in [src/plant.stet](src/plant.stet).
 
 Proved about the grams:
 - For each lot, the grams delivered equal those in equipment, unbagged, bagged and in waste. That
@@ -150,15 +151,17 @@ Proved about the grams:
   passed, on along any later belts, and into the place at the end.
 - Nothing leaves a mixer but by a batch or a cleaning, and a batch leaves just the residue's weight.
 
-Proved about the verdicts:
-- With no mingling, every gram of the bad lot in the equipment is suspect. If a bag line takes a gram
-  of it, all of that line's bags are affected.
-- With mingling, each link from delivery to bag is proved:
+Proved about the verdicts, where powder is "suspect" if the program marks it as able to hold the bad
+lot, and "the allowance" is the weight given to `--mingling`:
+- Even with no mingling, every gram of the bad lot in the equipment is suspect. If a bag line takes a
+  gram of it, all of that line's bags are affected.
+- With mingling, each of these links from delivery to bag is proved. That they add up to "a bag that
+  could hold the lot is never called clear" is only tested.
   1. A fill of the bad lot is suspect.
   2. A silo remembers a suspect layer, even after it's drawn or skimmed, until that silo is empty.
-  3. A layer that's drawn is suspect if any of it is within the allowance of such a layer. One that
-     was skimmed off counts only if the stock that was left is within the allowance of it too, and
-     later fills are measured from the cut.
+  3. What's drawn is suspect if it lay within the allowance of such a layer. A layer that was skimmed
+     off still counts, unless the skim went at least the allowance below it. For later fills, it
+     counts as lying at the cut.
   4. What's suspect is still so when it lands, directly or by belts. What two or more belts drop in one
      place at once is all as suspect as its most suspect part, and no other drop is made more suspect.
   5. A mixer that's been given anything suspect stays suspect until it's cleaned, and a batch that's
@@ -175,16 +178,17 @@ Proved about the verdicts:
   or cleaning.
 
 Proved about refusals:
-- A line that has been read is refused if it can't be true, as NOTES.md lists, or if it's a fill that's
+- A declaration or an event is refused if it can't be true, as NOTES.md lists, or if it's a fill that's
   found to be the bad lot in another spelling. It's otherwise accepted.
-- Each line that has been read is replayed. No report is written after a line is refused, or for a
-  lot that was never delivered.
+- Each line that's been understood as a declaration or an event is replayed. That no line is skipped,
+  taken for a comment or replayed twice is only tested.
+- No report is written after a line is refused, or for a lot that was never delivered.
 - No report is written for a log that doesn't end in a line break, so long as the file isn't changed
   while it's read.
 
 Only tested, mostly on generated logs, against a model that follows every gram through every second:
-- That those seven links add up to the rule that a bag which could hold the lot is never called clear.
-  No one claim follows a mingled or reworked gram the whole way.
+- That a bag which could hold the lot is never called clear. No one claim follows a mingled or reworked
+  gram through all seven links.
 - That it stays so whichever of the heaps that land at once really came first.
 - That a bad gram which really sinks below a skim's cut comes out suspect. That test mingles the grams
   at random.
