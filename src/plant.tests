@@ -184,17 +184,31 @@ test "whichever belt really dropped first, nothing that could hold the lot is cl
 }
 
 // What can happen to a name on its way through a keyboard, a spreadsheet or a web page.
-type Slip = other_case | other_dash | full_width | split_accents | invisible | stuck_comment
+type Slip =
+  | other_case
+  | turkish_case
+  | other_dash
+  | full_width
+  | split_accents
+  | invisible
+  | stuck_comment
 
 const dashes: List<Text> = ["\u{2010}", "\u{2011}", "\u{2013}", "\u{2014}", "\u{2212}"]
 const invisibles: List<Text> = ["\u{a0}", "\u{ad}", "\u{200b}", "\u{202f}", "\u{3164}", "\u{feff}"]
+
 const lots: List<Text> = ["BC-102", "BC-10", "BC-1-02", "BC-10-2", "Thé-7", "The-7", "K#1", "K#2"]
+  + ["Sarı-1", "Sar-1", "KİL-1", "Kíl-1", "Siż-1", "Siz-1"]
+
+// Turkish pairs i with İ, and ı with I.
+fn turkish_upper(name: Str) -> Text { unicode.upper(name.replace("i", "İ")) }
+fn turkish_lower(name: Str) -> Text { unicode.lower(name.replace("İ", "i").replace("I", "ı")) }
 
 fn with_slip(name: Str, slip: Slip, choice: u8) -> Text {
   chars = name.char_list().map(char => "{char}")
   at = Int(choice) % (chars.size + 1)
   match slip {
     :other_case => unicode.lower(chars[..at].join("")) + unicode.upper(chars[at..].join(""))
+    :turkish_case => turkish_lower(chars[..at].join("")) + turkish_upper(chars[at..].join(""))
     :other_dash => name.replace("-", dashes[Int(choice) % dashes.size])
     :full_width => name.replace("1", "１").replace("K", "Ｋ")
     :split_accents => unicode.nfd(name)
@@ -223,6 +237,30 @@ test "however the bad lot's name has slipped, it's never clear" (
   var name = copy bad_lot
   for (slip, choice) in slips { name = with_slip(name, slip, choice) }
   expect verdict_on_fill(name, bad_lot) != :clear
+}
+
+test "the bad lot is never clear in another case, whatever its letters and accents" {
+  accent = each("", "\u{301}", "\u{307}", "\u{323}")
+  var missed = List<Text>()
+  for code in 0..=0x1ffff {
+    letter = Char.of(u32(code)) else continue
+    if not unicode.is_upper(letter) and not unicode.is_lower(letter) { continue }
+
+    // Unicode has accents split off first, or one on ᾳ would move to the Ι of its capital, ΑΙ.
+    name = unicode.nfd("{letter}{accent}-1")
+    for other in [
+      unicode.upper(name),
+      unicode.lower(name),
+      turkish_upper(name),
+      turkish_lower(name),
+    ] {
+      if verdict_on_fill(other, name) == :clear or verdict_on_fill(name, other) == :clear {
+        missed.push("{name} as {other}")
+      }
+    }
+  }
+
+  expect missed == []
 }
 
 test "a lot that's really another is accepted, however it's spelled" (slip: Slip, choice: u8) {
