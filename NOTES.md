@@ -20,6 +20,7 @@
 7. No log that ends in the middle of a line gets a report.
 8. Rework never washes powder clean. At any allowance, a batch or bag that could hold some of a
    suspect batch or bag is never called clear.
+9. A log that also spells the bad lot in another case never gets a report.
 
 ## Other rules
 - The log's times and the belts' running times are exact. There's no allowance for time.
@@ -54,6 +55,8 @@
   invisible characters, in how Unicode writes the same letter, or by a `#` and more at its end. So if
   `k1` and `K1` really are two lots, one has to be renamed to trace either. Any other slip, such as
   `BC-1O2` or a Cyrillic `В`, makes another lot.
+- In that comparison, `i`, `I`, `ı` and `İ` count as one letter, and so does any of them with a
+  separate dot above. Other accents still count. Other lots' names are compared exactly.
 - A draw, a rework or an emptying happens in an instant, and goes along a belt as one heap. A belt
   doesn't mingle anything. A skim is instant too.
 - What reaches the end of a belt at the very time of a line lands before that line takes effect.

@@ -1,6 +1,8 @@
 // Lots are told apart by their exact names, so the bad lot under another spelling would be clear.
 import unicode
 
+const dot_above = '\u{307}'
+
 // Says whether a name isn't the wanted one, but a reader would take it for that.
 pub fn is_mistakable(name: Str, wanted: Str) -> Bool {
   if name == wanted { return false }
@@ -22,7 +24,20 @@ fn appearance(name: Str) -> Text {
     }
   }
 
-  unicode.name_key(visible)
+  with_plain_i(unicode.name_key(visible))
+}
+
+// Turkish pairs i with İ and ı with I, while other languages pair i with I, so all four count as
+// one letter. The name is already in lower case, where İ is an i with a dot among its accents.
+fn with_plain_i(name: Str) -> Text {
+  var plain = "", is_on_i = false
+  for char in unicode.nfd(name).chars {
+    if unicode.category(char) != :nonspacing_mark { is_on_i = char is 'i' | 'ı' }
+    if is_on_i and char == dot_above { continue }
+    plain.push_char(if char == 'ı' { 'i' } else { char })
+  }
+
+  plain
 }
 
 // Writes a name for a message, with the code of each character that might not be what it seems.
