@@ -1,8 +1,11 @@
 #!/usr/bin/env python3
-"""Runs logs whose bag numbers don't rise through the built program. Each should take seconds."""
+"""Checks that the order of bag numbers makes little difference to the time that a large log takes."""
+import random
 from itertools import islice
 
 from measure import at_once, trace
+
+BAGS = 500_000
 
 
 def filled_singly(numbers):
@@ -16,9 +19,39 @@ def filled_singly(numbers):
         yield f"bag {number} with 25kg of B{batch}"
 
 
+def emptied_singly(numbers, bags_per_line):
+    yield "fill S with 50000t of X"
+    yield "draw 50000t from S to M"
+    yield "batch B from M"
+    for first in range(0, BAGS, bags_per_line):
+        yield f"bag {first}-{first + bags_per_line - 1} with 25kg of B"
+    for number in numbers:
+        yield f"empty {number} to waste"
+
+
+def other_orders():
+    rng = random.Random(0)
+    yield "falling", reversed(range(BAGS))
+    yield "shuffled", rng.sample(range(BAGS), BAGS)
+    yield "from both ends", (bag for low in range(BAGS // 2) for bag in (low, BAGS - 1 - low))
+
+
+def check_every_order(kind, events):
+    rising = trace(at_once(events(range(BAGS))))
+    report = list(rising.rows())
+    for order, numbers in other_orders():
+        result = trace(at_once(events(numbers)))
+        assert result.is_about_as_quick_as(rising), (kind, order, result, rising)
+        assert list(result.rows()) == report, (kind, order)
+
+
 def affected(result):
     return next(islice(result.rows(), 3, None))
 
+
+check_every_order("emptied from one line", lambda numbers: emptied_singly(numbers, BAGS))
+check_every_order("emptied from many lines", lambda numbers: emptied_singly(numbers, 40))
+check_every_order("filled", filled_singly)
 
 # Two bagging machines take turns at 50,000 batches, and each has its own series of numbers.
 series = [0, 10_000_000]

@@ -18,6 +18,10 @@ class Trace:
         with open("report") as report:
             yield from (" ".join(row.split()) for row in report)
 
+    def is_about_as_quick_as(self, other):
+        """Leaves room for cache misses and a busy machine, but not for work that's quadratic."""
+        return self.cpu_seconds < 5 * other.cpu_seconds + 2
+
 
 def at_once(events):
     return (f"2027-01-04T08:00:00Z {event}" for event in events)
