@@ -1,4 +1,5 @@
 // The register of filled bags. It keeps them in ranges, as the log does.
+import sorted { SortedMap }
 import ./blend { Blend, Lot }
 import ./entry { BagNumber, BagRange, Name, refusal }
 import ./exposure { Exposure }
@@ -7,14 +8,19 @@ import ./layer { Layer }
 import ./run { Run, count_in_both, includes }
 import ./weight { Grams }
 
-// The runs are boxed, since one that's filled out of order moves all those after it.
-pub type Bags { pub readonly runs: List<Box<Run>> = [] }
+// Each run is kept under its last bag's number. They're boxed, since adding one moves its
+// neighbors.
+pub type Bags { by_last: SortedMap<BagNumber, Box<Run>> = SortedMap.new() }
+  claim @by_last.is_valid()
+  claim every entry in @by_last.entries() { entry.key == entry.value.numbers.last }
   // The runs are in order, and no bag is in two of them.
-  claim every later in 0..@runs.size {
-    every earlier in 0..later { @runs[earlier].numbers.last < @runs[later].numbers.first }
+  claim every later in 0..@runs().size {
+    every earlier in 0..later { @runs()[earlier].numbers.last < @runs()[later].numbers.first }
   }
 
-pub spec fn Bags.grams_of(self, lot: Str) -> Int { @runs.sum(run => run.contents.grams_of(lot)) }
+pub spec fn Bags.runs(self) -> [Box<Run>] { @by_last.entries().map(entry => entry.value) }
+
+pub spec fn Bags.grams_of(self, lot: Str) -> Int { @runs().sum(run => run.contents.grams_of(lot)) }
 
 spec fn has_verdict(runs: [Box<Run>], bag: Int, verdict: Verdict, allowance: Grams) -> Bool {
   any run in runs {
@@ -23,38 +29,38 @@ spec fn has_verdict(runs: [Box<Run>], bag: Int, verdict: Verdict, allowance: Gra
 }
 
 pub spec fn Bags.has_any_of(self, numbers: BagRange) -> Bool {
-  any run in @runs {
+  any run in @runs() {
     run.numbers.first <= numbers.last and numbers.first <= run.numbers.last
   }
 }
 
 // This run is now in the register, and no other has changed.
 pub spec fn Bags.has_added(self, added: Run, before: Bags) -> Bool {
-  @runs.size == before.runs.size + 1 and any at in 0..@runs.size {
-    identical(@runs[at].value, added)
-      and identical(@runs[..at], before.runs[..at])
-      and identical(@runs[at + 1..], before.runs[at..])
+  @runs().size == before.runs().size + 1 and any at in 0..@runs().size {
+    identical(@runs()[at].value, added)
+      and identical(@runs()[..at], before.runs()[..at])
+      and identical(@runs()[at + 1..], before.runs()[at..])
   }
 }
 
 pub spec fn Bags.are_affected(self, numbers: BagRange) -> Bool {
   every bag in numbers.first..=numbers.last {
-    every allowance: Grams { has_verdict(@runs, bag, :affected, allowance) }
+    every allowance: Grams { has_verdict(@runs(), bag, :affected, allowance) }
   }
 }
 
 pub spec fn Bags.are_clear(self, numbers: BagRange, allowance: Grams) -> Bool {
-  every bag in numbers.first..=numbers.last { has_verdict(@runs, bag, :clear, allowance) }
+  every bag in numbers.first..=numbers.last { has_verdict(@runs(), bag, :clear, allowance) }
 }
 
 pub spec fn Bags.are_full(self, numbers: BagRange) -> Bool {
   every bag in numbers.first..=numbers.last {
-    any run in @runs { run.is_full(bag) }
+    any run in @runs() { run.is_full(bag) }
   }
 }
 
 // What these bags weighed when they were filled.
-pub spec fn Bags.weight_of(self, numbers: BagRange) -> Int { weight_in(@runs, numbers) }
+pub spec fn Bags.weight_of(self, numbers: BagRange) -> Int { weight_in(@runs(), numbers) }
 
 spec fn weight_in(runs: [Box<Run>], numbers: BagRange) -> Int {
   runs.sum(run => run.grams_each * count_in_both(run.numbers, numbers))
@@ -63,15 +69,15 @@ spec fn weight_in(runs: [Box<Run>], numbers: BagRange) -> Int {
 // Just these bags have been emptied, and all that left them is in the layer. It's as suspect as the
 // most suspect of them, and names just the batches that filled them.
 pub spec fn Bags.has_emptied(self, numbers: BagRange, layer: Layer, before: Bags) -> Bool {
-  @runs.size == before.runs.size
-    and (every at, run in before.runs { @runs[at].has_emptied(numbers, run.value) })
+  @runs().size == before.runs().size
+    and (every at, run in before.runs() { @runs()[at].has_emptied(numbers, run.value) })
     and layer.grams == before.weight_of(numbers)
     and (every lot: Lot { @grams_of(lot) + layer.grams_of(lot) == before.grams_of(lot) })
     and (every allowance: Grams {
-      layer.exposure.is_suspect(allowance) == is_any_suspect(before.runs, numbers, allowance)
+      layer.exposure.is_suspect(allowance) == is_any_suspect(before.runs(), numbers, allowance)
     })
     and every batch: Name {
-      layer.is_rework_of(batch) == is_any_filled_from(before.runs, numbers, batch)
+      layer.is_rework_of(batch) == is_any_filled_from(before.runs(), numbers, batch)
     }
 }
 
@@ -89,13 +95,9 @@ spec fn is_any_filled_from(runs: [Box<Run>], numbers: BagRange, batch: Name) -> 
 
 pub fn Bags.new() -> Bags { Bags {} }
 
-fn Bags.count_runs_below(self, bag: BagNumber) -> Size {
-  claim result <= @runs.size
-  claim every at, run in @runs { (run.numbers.last < bag) == (at < result) }
-
-  // Most bags are filled in rising order, and a search through the boxes waits on memory.
-  if @runs.last() is some(highest) and highest.numbers.last < bag { return @runs.size }
-  @runs.partition_point(run => run.numbers.last < bag)
+// The run that has this bag, or else the next one above it.
+pub fn Bags.run_from(self, bag: BagNumber) -> read Run? {
+  (try @by_last.iter().at_least(bag).first()).value.value
 }
 
 pub fn Bags.add(edit self, take added: Run) {
@@ -108,67 +110,67 @@ pub fn Bags.add(edit self, take added: Run) {
   }
 
   numbers = added.numbers
-  at = @count_runs_below(numbers.first)
-  if at < @runs.size and @runs[at].numbers.first <= numbers.last {
-    fail refusal("bag {max(numbers.first, @runs[at].numbers.first)} was already filled")
+  if @run_from(numbers.first)?.numbers is some(next) and next.first <= numbers.last {
+    fail refusal("bag {max(numbers.first, next.first)} was already filled")
   }
 
-  @runs.insert(at, Box.of(added))
+  _ = @by_last.put(numbers.last, Box.of(added))
 }
 
 // Returns all that was in these bags, as one even blend. If it fails, it may have emptied some.
 pub fn Bags.empty(edit self, numbers: BagRange) -> Layer {
   claim succeeds == (old self).are_full(numbers)
   claim if succeeds { @has_emptied(numbers, result, old self) }
-  claim @runs.size == old @runs.size
-    and every at, run in @runs { run.is_left_of((old @runs)[at].value) }
+  claim @runs().size == (old self).runs().size
+    and every at, run in @runs() { run.is_left_of((old self).runs()[at].value) }
 
   var lots = Blend(), batches = Set<Name>(), exposure = Exposure.unexposed, first = numbers.first
-  for at in @count_runs_below(numbers.first)..@runs.size {
+  spec var at = sorted.count_below(@by_last.entries(), first)
+  while @run_from(first)?.numbers is some(next) and next.first <= first {
     // The bags below `first` have been emptied, and the runs from this one on haven't been touched.
-    invariant numbers.first <= first <= numbers.last and @runs.size == old @runs.size
+    invariant numbers.first <= first <= numbers.last and @runs().size == (old self).runs().size
     invariant every bag in numbers.first..first {
-      any run in old @runs { run.is_full(bag) }
+      any run in (old self).runs() { run.is_full(bag) }
     }
 
     invariant every done in 0..at {
-      (old @runs)[done].numbers.last < first
-        and @runs[done].is_left_of((old @runs)[done].value)
-        and @runs[done].has_emptied(numbers, (old @runs)[done].value)
+      (old self).runs()[done].numbers.last < first
+        and @runs()[done].is_left_of((old self).runs()[done].value)
+        and @runs()[done].has_emptied(numbers, (old self).runs()[done].value)
     }
 
-    invariant every later in at..@runs.size {
-      identical(@runs[later], (old @runs)[later])
-        and first <= @runs[later].numbers.last
-        and (first == numbers.first or first <= @runs[later].numbers.first)
+    invariant every later in at..@runs().size {
+      identical(@runs()[later], (old self).runs()[later])
+        and first <= @runs()[later].numbers.last
+        and (first == numbers.first or first <= @runs()[later].numbers.first)
     }
 
-    invariant lots.grams == weight_in((old @runs)[..at], numbers)
+    invariant lots.grams == weight_in((old self).runs()[..at], numbers)
     invariant every lot: Lot {
       @grams_of(lot) + lots.grams_of(lot) == (old self).grams_of(lot)
     }
 
     invariant every allowance: Grams {
-      exposure.is_suspect(allowance) == is_any_suspect((old @runs)[..at], numbers, allowance)
+      exposure.is_suspect(allowance) == is_any_suspect((old self).runs()[..at], numbers, allowance)
     }
 
     invariant every batch: Name {
-      batches.has(batch) == is_any_filled_from((old @runs)[..at], numbers, batch)
+      batches.has(batch) == is_any_filled_from((old self).runs()[..at], numbers, batch)
     }
 
-    edit run = @runs[at]
-    if run.numbers.first > first { break }
+    edit run = @by_last.get(next.last) else panic("a run is kept under its last number")
     last = min(run.numbers.last, numbers.last)
     lots.add_all(run.empty(BagRange { first, last }))
     batches.extend(run.batches)
     exposure = exposure.combined(run.finding.exposure)
     if last == numbers.last {
-      prove lots.grams == weight_in((old @runs)[..at + 1], numbers)
-      proof later_runs_add_no_weight(old @runs, at + 1, numbers)
+      prove lots.grams == weight_in((old self).runs()[..at + 1], numbers)
+      proof later_runs_add_no_weight((old self).runs(), at + 1, numbers)
       return Layer.of_rework(lots, Frozen.of(batches), exposure)
     }
 
     first = last + 1
+    spec at += 1
   }
 
   fail refusal("bag {first} was never filled")
@@ -177,11 +179,11 @@ pub fn Bags.empty(edit self, numbers: BagRange) -> Layer {
 // Lists the full bags that get this verdict, in rising order, with neighbors joined into one range.
 pub fn Bags.list(self, verdict: Verdict, allowance: Grams) -> List<BagRange> {
   claim every bag: BagNumber {
-    includes(result, bag) == has_verdict(@runs, bag, verdict, allowance)
+    includes(result, bag) == has_verdict(@runs(), bag, verdict, allowance)
   }
 
   var ranges = List<BagRange>()
-  for run in @runs {
+  for (_, run) in @by_last.pairs() {
     if run.finding.verdict(allowance) == verdict { append_all(edit ranges, run.list_full()) }
   }
 
@@ -191,11 +193,11 @@ pub fn Bags.list(self, verdict: Verdict, allowance: Grams) -> List<BagRange> {
 // Lists the emptied bags in the same way.
 pub fn Bags.list_emptied(self) -> List<BagRange> {
   claim every bag: BagNumber {
-    includes(result, bag) == any run in @runs { includes(run.emptied, bag) }
+    includes(result, bag) == any run in @runs() { includes(run.emptied, bag) }
   }
 
   var ranges = List<BagRange>()
-  for run in @runs { append_all(edit ranges, run.emptied) }
+  for (_, run) in @by_last.pairs() { append_all(edit ranges, run.emptied) }
   ranges
 }
 
@@ -244,7 +246,7 @@ pub proof fn more_mingling_never_shortens_the_suspect_list(
 }
 
 pub proof fn each_filled_bag_is_in_one_list(bags: Bags, bag: BagNumber, allowance: Grams) {
-  spec is_filled = any run in bags.runs { run.numbers.first <= bag <= run.numbers.last }
+  spec is_filled = any run in bags.runs() { run.numbers.first <= bag <= run.numbers.last }
   spec is_emptied = includes(bags.list_emptied(), bag)
   spec is_affected = includes(bags.list(:affected, allowance), bag)
   spec is_possible = includes(bags.list(:possibly_affected, allowance), bag)

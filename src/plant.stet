@@ -56,7 +56,7 @@ pub type Plant {
       and (not batch.finding.is_likely or batch.finding.exposure.is_suspect(0))
   }
   // The same goes for bags.
-  claim every run in @bags.runs {
+  claim every run in @bags.runs() {
     (run.finding.is_likely or run.contents.grams_of(@bad_lot) == 0)
       and (not run.finding.is_likely or run.finding.exposure.is_suspect(0))
   }
@@ -65,7 +65,7 @@ pub type Plant {
 pub fn Plant.new(bad_lot: Str) -> Plant {
   claim result.bad_lot == bad_lot and result.now is none and result.weighed == 0
   claim result.delivered.grams == 0 and result.floor.units.is_empty()
-  claim result.batches.is_empty() and result.bags.runs.is_empty()
+  claim result.batches.is_empty() and result.bags.runs().is_empty()
 
   Plant { bad_lot }
 }

@@ -49,8 +49,7 @@ fn Program.top_of(edit self, lines: [Text], name: Str) -> Tally {
 
 fn Program.left_in(edit self, lines: [Text], first_bag: Int) -> Tally {
   @catch_up(lines)
-  run = @plant.bags.runs.first_where(run => run.numbers.first == first_bag)
-    else panic("it's filled")
+  run = @plant.bags.run_from(first_bag) else panic("it's filled")
   tally(run.contents)
 }
 
