@@ -193,11 +193,11 @@ pub fn Bags.list(self, verdict: Verdict, allowance: Grams) -> List<BagRange> {
 // Lists the emptied bags in the same way.
 pub fn Bags.list_emptied(self) -> List<BagRange> {
   claim every bag: BagNumber {
-    includes(result, bag) == any run in @runs() { includes(run.emptied, bag) }
+    includes(result, bag) == any run in @runs() { includes(run.emptied(), bag) }
   }
 
   var ranges = List<BagRange>()
-  for (_, run) in @by_last.pairs() { append_all(edit ranges, run.emptied) }
+  for (_, run) in @by_last.pairs() { append_all(edit ranges, run.list_emptied()) }
   ranges
 }
 

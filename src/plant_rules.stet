@@ -196,7 +196,7 @@ spec fn Plant.has_bagged(self, numbers: BagRange, portions: [Portion], before: P
     and @counts_bags_since(before)
     and any run: Run {
       run.numbers == numbers
-        and run.emptied.is_empty()
+        and run.emptied().is_empty()
         and run.batches == portions.map(portion => portion.batch)
         and run.grams_each == portions.sum(portion => portion.grams)
         and is_worst_of(run.finding, portions, before.batches)

@@ -1,4 +1,5 @@
 // The bags that one line of the log filled. They all weigh the same, and hold one even blend.
+import sorted { SortedMap }
 import ./blend { Blend, Lot }
 import ./entry { Amount, BagNumber, BagRange, Name, refusal }
 import ./finding { Finding }
@@ -9,14 +10,19 @@ pub type Run {
   pub readonly batches: List<Name>,
   pub readonly grams_each: Amount,
   pub readonly contents: Blend,  // All that's in the bags that are still full.
-  pub readonly emptied: List<BagRange> = [],
+  emptied_by_last: SortedMap<BagNumber, BagRange> = SortedMap.new(),
 }
-  claim @contents.grams == @grams_each * (count_of(@numbers) - @emptied.sum(gone => count_of(gone)))
+  claim @emptied_by_last.is_valid()
+  claim every entry in @emptied_by_last.entries() { entry.key == entry.value.last }
+  claim @contents.grams
+    == @grams_each * (count_of(@numbers) - @emptied().sum(gone => count_of(gone)))
   // The emptied ranges are among these bags, and in order, and no bag is in two of them.
-  claim every gone in @emptied { @numbers.first <= gone.first and gone.last <= @numbers.last }
-  claim every later in 0..@emptied.size {
-    every earlier in 0..later { @emptied[earlier].last < @emptied[later].first }
+  claim every gone in @emptied() { @numbers.first <= gone.first and gone.last <= @numbers.last }
+  claim every later in 0..@emptied().size {
+    every earlier in 0..later { @emptied()[earlier].last < @emptied()[later].first }
   }
+
+pub spec fn Run.emptied(self) -> [BagRange] { @emptied_by_last.entries().map(entry => entry.value) }
 
 pub spec fn count_of(range: BagRange) -> Int { range.last - range.first + 1 }
 
@@ -29,7 +35,7 @@ pub spec fn includes(ranges: [BagRange], bag: Int) -> Bool {
 }
 
 pub spec fn Run.is_full(self, bag: Int) -> Bool {
-  @numbers.first <= bag <= @numbers.last and not includes(@emptied, bag)
+  @numbers.first <= bag <= @numbers.last and not includes(@emptied(), bag)
 }
 
 // These are the same bags, with the same history, and nothing has been added to them.
@@ -79,18 +85,25 @@ pub fn Run.empty(edit self, bags: BagRange) -> Blend {
 
   claim every bag: BagNumber {
     if succeeds {
-      includes(@emptied, bag) == (includes(old @emptied, bag) or bags.first <= bag <= bags.last)
+      includes(@emptied(), bag)
+        == (includes((old self).emptied(), bag) or bags.first <= bag <= bags.last)
     }
   }
 
-  at = @emptied.partition_point(gone => gone.last < bags.first)
-  if at < @emptied.size and @emptied[at].first <= bags.last {
-    prove not @is_full(max(bags.first, @emptied[at].first))
-    fail refusal("bag {max(bags.first, @emptied[at].first)} was already emptied")
+  if @emptied_by_last.iter().at_least(bags.first).first()?.value is some(gone)
+      and gone.first <= bags.last {
+    prove not @is_full(max(bags.first, gone.first))
+    fail refusal("bag {max(bags.first, gone.first)} was already emptied")
   }
 
-  @emptied.insert(at, bags)
+  _ = @emptied_by_last.put(bags.last, bags)
   @contents.scoop(@grams_each * (bags.last - bags.first + 1))
+}
+
+pub fn Run.list_emptied(self) -> List<BagRange> {
+  claim result == @emptied()
+
+  @emptied_by_last.values()
 }
 
 // Lists the bags that haven't been emptied, in rising order.
@@ -98,8 +111,8 @@ pub fn Run.list_full(self) -> List<BagRange> {
   claim every bag: BagNumber { includes(result, bag) == @is_full(bag) }
 
   var full = List<BagRange>(), passed = @numbers.first - 1
-  for at, gone in @emptied {
-    invariant passed == if at == 0 { @numbers.first - 1 } else { @emptied[at - 1].last }
+  for at, gone in @list_emptied() {
+    invariant passed == if at == 0 { @numbers.first - 1 } else { @emptied()[at - 1].last }
     invariant every bag: BagNumber { includes(full, bag) == (bag <= passed and @is_full(bag)) }
 
     if passed < gone.first - 1 {
