@@ -397,3 +397,109 @@ test "emptied bags don't go back to their batch" with scenarios {
     """
   expect refusal_of(log, "K2") == "whichclay: line 9: batch B1 has only 100 kg left\n"
 }
+
+test "an emptying and many small transfers are drawn out in order, and name their batches"
+    with scenarios {
+  log = """
+    silo day
+    silo clay
+    mixer M1 keeps 0kg
+    2027-01-04T06:00:00Z fill clay with 50kg of BC-102
+    2027-01-04T06:01:00Z fill clay with 150kg of BC-103
+    2027-01-04T06:02:00Z draw 50kg from clay to M1
+    2027-01-04T06:03:00Z batch Z from M1
+    2027-01-04T06:04:00Z bag 5-6 with 25kg of Z
+    2027-01-04T06:05:00Z clean M1
+    2027-01-04T06:06:00Z draw 50kg from clay to M1
+    2027-01-04T06:07:00Z batch A from M1
+    2027-01-04T06:08:00Z bag 1-2 with 25kg of A
+    2027-01-04T06:09:00Z clean M1
+    2027-01-04T06:10:00Z draw 50kg from clay to M1
+    2027-01-04T06:11:00Z batch K from M1
+    2027-01-04T06:12:00Z bag 3-4 with 25kg of K
+    2027-01-04T06:13:00Z clean M1
+    2027-01-04T06:14:00Z empty 2-5 to day
+    2027-01-04T06:15:00Z draw 5kg from clay to day
+    2027-01-04T06:16:00Z draw 5kg from clay to day
+    2027-01-04T06:17:00Z draw 5kg from clay to day
+    2027-01-04T06:18:00Z draw 5kg from clay to day
+    2027-01-04T06:19:00Z draw 5kg from clay to day
+    2027-01-04T06:20:00Z draw 5kg from clay to day
+    2027-01-04T06:21:00Z draw 5kg from clay to day
+    2027-01-04T06:22:00Z draw 5kg from clay to day
+    2027-01-04T06:23:00Z draw 5kg from clay to day
+    2027-01-04T06:24:00Z draw 5kg from clay to day
+    2027-01-04T06:25:00Z draw 20kg from day to M1
+    2027-01-04T06:26:00Z draw 20kg from day to M1
+    2027-01-04T06:27:00Z batch R1 from M1
+    2027-01-04T06:28:00Z clean M1
+    2027-01-04T06:29:00Z draw 40kg from day to M1
+    2027-01-04T06:30:00Z batch R2 from M1
+    2027-01-04T06:31:00Z clean M1
+    2027-01-04T06:32:00Z draw 20kg from day to M1
+    2027-01-04T06:33:00Z draw 12kg from day to M1
+    2027-01-04T06:34:00Z batch R3 from M1
+    2027-01-04T06:35:00Z clean M1
+    2027-01-04T06:36:00Z draw 8kg from day to M1
+    2027-01-04T06:37:00Z draw 8kg from day to M1
+    2027-01-04T06:38:00Z batch R4 from M1
+    2027-01-04T06:39:00Z clean M1
+    2027-01-04T06:40:00Z draw 12kg from day to M1
+    2027-01-04T06:41:00Z batch R5 from M1
+    2027-01-04T06:42:00Z clean M1
+
+    """
+  expect report_on(log, "--lot BC-102 --mingling 20kg") == """
+    Lot BC-102, allowing 20 kg of mingling in each silo
+
+    Verdict            Bags  Numbers
+    affected              1  6
+    possibly affected     1  1
+    clear                 0
+    emptied               4  2-5
+
+    Batch Z: affected
+      50 kg from M1 at 2027-01-04T06:03:00Z
+      BC-102  50 kg  100.0%
+
+    Batch A: possibly affected, if mingling reaches 0.001 kg
+      50 kg from M1 at 2027-01-04T06:07:00Z
+      BC-103  50 kg  100.0%
+
+    Batch K: clear, unless mingling reaches 50.001 kg
+      50 kg from M1 at 2027-01-04T06:11:00Z
+      BC-103  50 kg  100.0%
+
+    Batch R1: affected
+      40 kg from M1 at 2027-01-04T06:27:00Z
+      with rework of Z, A, K
+      BC-102  10 kg  25.0%
+      BC-103  30 kg  75.0%
+
+    Batch R2: affected
+      40 kg from M1 at 2027-01-04T06:30:00Z
+      with rework of Z, A, K
+      BC-102  10 kg  25.0%
+      BC-103  30 kg  75.0%
+
+    Batch R3: affected
+      32 kg from M1 at 2027-01-04T06:34:00Z
+      with rework of Z, A, K
+      BC-102   5 kg  15.6%
+      BC-103  27 kg  84.4%
+
+    Batch R4: possibly affected, if mingling reaches 12.001 kg
+      16 kg from M1 at 2027-01-04T06:38:00Z
+      BC-103  16 kg  100.0%
+
+    Batch R5: clear, unless mingling reaches 28.001 kg
+      12 kg from M1 at 2027-01-04T06:41:00Z
+      BC-103  12 kg  100.0%
+
+    Lot (kg)  Delivered  In equipment  Unbagged  Bagged  Waste
+    BC-102           50             0        25      25      0
+    BC-103          150            10       115      25      0
+    All lots        200            10       140      50      0
+
+    """
+}

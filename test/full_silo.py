@@ -1,0 +1,50 @@
+#!/usr/bin/env python3
+"""Runs logs whose silos hold many layers through the built program. Each should take seconds."""
+from datetime import date, timedelta
+
+from measure import at_once, trace
+
+
+def seconds(days):
+    clock = [f"T{h:02}:{m:02}:{s:02}Z" for h in range(24) for m in range(60) for s in range(60)]
+    for day in range(days):
+        today = str(date(2027, 1, 4) + timedelta(days=day))
+        yield from (today + time for time in clock)
+
+
+def weigh_feeders(days, stock):
+    """Feeds the day silo 1 kg a second. Once it holds its stock, the mixer is fed as fast from it."""
+    for second, now in enumerate(seconds(days)):
+        if second % 20_000 == 0:
+            yield f"{now} fill S with 20t of {f'L{second}' if second else 'X'}"
+        yield f"{now} draw 1kg from S to day"
+        if second >= stock:
+            yield f"{now} draw 1kg from day to M"
+        if second > stock and second % 1000 == 0:
+            yield f"{now} batch B{second} from M"
+
+
+def returned_bags(bags):
+    """Empties bags into the day silo one by one, and then draws them out 100 kg at a time."""
+    yield f"fill S with {bags * 25}kg of X"
+    for batch in range(bags // 40):
+        yield "draw 1t from S to M"
+        yield f"batch B{batch} from M"
+        yield f"bag {batch * 40}-{batch * 40 + 39} with 25kg of B{batch}"
+    for bag in range(bags):
+        yield f"empty {bag} to day"
+    for batch in range(bags // 4):
+        yield "draw 100kg from day to M"
+        yield f"batch R{batch} from M"
+
+
+def totals(result):
+    *_, last = result.rows()
+    return last
+
+
+result = trace(weigh_feeders(days=30, stock=60_000), mingling="200kg")
+assert totals(result) == "All lots 2600000 68999 2531001 0 0", totals(result)
+
+result = trace(at_once(returned_bags(400_000)))
+assert totals(result) == "All lots 10000000 0 10000000 0 0", totals(result)
