@@ -1,8 +1,11 @@
 #!/usr/bin/env python3
-"""Runs logs whose silos hold many layers through the built program. Each should take seconds."""
+"""Checks that how full a silo is makes little difference to the time that a large log takes."""
+import random
 from datetime import date, timedelta
 
 from measure import at_once, trace
+
+LAYERS = 200_000
 
 
 def seconds(days):
@@ -38,10 +41,40 @@ def returned_bags(bags):
         yield f"batch R{batch} from M"
 
 
+def busy_silo(seed, stock):
+    """Gives the day silo layers of every kind, and keeps about this many kg as more come and go."""
+    rng = random.Random(seed)
+    yield from ["fill S with 1000t of good", "fill S with 1000t of X", "fill S with 1000t of good"]
+    yield from ["draw 1900t from S to M", "batch B from M", f"bag 0-{2 * LAYERS} with 1kg of B"]
+    for layer in range(2 * LAYERS):
+        yield rng.choice([
+            "fill day with 1kg of good",
+            "fill day with 1kg of X",
+            "draw 1kg from S to day",
+            "rework 1kg of B to day",
+            f"empty {layer} to day",
+        ])
+        if layer == LAYERS:
+            yield f"draw {LAYERS + 1 - stock}kg from day to waste"
+        if layer > LAYERS:
+            grams = rng.randint(1, 999)
+            for part in [grams, 1000 - grams]:
+                yield rng.choice([
+                    f"draw {part}g from day to M",
+                    f"draw {part}g from day to S",
+                    f"skim {part}g from day",
+                ])
+
+
 def totals(result):
     *_, last = result.rows()
     return last
 
+
+for seed in range(2):
+    nearly_empty = trace(at_once(busy_silo(seed, stock=100)))
+    full = trace(at_once(busy_silo(seed, stock=LAYERS)))
+    assert full.is_about_as_quick_as(nearly_empty), (seed, full, nearly_empty)
 
 result = trace(weigh_feeders(days=30, stock=60_000), mingling="200kg")
 assert totals(result) == "All lots 2600000 68999 2531001 0 0", totals(result)
