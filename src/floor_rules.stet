@@ -3,7 +3,7 @@ part of floor
 
 spec fn Unit.grams_of(self, lot: Str) -> Int {
   match self {
-    :silo(silo) => grams_in(silo.layers, lot)
+    :silo(silo) => grams_in(silo.layers.items(), lot)
     :belt(belt, _) => belt.grams_of(lot)
     :mixer(mixer) => mixer.contents.grams_of(lot)
   }
@@ -124,12 +124,12 @@ pub spec fn Floor.can_fill(self, name: Str) -> Bool { @unit(name) is some(:silo(
 
 pub spec fn Floor.can_draw(self, name: Str, destination: Str, grams: Grams) -> Bool {
   @unit(name) is some(:silo(silo))
-    and grams <= total_grams(silo.layers)
+    and grams <= total_grams(silo.layers.items())
     and @place_named(destination) is not none
 }
 
 pub spec fn Floor.can_skim(self, name: Str, grams: Grams) -> Bool {
-  @unit(name) is some(:silo(silo)) and grams <= total_grams(silo.layers)
+  @unit(name) is some(:silo(silo)) and grams <= total_grams(silo.layers.items())
 }
 
 pub spec fn Floor.can_send_to(self, name: Str) -> Bool { @place_named(name) is not none }
@@ -303,7 +303,7 @@ spec fn Floor.has_carried(self, at: Int, parcel: Parcel, elapsed: Duration) -> B
 
   :unit(next) = destination else return parcel.layer.is_within(@waste)
   next < at and match @units[next] {
-    :silo(silo) => any layer in silo.layers { layer.covers(parcel.layer) }
+    :silo(silo) => any layer in silo.layers.items() { layer.covers(parcel.layer) }
     :belt(next_belt, _) => any layer: Layer {
       layer.covers(parcel.layer)
         and @has_carried(
@@ -381,7 +381,7 @@ spec fn Unit.can_run_for(self, elapsed: Duration) -> Bool {
 pub spec fn Floor.was_given_suspect(self, name: Str, allowance: Grams) -> Bool {
   unit = @unit(name) else return name == "waste"
   match unit {
-    :silo(silo) => silo.layers.last() is some(top) and top.exposure.is_suspect(allowance)
+    :silo(silo) => silo.layers.items().last() is some(top) and top.exposure.is_suspect(allowance)
     :belt(belt, _) =>
       belt.parcels.last() is some(parcel) and parcel.layer.exposure.is_suspect(allowance)
     :mixer(mixer) =>
@@ -396,7 +396,7 @@ pub spec fn Floor.suspects_all_of(self, lot: Str) -> Bool {
 
 spec fn Unit.suspects_all_of(self, lot: Str) -> Bool {
   match self {
-    :silo(silo) => are_suspect_if_of(silo.layers, lot)
+    :silo(silo) => are_suspect_if_of(silo.layers.items(), lot)
     :belt(belt, _) => every parcel in belt.parcels { parcel.layer.is_suspect_if_of(lot) }
     :mixer(mixer) => mixer.contents.grams_of(lot) == 0 or mixer.exposure.is_suspect(0)
   }

@@ -6,13 +6,13 @@ import ./sources { Source, Sources, Span, cut_down }
 import ./weight { Grams }
 
 pub type Silo {
-  pub readonly layers: List<Layer> = [],  // The bottom one is first.
+  pub readonly layers: Deque<Layer> = Deque(),  // The bottom one is first.
   filled: Grams = 0,
   drawn: Grams = 0,
   sources: Sources = Sources(),
 }
-  claim @filled - @drawn == total_grams(@layers)
-  claim are_remembered(@layers, @drawn, @sources.all())
+  claim @filled - @drawn == total_grams(@layers.items())
+  claim are_remembered(@layers.items(), @drawn, @sources.all())
   claim if @layers.is_empty() { @sources.all().is_empty() }
 
 pub fn Silo.new() -> Silo { Silo {} }
@@ -24,8 +24,8 @@ pub fn Silo.fill(edit self, layer: Layer) {
 
   source = Source { start: @filled, end: @filled + layer.grams, exposure: layer.exposure }
   if layer.exposure is not :unexposed { @sources.add(source) }
-  proof one_more_is_remembered(@layers, layer, @drawn, (old @sources).all(), @sources.all())
-  @layers.push(layer)
+  proof one_more_is_remembered(@layers.items(), layer, @drawn, (old @sources).all(), @sources.all())
+  @layers.push_back(layer)
   @filled = source.end
 }
 
@@ -39,44 +39,38 @@ pub fn Silo.draw(edit self, wanted: Grams) -> List<Layer> {
   // However it's drawn, a suspect layer comes out suspect.
   claim every at, piece in result {
     every allowance: Grams {
-      if (old @layers)[at].exposure.is_suspect(allowance) { piece.exposure.is_suspect(allowance) }
+      if (old @layers).items()[at].exposure.is_suspect(allowance) {
+        piece.exposure.is_suspect(allowance)
+      }
     }
   }
 
   claim every lot: Lot {
-    grams_in(@layers, lot) + grams_in(result, lot) == grams_in(old @layers, lot)
+    grams_in(@layers.items(), lot) + grams_in(result, lot) == grams_in((old @layers).items(), lot)
   }
 
-  // The layers that are used up are removed together, since each removal moves all the rest.
-  var pieces = List<Layer>(), used_up = 0
+  var pieces = List<Layer>()
   end = @drawn + wanted
   while @drawn < end {
     invariant @drawn == old @drawn + total_grams(pieces)
-    invariant 0 <= used_up <= @layers.size and is_cut_from(old @layers, pieces, @layers[used_up..])
+    invariant is_cut_from((old @layers).items(), pieces, @layers.items())
     invariant @drawn == end
       or pieces.is_empty()
-      or pieces[pieces.size - 1].grams == (old @layers)[pieces.size - 1].grams
+      or pieces[pieces.size - 1].grams == (old @layers).items()[pieces.size - 1].grams
 
     // Each piece gets the exposure of the place that it had in the silo.
     invariant every at, piece in pieces {
       has_exposure_at(piece, old @drawn + total_grams(pieces[..at]), @sources.all())
     }
 
-    bottom = @layers[used_up]
-    grams = min(bottom.grams, end - @drawn)
+    grams = min(@layers[0].grams, end - @drawn)
     span = Span { start: @drawn, end: @drawn + grams }
-    exposure = @sources.exposure_at(span)
+    piece = if grams < @layers[0].grams { @layers[0].cut(grams) } else { @layers.remove(0) }
+    pieces.push(Layer { ..piece, exposure: @sources.exposure_at(span) })
     @drawn = span.end
-    if grams < bottom.grams {
-      pieces.push(Layer { ..@layers[used_up].cut(grams), exposure })
-    } else {
-      pieces.push(Layer { ..bottom, exposure })
-      used_up += 1
-    }
   }
 
-  @layers.remove_range(0, used_up)
-  proof a_cut_loses_nothing(old @layers, pieces, @layers)
+  proof a_cut_loses_nothing((old @layers).items(), pieces, @layers.items())
 
   // Nothing can lag behind in an empty silo.
   if @layers.is_empty() { @sources = Sources() }
@@ -90,7 +84,7 @@ pub fn Silo.skim(edit self, wanted: Grams) -> List<Layer> {
   claim total_grams(result) == wanted
   claim @has_lost_top(result, old self)
   claim every lot: Lot {
-    grams_in(@layers, lot) + grams_in(result, lot) == grams_in(old @layers, lot)
+    grams_in(@layers.items(), lot) + grams_in(result, lot) == grams_in((old @layers).items(), lot)
   }
 
   // A skim clears nothing that it leaves, and makes none of it more suspect.
@@ -105,16 +99,26 @@ pub fn Silo.skim(edit self, wanted: Grams) -> List<Layer> {
     if gram >= @filled { not @suspects(gram, 0) }
   }
 
-  var kept = @layers.size, still_wanted = wanted
-  while still_wanted > 0 and @layers[kept - 1].grams <= still_wanted {
-    kept -= 1
-    still_wanted -= @layers[kept].grams
+  var skimmed = Deque<Layer>(), still_wanted = wanted
+  while still_wanted > 0 {
+    top = @layers.size - 1
+    grams = min(@layers[top].grams, still_wanted)
+    skimmed.push_front(
+      if grams < @layers[top].grams { @layers[top].cut(grams) } else { @layers.remove(top) }
+    )
+    still_wanted -= grams
   }
 
-  var pieces = @layers.split_off(kept)
-  if still_wanted > 0 { pieces.insert(0, @layers[kept - 1].cut(still_wanted)) }
+  pieces = skimmed.into_list()
   @filled -= wanted
-  proof the_rest_is_remembered(old @layers, pieces, @layers, @drawn, @filled, @sources.all())
+  proof the_rest_is_remembered(
+    (old @layers).items(),
+    pieces,
+    @layers.items(),
+    @drawn,
+    @filled,
+    @sources.all(),
+  )
   if @layers.is_empty() { @sources = Sources() } else { @sources.skim_to(@filled) }
   pieces
 }
@@ -122,19 +126,20 @@ pub fn Silo.skim(edit self, wanted: Grams) -> List<Layer> {
 // These layers have been put on top, in order. Each of their grams is remembered if it's suspect,
 // and nothing has been forgotten.
 pub spec fn Silo.has_received(self, layers: [Layer], before: Silo) -> Bool {
-  identical(@layers, before.layers + layers)
+  identical(@layers.items(), before.layers.items() + layers)
     and @drawn == before.drawn
     and before.sources.all().is_prefix_of(@sources.all())
 }
 
 pub spec fn Silo.keeps_all_of(self, before: Silo) -> Bool {
-  before.layers.is_prefix_of(@layers) and @has_received(@layers[before.layers.size..], before)
+  before.layers.items().is_prefix_of(@layers.items())
+    and @has_received(@layers.items()[before.layers.size..], before)
 }
 
 // These pieces have been drawn from the bottom. Nothing has been forgotten, unless that emptied the
 // silo.
 pub spec fn Silo.has_given(self, pieces: [Layer], before: Silo) -> Bool {
-  is_cut_from(before.layers, pieces, @layers)
+  is_cut_from(before.layers.items(), pieces, @layers.items())
     and @filled == before.filled
     and (@layers.is_empty() or @sources.all() == before.sources.all())
     and every at, piece in pieces {
@@ -145,7 +150,7 @@ pub spec fn Silo.has_given(self, pieces: [Layer], before: Silo) -> Bool {
 // These pieces have been skimmed off the top. Unless that emptied the silo, every source is still
 // remembered, as far up as the cut.
 pub spec fn Silo.has_lost_top(self, pieces: [Layer], before: Silo) -> Bool {
-  is_skimmed_from(before.layers, pieces, @layers)
+  is_skimmed_from(before.layers.items(), pieces, @layers.items())
     and @drawn == before.drawn
     and (@layers.is_empty() or @sources.all() == cut_down(before.sources.all(), @filled))
 }

@@ -28,7 +28,7 @@ fn Program.catch_up(edit self, lines: [Text]) {
 
 fn Program.layers_in(self, name: Str) -> List<Layer> {
   :silo(silo) = @plant.floor.units[@plant.floor.positions[name]] else panic("that's a silo")
-  silo.layers
+  silo.layers.into_list()
 }
 
 fn lots_in(layers: [Layer]) -> Tally {
