@@ -28,10 +28,10 @@ def at_once(events):
 
 
 def trace(lines, mingling="0g"):
-    """Traces lot X through a plant that has the silos S and day, and the mixer M."""
+    """Traces lot X through a plant that has the silos S, day and hopper, and the mixer M."""
     # The log isn't held in memory, since a child's peak starts at its parent's.
     with open("log", "w") as log:
-        log.write("silo S\nsilo day\nmixer M keeps 0g\n")
+        log.write("silo S\nsilo day\nsilo hopper\nmixer M keeps 0g\n")
         log.writelines(f"{line}\n" for line in lines)
 
     with open("report", "w") as report:
