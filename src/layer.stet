@@ -5,9 +5,12 @@ import ./entry { Name }
 import ./exposure { Exposure }
 import ./weight { Grams }
 
-// A layer is copied each time that it moves, so the copies share a blend, and the names of the
-// batches that it was last in.
-pub type Powder = delivery(Lot) | rework(lots: Frozen<Blend>, batches: Frozen<Set<Name>>)
+// The batches that one `rework` or `empty` line's powder was last in. A recall can have thousands,
+// so every layer, mixer and batch that gets some of it shares one set.
+pub type Origin = Frozen<Set<Name>>
+
+// A layer is copied each time that it moves, so the copies share a blend.
+pub type Powder = delivery(Lot) | rework(lots: Frozen<Blend>, batches: Origin)
 
 pub data Layer { powder: Powder, grams: Grams, exposure: Exposure }
   where grams > 0, if powder is :rework(lots, _) { lots.grams == grams } else { true }
@@ -18,11 +21,7 @@ pub fn Layer.of_lot(lot: Str, grams: Grams, exposure: Exposure) -> Layer {
   Layer { powder: :delivery(lot), grams, exposure }
 }
 
-pub fn Layer.of_rework(
-  take lots: Blend,
-  take batches: Frozen<Set<Name>>,
-  exposure: Exposure,
-) -> Layer {
+pub fn Layer.of_rework(take lots: Blend, take batches: Origin, exposure: Exposure) -> Layer {
   require lots.grams > 0
 
   grams = lots.grams

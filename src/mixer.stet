@@ -2,7 +2,7 @@
 import ./blend { Blend, Lot }
 import ./entry { Name }
 import ./exposure { Exposure }
-import ./layer { Layer, grams_in, total_grams }
+import ./layer { Layer, Origin, grams_in, total_grams }
 import ./weight { Grams }
 
 pub type Mixer {
@@ -12,8 +12,8 @@ pub type Mixer {
   pub readonly exposure: Exposure = :unexposed,
   // The exposure of just what it's been given since its last batch or cleaning.
   pub readonly fresh_exposure: Exposure = :unexposed,
-  // The batches whose rework it's been given in that time.
-  pub readonly reworked: Set<Name> = Set(),
+  // The origins of the rework that it's been given in that time. A batch may be in several.
+  pub readonly reworked: List<Origin> = [],
 }
 
 // What a mixer makes a batch of, with what it knew just then.
@@ -21,7 +21,7 @@ pub data Output {
   ingredients: Blend,
   exposure: Exposure,
   fresh_exposure: Exposure,
-  reworked: Set<Name>,
+  reworked: List<Origin>,
 }
 
 // These layers have been added, and all that was in the mixer is still there.
@@ -34,9 +34,13 @@ pub spec fn Mixer.has_received(self, layers: [Layer], before: Mixer) -> Bool {
     and has_gained(@exposure, layers, before.exposure)
     and has_gained(@fresh_exposure, layers, before.fresh_exposure)
     and every batch: Name {
-      @reworked.has(batch)
-        == (before.reworked.has(batch) or any layer in layers { layer.is_rework_of(batch) })
+      names(@reworked, batch)
+        == (names(before.reworked, batch) or any layer in layers { layer.is_rework_of(batch) })
     }
+}
+
+spec fn names(origins: [Origin], batch: Str) -> Bool {
+  any origin in origins { origin.has(batch) }
 }
 
 spec fn has_gained(exposure: Exposure, layers: [Layer], before: Exposure) -> Bool {
@@ -56,7 +60,9 @@ pub fn Mixer.charge(edit self, layer: Layer) {
   layer.add_to(edit @contents)
   @exposure = @exposure.combined(layer.exposure)
   @fresh_exposure = @fresh_exposure.combined(layer.exposure)
-  if layer.powder is :rework(_, batches) { @reworked.add_all(batches.value) }
+
+  // A weigh feeder gives many pieces of one layer in a row, and their origin is only kept once.
+  if layer.powder is :rework(_, origin) and @reworked.last() != origin { @reworked.push(origin) }
 }
 
 pub fn Mixer.has_batch(self) -> Bool { @contents.grams > @residue }
@@ -75,7 +81,7 @@ pub fn Mixer.discharge(edit self) -> Output {
     ingredients: @contents.scoop(@contents.grams - @residue),
     exposure: @exposure,
     fresh_exposure: replace(edit @fresh_exposure, :unexposed),
-    reworked: replace(edit @reworked, Set()),
+    reworked: replace(edit @reworked, []),
   }
 }
 
@@ -86,6 +92,6 @@ pub fn Mixer.clean(edit self) -> Blend {
 
   @exposure = :unexposed
   @fresh_exposure = :unexposed
-  @reworked = Set()
+  @reworked = []
   replace(edit @contents, Blend())
 }

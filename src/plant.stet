@@ -8,7 +8,7 @@ import ./entry { Amount, BagRange, Entry, Event, Name, Portion, refusal }
 import ./exposure { Exposure }
 import ./finding { Finding }
 import ./floor { Floor }
-import ./layer { Layer }
+import ./layer { Layer, Origin }
 import ./mixer { Output }
 import ./run { Run }
 import ./spelling { is_mistakable, spelled_out }
@@ -21,7 +21,7 @@ pub data Batch {
   unbagged: Blend,
   finding: Finding,
   fresh_exposure: Exposure,  // That of what its mixer was given for it, without the residue.
-  reworked: Set<Name>,       // The batches whose rework was part of that.
+  reworked: List<Origin>,    // The origins of the rework that was part of that.
 }
 
 pub type Plant {

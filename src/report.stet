@@ -2,7 +2,7 @@
 import time
 import unicode
 import ./blend { Blend, Lot }
-import ./entry { BagRange }
+import ./entry { BagRange, Name }
 import ./finding { Verdict }
 import ./plant { Batch, Plant }
 import ./weight { Grams, kilograms }
@@ -56,7 +56,9 @@ fn batch_text(name: Str, batch: Batch, plant: Plant, allowance: Grams) -> Text {
 
 fn rework_text(batch: Batch, plant: Plant) -> Text {
   if batch.reworked.is_empty() { return "" }
-  in_order_made = batch.reworked.keys().sorted_by(name => {
+  var names = Set<Name>()
+  for origin in batch.reworked { names.add_all(origin.value) }
+  in_order_made = names.keys().sorted_by(name => {
     plant.batches.position(name) else panic("only a batch that was made can be reworked")
   })
 
