@@ -115,7 +115,7 @@ fn main() -> u8 {
     }
   }
 
-  io.with_stdout(print => print(report.render(plant, allowance))) catch e {
+  io.with_stdout(print => report.write(plant, allowance, print)) catch e {
     return report_error(3, "the report is incomplete: {e}")
   }
 

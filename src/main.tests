@@ -264,6 +264,8 @@ test "a damaged log is traced or refused, with no crash or hang" (position: u16,
       }
     }
 
-    report.render(plant, 0).size
+    var size = 0
+    report.write(plant, 0, text => { size += text.size })
+    size
   })
 }

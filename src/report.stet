@@ -7,13 +7,13 @@ import ./finding { Verdict }
 import ./plant { Batch, Plant }
 import ./weight { Grams, kilograms }
 
-pub fn render(plant: Plant, allowance: Grams) -> Text {
-  [
-    "Lot {plant.bad_lot}, allowing {kilograms(allowance)} kg of mingling in each silo\n",
-    bag_section(plant, allowance),
-    batch_section(plant, allowance),
-    balance_section(plant),
-  ].join("\n")
+// Prints a batch at a time, since a recall's report can be a hundred times as long as its log.
+pub fn write<E>(plant: Plant, allowance: Grams, print: fn([u8]) fails E) {
+  print("Lot {plant.bad_lot}, allowing {kilograms(allowance)} kg of mingling in each silo\n\n")
+  print("{bag_section(plant, allowance)}\n")
+  if plant.batches.is_empty() { print("No batches were made.\n\n") }
+  for name, batch in plant.batches { print("{batch_text(name, batch, plant, allowance)}\n") }
+  print(balance_section(plant))
 }
 
 fn bag_section(plant: Plant, allowance: Grams) -> Text {
@@ -34,11 +34,6 @@ fn bag_row(label: Str, ranges: [BagRange]) -> List<Text> {
 
 fn range_text(range: BagRange) -> Text {
   if range.first == range.last { "{range.first}" } else { "{range.first}-{range.last}" }
-}
-
-fn batch_section(plant: Plant, allowance: Grams) -> Text {
-  if plant.batches.is_empty() { return "No batches were made.\n" }
-  plant.batches.map((name, batch) => batch_text(name, batch, plant, allowance)).join("\n")
 }
 
 fn batch_text(name: Str, batch: Batch, plant: Plant, allowance: Grams) -> Text {
