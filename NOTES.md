@@ -73,8 +73,10 @@
 - A last line with no line break is refused as cut off, even if it's blank, a comment or malformed,
   or ends in a lone CR. An earlier bad line is reported first. A byte-order mark at the start isn't
   part of a line, so a log with nothing else is empty.
-- Lines end in LF or CR LF. Any other line break inside a line is refused, and so is any control
-  character but a tab. That holds even in a comment, where it could hide the event after it.
+- Lines end in LF or CR LF. Form feeds and stray CRs are accepted among the spaces and tabs at either
+  end of a line, but the last line still needs its LF. Anywhere else they're refused, and so is any
+  other line break, and any other control character but a tab. That holds even in a comment, where it
+  could hide the event after it.
 - Names are single words, and are compared exactly, so `m1` isn't `M1`.
 - A run traces one lot. An option that's given twice is refused.
 - Bag numbers are numbers, so `007` is bag 7. The report gives times in UTC.

@@ -443,3 +443,41 @@ test "a bag number that's used twice is found among numbers in no order" with sc
     """
   expect refusal_of(log, "BC-102") == "whichclay: line 39: bag 8996 was already filled\n"
 }
+
+test "a printed log may have page breaks, and an export's lines may end in CR CR LF"
+    with scenarios {
+  log = [
+    "silo clay\r\r\n",
+    "mixer M1 keeps 0kg\n",
+    "\u{c}\n",
+    "\u{c}2027-01-04T06:00:00Z fill clay with 500kg of BC-101\n",
+    "\r2027-01-04T06:01:00Z fill clay with 500kg of BC-102\n",
+    "2027-01-04T06:02:00Z draw 600kg from clay to M1 \u{c}\t\n",
+    "2027-01-04T06:03:00Z batch B1 from M1 # end of page\u{c}\r\n",
+    " \u{c} 2027-01-04T06:04:00Z bag 1-24 with 25kg of B1\r\r\n",
+  ].join("")
+  expect report_on(log, "--lot BC-102 --mingling 100kg") == """
+    Lot BC-102, allowing 100 kg of mingling in each silo
+
+    Verdict            Bags  Numbers
+    affected             24  1-24
+    possibly affected     0
+    clear                 0
+
+    Batch B1: affected
+      600 kg from M1 at 2027-01-04T06:03:00Z
+      BC-101  500 kg  83.3%
+      BC-102  100 kg  16.7%
+
+    Lot (kg)  Delivered  In equipment  Unbagged  Bagged  Waste
+    BC-101          500             0         0     500      0
+    BC-102          500           400         0     100      0
+    All lots       1000           400         0     600      0
+
+    """
+
+  for unended in ["\u{c}", "\r\r"] {
+    expect refusal_of(log + unended, "BC-102")
+      .starts_with("whichclay: line 9: the log may be cut off")
+  }
+}

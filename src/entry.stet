@@ -59,6 +59,7 @@ const other_line_breaks: List<Text> = ["\r", "\u{b}", "\u{c}", "\u{85}", "\u{202
 
 // Returns none for a line that's blank, or only a comment.
 pub fn parse(line: [u8]) -> Entry? {
+  // This trims form feeds and CRs too, which printed logs and some exports have around a line.
   text = (line.utf8() else fail refusal("the line isn't UTF-8")).trim()
 
   // What looks like the next line would otherwise be skipped, if this one ends in a comment.

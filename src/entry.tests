@@ -82,6 +82,20 @@ test "a comment may hold any text, but no control code or line break" {
   }
 }
 
+test "a form feed or a CR is a blank at either end of a line, and is refused anywhere else" {
+  line = "silo S # ok"
+  blanks = each("", " ", "\t")
+  for code in 0..=0xa0 {
+    char = Char.of(u32(code)) else continue
+    if char is '\t' | '\n' or unicode.category(char) != :control { continue }
+    for at in 0..=line.size {
+      is_blank = char is '\u{c}' | '\r' and (at == 0 or at == line.size)
+      changed = "{line[..at]}{blanks}{char}{blanks}{line[at..]}"
+      expect (changed, reason(changed) == "accepted") == (changed, is_blank)
+    }
+  }
+}
+
 test "a line that can't be read is refused with a reason" {
   expect reason([0xff]) == "the line isn't UTF-8"
   expect reason("silo \u{1b}[2J") == "the line has a control character"
