@@ -1,12 +1,7 @@
 # Notes
 
 ## Open questions
-- **Is a silo really clear once the bad lot has been skimmed off it?** The ticket that added `skim`
-  says that the silo goes on "as if that powder had never been put in". But within the allowance, some
-  of it may already have sunk below the cut, so forgetting it would break rule 5. The rule is kept:
-  weights and likely ingredients follow the ticket, but the silo remembers a suspect layer that's
-  skimmed, as set out below. With no mingling, the verdicts are the ticket's. If a skim is known to
-  get every gram, rule 5 needs that exception.
+None.
 
 ## Rules that must always hold
 1. Every gram delivered, of every lot, is still in the plant, bagged or recorded as waste. It's
@@ -46,6 +41,9 @@
 - A skim sends just its weight from the top of just that silo to waste, newest powder first. The next
   fill lies directly on what's left, and mingling is measured with no gap. No earlier batch or bag
   changes.
+- A skim isn't known to get every gram, so the silo remembers a suspect layer that's skimmed off, and
+  rule 5 has no exception for it. Weights and likely ingredients go on as if the skimmed powder had
+  never been put in.
 - A skim leaves the stock under it just as suspect as it was. If a suspect layer is skimmed off, but
   the allowance would have let some of it sink below the cut, that may also lag into later fills, by
   up to the allowance from the cut. If the skim went at least the allowance below the layer, it's gone.
