@@ -1,6 +1,7 @@
 // The register of filled bags. It keeps them in ranges, as the log does.
 import sorted { SortedMap }
 import ./blend { Blend, Lot }
+import ./by_last { ByLast }
 import ./entry { BagNumber, BagRange, Name, refusal }
 import ./exposure { Exposure }
 import ./finding { Verdict }
@@ -10,7 +11,7 @@ import ./weight { Grams }
 
 // Each run is kept under its last bag's number. They're boxed, since adding one moves its
 // neighbors.
-pub type Bags { by_last: SortedMap<BagNumber, Box<Run>> = SortedMap.new() }
+pub type Bags { by_last: ByLast<Box<Run>> = SortedMap.new() }
   claim @by_last.is_valid()
   claim every entry in @by_last.entries() { entry.key == entry.value.numbers.last }
   // The runs are in order, and no bag is in two of them.
@@ -18,7 +19,7 @@ pub type Bags { by_last: SortedMap<BagNumber, Box<Run>> = SortedMap.new() }
     every earlier in 0..later { @runs()[earlier].numbers.last < @runs()[later].numbers.first }
   }
 
-pub spec fn Bags.runs(self) -> [Box<Run>] { @by_last.entries().map(entry => entry.value) }
+pub spec fn Bags.runs(self) -> [Box<Run>] { by_last.values_of(@by_last) }
 
 pub spec fn Bags.grams_of(self, lot: Str) -> Int { @runs().sum(run => run.contents.grams_of(lot)) }
 
@@ -97,7 +98,7 @@ pub fn Bags.new() -> Bags { Bags {} }
 
 // The run that has this bag, or else the next one above it.
 pub fn Bags.run_from(self, bag: BagNumber) -> read Run? {
-  (try @by_last.iter().at_least(bag).first()).value.value
+  (try by_last.first_from(@by_last, bag)).value
 }
 
 pub fn Bags.add(edit self, take added: Run) {
@@ -114,7 +115,8 @@ pub fn Bags.add(edit self, take added: Run) {
     fail refusal("bag {max(numbers.first, next.first)} was already filled")
   }
 
-  _ = @by_last.put(numbers.last, Box.of(added))
+  prove by_last.count_below(@by_last, numbers.last) == by_last.count_below(@by_last, numbers.first)
+  by_last.insert(edit @by_last, numbers.last, Box.of(added))
 }
 
 // Returns all that was in these bags, as one even blend. If it fails, it may have emptied some.
@@ -125,9 +127,10 @@ pub fn Bags.empty(edit self, numbers: BagRange) -> Layer {
     and every at, run in @runs() { run.is_left_of((old self).runs()[at].value) }
 
   var lots = Blend(), batches = Set<Name>(), exposure = Exposure.unexposed, first = numbers.first
-  spec var at = sorted.count_below(@by_last.entries(), first)
+  spec var at = by_last.count_below(@by_last, first)
   while @run_from(first)?.numbers is some(next) and next.first <= first {
     // The bags below `first` have been emptied, and the runs from this one on haven't been touched.
+    invariant at == by_last.count_below(@by_last, first)
     invariant numbers.first <= first <= numbers.last and @runs().size == (old self).runs().size
     invariant every bag in numbers.first..first {
       any run in (old self).runs() { run.is_full(bag) }
@@ -158,11 +161,25 @@ pub fn Bags.empty(edit self, numbers: BagRange) -> Layer {
       batches.has(batch) == is_any_filled_from((old self).runs()[..at], numbers, batch)
     }
 
+    spec before = self
+    prove at < @runs().size and next == @runs()[at].numbers
+    prove sorted.index_of(@by_last.entries(), next.last) == at
     edit run = @by_last.get(next.last) else panic("a run is kept under its last number")
     last = min(run.numbers.last, numbers.last)
     lots.add_all(run.empty(BagRange { first, last }))
     batches.extend(run.batches)
     exposure = exposure.combined(run.finding.exposure)
+    prove @runs().size == before.runs().size
+    prove every other in 0..@runs().size {
+      other == at or identical(@runs()[other], before.runs()[other])
+    }
+
+    prove identical(@runs(), before.runs()[..at] + [@runs()[at]] + before.runs()[at + 1..])
+    prove @runs()[at].has_emptied(numbers, before.runs()[at].value)
+    prove every lot: Lot {
+      @grams_of(lot) + lots.grams_of(lot) == (old self).grams_of(lot)
+    }
+
     if last == numbers.last {
       prove lots.grams == weight_in((old self).runs()[..at + 1], numbers)
       proof later_runs_add_no_weight((old self).runs(), at + 1, numbers)
@@ -170,6 +187,8 @@ pub fn Bags.empty(edit self, numbers: BagRange) -> Layer {
     }
 
     first = last + 1
+    prove @by_last.entries()[at].key < first
+      and (at + 1 == @runs().size or first <= @by_last.entries()[at + 1].key)
     spec at += 1
   }
 
@@ -183,7 +202,13 @@ pub fn Bags.list(self, verdict: Verdict, allowance: Grams) -> List<BagRange> {
   }
 
   var ranges = List<BagRange>()
-  for (_, run) in @by_last.pairs() {
+  for at, entry in @by_last.iter() {
+    invariant identical(_rest.remaining(), @by_last.entries()[at..])
+    invariant every bag: BagNumber {
+      includes(ranges, bag) == has_verdict(@runs()[..at], bag, verdict, allowance)
+    }
+
+    run = entry.value
     if run.finding.verdict(allowance) == verdict { append_all(edit ranges, run.list_full()) }
   }
 
@@ -197,7 +222,15 @@ pub fn Bags.list_emptied(self) -> List<BagRange> {
   }
 
   var ranges = List<BagRange>()
-  for (_, run) in @by_last.pairs() { append_all(edit ranges, run.list_emptied()) }
+  for at, entry in @by_last.iter() {
+    invariant identical(_rest.remaining(), @by_last.entries()[at..])
+    invariant every bag: BagNumber {
+      includes(ranges, bag) == any run in @runs()[..at] { includes(run.emptied(), bag) }
+    }
+
+    append_all(edit ranges, entry.value.list_emptied())
+  }
+
   ranges
 }
 

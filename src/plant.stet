@@ -308,6 +308,13 @@ fn Plant.rework(edit self, batch: Str, destination: Str, grams: Amount) {
 fn Plant.empty(edit self, numbers: BagRange, destination: Str) {
   place = @floor.place(destination)
   layer = @bags.empty(numbers)
+  prove if not layer.exposure.is_suspect(0) {
+    every at, run in @bags.runs() {
+      run.contents.grams_of(@bad_lot) == (old @bags).runs()[at].contents.grams_of(@bad_lot)
+    }
+  }
+
+  prove layer.is_suspect_if_of(@bad_lot)
   @weigh(layer.grams)
 
   var lots = Blend()

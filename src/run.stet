@@ -1,6 +1,7 @@
 // The bags that one line of the log filled. They all weigh the same, and hold one even blend.
 import sorted { SortedMap }
 import ./blend { Blend, Lot }
+import ./by_last { ByLast }
 import ./entry { Amount, BagNumber, BagRange, Name, refusal }
 import ./finding { Finding }
 
@@ -10,7 +11,7 @@ pub type Run {
   pub readonly batches: List<Name>,
   pub readonly grams_each: Amount,
   pub readonly contents: Blend,  // All that's in the bags that are still full.
-  emptied_by_last: SortedMap<BagNumber, BagRange> = SortedMap.new(),
+  emptied_by_last: ByLast<BagRange> = SortedMap.new(),
 }
   claim @emptied_by_last.is_valid()
   claim every entry in @emptied_by_last.entries() { entry.key == entry.value.last }
@@ -22,7 +23,7 @@ pub type Run {
     every earlier in 0..later { @emptied()[earlier].last < @emptied()[later].first }
   }
 
-pub spec fn Run.emptied(self) -> [BagRange] { @emptied_by_last.entries().map(entry => entry.value) }
+pub spec fn Run.emptied(self) -> [BagRange] { by_last.values_of(@emptied_by_last) }
 
 pub spec fn count_of(range: BagRange) -> Int { range.last - range.first + 1 }
 
@@ -90,13 +91,14 @@ pub fn Run.empty(edit self, bags: BagRange) -> Blend {
     }
   }
 
-  if @emptied_by_last.iter().at_least(bags.first).first()?.value is some(gone)
-      and gone.first <= bags.last {
+  if by_last.first_from(@emptied_by_last, bags.first) is some(gone) and gone.first <= bags.last {
     prove not @is_full(max(bags.first, gone.first))
     fail refusal("bag {max(bags.first, gone.first)} was already emptied")
   }
 
-  _ = @emptied_by_last.put(bags.last, bags)
+  prove by_last.count_below(@emptied_by_last, bags.last)
+    == by_last.count_below(@emptied_by_last, bags.first)
+  by_last.insert(edit @emptied_by_last, bags.last, bags)
   @contents.scoop(@grams_each * (bags.last - bags.first + 1))
 }
 

@@ -101,6 +101,19 @@ pub fn Silo.skim(edit self, wanted: Grams) -> List<Layer> {
 
   var skimmed = Deque<Layer>(), still_wanted = wanted
   while still_wanted > 0 {
+    invariant 0 <= still_wanted <= total_grams(@layers.items())
+      and total_grams(skimmed.items()) + still_wanted == wanted
+    invariant total_grams(@layers.items()) + total_grams(skimmed.items())
+      == total_grams((old @layers).items())
+    invariant every lot: Lot {
+      grams_in(@layers.items(), lot) + grams_in(skimmed.items(), lot)
+        == grams_in((old @layers).items(), lot)
+    }
+
+    invariant is_skimmed_from((old @layers).items(), skimmed.items(), @layers.items())
+    invariant still_wanted == 0
+      or identical((old @layers).items(), @layers.items() + skimmed.items())
+
     top = @layers.size - 1
     grams = min(@layers[top].grams, still_wanted)
     skimmed.push_front(
