@@ -115,7 +115,6 @@ pub fn Bags.add(edit self, take added: Run) {
     fail refusal("bag {max(numbers.first, next.first)} was already filled")
   }
 
-  prove by_last.count_below(@by_last, numbers.last) == by_last.count_below(@by_last, numbers.first)
   by_last.insert(edit @by_last, numbers.last, Box.of(added))
 }
 
@@ -161,21 +160,13 @@ pub fn Bags.empty(edit self, numbers: BagRange) -> Layer {
       batches.has(batch) == is_any_filled_from((old self).runs()[..at], numbers, batch)
     }
 
-    spec before = self
-    prove at < @runs().size and next == @runs()[at].numbers
     prove sorted.index_of(@by_last.entries(), next.last) == at
     edit run = @by_last.get(next.last) else panic("a run is kept under its last number")
     last = min(run.numbers.last, numbers.last)
     lots.add_all(run.empty(BagRange { first, last }))
     batches.extend(run.batches)
     exposure = exposure.combined(run.finding.exposure)
-    prove @runs().size == before.runs().size
-    prove every other in 0..@runs().size {
-      other == at or identical(@runs()[other], before.runs()[other])
-    }
-
-    prove identical(@runs(), before.runs()[..at] + [@runs()[at]] + before.runs()[at + 1..])
-    prove @runs()[at].has_emptied(numbers, before.runs()[at].value)
+    prove @runs()[at].has_emptied(numbers, (old self).runs()[at].value)
     prove every lot: Lot {
       @grams_of(lot) + lots.grams_of(lot) == (old self).grams_of(lot)
     }
@@ -203,7 +194,6 @@ pub fn Bags.list(self, verdict: Verdict, allowance: Grams) -> List<BagRange> {
 
   var ranges = List<BagRange>()
   for at, entry in @by_last.iter() {
-    invariant identical(_rest.remaining(), @by_last.entries()[at..])
     invariant every bag: BagNumber {
       includes(ranges, bag) == has_verdict(@runs()[..at], bag, verdict, allowance)
     }
@@ -223,7 +213,6 @@ pub fn Bags.list_emptied(self) -> List<BagRange> {
 
   var ranges = List<BagRange>()
   for at, entry in @by_last.iter() {
-    invariant identical(_rest.remaining(), @by_last.entries()[at..])
     invariant every bag: BagNumber {
       includes(ranges, bag) == any run in @runs()[..at] { includes(run.emptied(), bag) }
     }

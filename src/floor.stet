@@ -287,55 +287,11 @@ fn Floor.advance(edit self, at: Size, elapsed: Duration, landings: Map<Place, La
     layer.exposure = layer.exposure.combined(landings[destination].shared_exposure())
   }
 
-  prove every i, layer in arrived { layer.covers(loaded.parcels[i].layer) }
-  prove every lot: Lot {
-    if (old self).suspects_all_of(lot) { @suspects_all_of(lot) }
-  }
-
-  prove every lot: Lot {
-    if (old self).suspects_all_of(lot) { are_suspect_if_of(arrived, lot) }
-  }
-
   @send(arrived, destination)
-  prove if @units[at] is :belt(_, :unit(next)) and @units[next] is :silo(silo) {
-    every i, layer in arrived {
-      identical(silo.layers.items()[silo.layers.size - arrived.size + i], layer)
-    }
-  }
-
-  prove if loaded.is_running {
-    every i, parcel in loaded.parcels { i < arrived.size or @has_carried(at, parcel, elapsed) }
-  }
-
-  prove if @units[at] is :belt(_, :unit(next)) and @units[next] is :silo(silo) {
-    every i in 0..arrived.size {
-      any layer in silo.layers.items() { layer.covers(loaded.parcels[i].layer) }
-    }
-  }
-
-  prove if @units[at] is :belt(_, :unit(next)) and @units[next] is :belt(next_belt, _) {
-    every layer in arrived {
-      @has_carried(next, Parcel { layer, time_left: next_belt.travel_time }, 0s)
-    }
-  }
 
   prove if @units[at] is :belt(_, :waste) {
     every i in 0..arrived.size { @has_carried(at, loaded.parcels[i], elapsed) }
   }
-
-  prove if @units[at] is :belt(_, :unit(next)) and @units[next] is :mixer(_) {
-    every i in 0..arrived.size { @has_carried(at, loaded.parcels[i], elapsed) }
-  }
-
-  prove if @units[at] is :belt(_, :unit(next)) and @units[next] is :silo(_) {
-    every i in 0..arrived.size { @has_carried(at, loaded.parcels[i], elapsed) }
-  }
-
-  prove if @units[at] is :belt(_, :unit(next)) and @units[next] is :belt(_, _) {
-    every i in 0..arrived.size { @has_carried(at, loaded.parcels[i], elapsed) }
-  }
-
-  prove every i in 0..arrived.size { @has_carried(at, loaded.parcels[i], elapsed) }
 }
 
 pub fn Floor.send(edit self, layers: [Layer], place: Place) {

@@ -111,6 +111,8 @@ pub fn Silo.skim(edit self, wanted: Grams) -> List<Layer> {
     }
 
     invariant is_skimmed_from((old @layers).items(), skimmed.items(), @layers.items())
+
+    // Only the last piece can have been cut from a layer.
     invariant still_wanted == 0
       or identical((old @layers).items(), @layers.items() + skimmed.items())
 
