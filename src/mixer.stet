@@ -34,12 +34,12 @@ pub spec fn Mixer.has_received(self, layers: [Layer], before: Mixer) -> Bool {
     and has_gained(@exposure, layers, before.exposure)
     and has_gained(@fresh_exposure, layers, before.fresh_exposure)
     and every batch: Name {
-      names(@reworked, batch)
-        == (names(before.reworked, batch) or any layer in layers { layer.is_rework_of(batch) })
+      any_has(@reworked, batch)
+        == (any_has(before.reworked, batch) or any layer in layers { layer.is_rework_of(batch) })
     }
 }
 
-spec fn names(origins: [Origin], batch: Str) -> Bool {
+spec fn any_has(origins: [Origin], batch: Str) -> Bool {
   any origin in origins { origin.has(batch) }
 }
 

@@ -1,5 +1,5 @@
 #!/usr/bin/env python3
-"""Checks that the order of bag numbers makes little difference to the time that a large log takes."""
+"""Checks that a large log takes about as long whatever the order of its bag numbers."""
 import random
 from itertools import islice
 
@@ -54,9 +54,8 @@ check_every_order("emptied from many lines", lambda numbers: emptied_singly(numb
 check_every_order("filled", filled_singly)
 
 # Two bagging machines take turns at 50,000 batches, and each has its own series of numbers.
-series = [0, 10_000_000]
-numbers = (series[batch % 2] + batch // 2 * 40 + bag for batch in range(50_000) for bag in range(40))
-result = trace(at_once(filled_singly(numbers)))
+firsts = (batch % 2 * 10_000_000 + batch // 2 * 40 for batch in range(50_000))
+result = trace(at_once(filled_singly(first + bag for first in firsts for bag in range(40))))
 assert affected(result) == "affected 2000000 0-999999, 10000000-10999999", affected(result)
 
 result = trace(at_once(filled_singly(range(1_000_000, 0, -1))))

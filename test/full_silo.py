@@ -16,7 +16,7 @@ def seconds(days):
 
 
 def weigh_feeders(days, stock):
-    """Feeds the day silo 1 kg a second. Once it holds its stock, the mixer is fed as fast from it."""
+    """Feeds the day silo 1 kg a second. Once it holds its stock, it feeds the mixer as fast."""
     for second, now in enumerate(seconds(days)):
         if second % 20_000 == 0:
             yield f"{now} fill S with 20t of {f'L{second}' if second else 'X'}"

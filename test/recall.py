@@ -14,7 +14,7 @@ def bagged(batches):
 
 
 def one_recall():
-    """One line empties 80,000 bags from 2,000 batches. Each of 20,000 batches uses 100 kg of that."""
+    """One line empties 80,000 bags from 2,000 batches, and 20,000 more each use 100 kg of it."""
     yield from bagged(2000)
     yield "empty 0-79999 to day"
     for batch in range(20_000):
