@@ -107,6 +107,7 @@ than the lot lay, or empty the silo.
 Each line declares a piece of equipment or records an event, and a word that starts with `#` begins
 a comment. Declare equipment before any line that names it, and give events in order of time.
 The last line has to end in a line break too, or the log is refused, since it may have been cut off.
+Spaces, tabs, form feeds and stray CRs at either end of a line are ignored.
 
 | Line | Meaning |
 |-|-|
@@ -200,15 +201,29 @@ Only tested, mostly on generated logs, against a model that follows every gram t
   and the exit codes.
 - The printed report, including the weight in "unless mingling reaches".
 
-A log of 100,000 batches takes under a second, even if all of its clay goes through a second silo, or
-each batch is reworked into the next.
-Clay that's circulated costs more, since each draw cuts a layer and the layers never leave. Its time
-and memory grow with about the square of the draws: 8,000 draws of 500 kg from a 21 t silo back into
-itself take a third of a second and 100 MB.
+## Time and memory
+These were measured, and aren't proved. The scripts in [test/](test/) run several logs like them.
 
-A draw also takes longer the more layers its silo holds, and each `empty` line makes one. Emptying
-100,000 bags into a silo one by one, and drawing them out in 9,000 batches, adds about a second.
-A million bags take a minute.
+| Log | Time | Memory |
+|-|-|-|
+| 100,000 batches, even through a second silo, or each reworked into the next | under 1 s | 130 MB |
+| A million bags, each on its own line, with their numbers in any order | 1 to 3 s | 300 MB |
+| Two million such bags, from two machines with a series of numbers each | 3 s | 600 MB |
+| A month of two weigh feeders that log every second, however full the silo between them | 3 to 5 s | up to 400 MB |
+| 400,000 bags emptied into a silo one by one, and drawn out in 100,000 batches | 1 s | 230 MB |
+| The same with a million bags | 3 s | 560 MB |
+| A recall of 80,000 bags from 2,000 batches, used in 20,000 later ones, with a 260 MB report | 3 s | 22 MB |
+| A million skims, each followed by a draw | 2 s | 20 MB |
 
-A million skims, each followed by a draw, take under two seconds. A draw is slower if thousands of
-suspect layers were skimmed off at nearly the same level: 40,000 skims a gram apart take ten seconds.
+Some logs cost more:
+- **Clay that's circulated.** Each draw cuts a layer and the layers never leave, so time and memory
+  grow with about the square of the draws. 8,000 draws of 500 kg from a 21 t silo back into itself
+  take half a second and 100 MB.
+- **Thousands of suspect layers that were skimmed off at nearly the same level** slow each draw.
+  40,000 skims a gram apart take 10 to 20 s.
+- **Many heaps on a running belt.** If one of that month's feeders goes by a belt, it takes 7 s for a
+  belt of 90 s, and 20 s for one of ten minutes.
+- **A recall of many lots.** Each later batch keeps its own weight of each lot. With 100 lots, the
+  recall above takes 500 MB for a 300 MB report. With 2,000, it takes 9 GB for a 1.2 GB report.
+- **Small draws of a recall.** Each one goes through the recall's batches, so the recall above takes
+  40 s if it's drawn 1 kg at a time.
