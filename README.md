@@ -45,10 +45,12 @@ early, as by `| head`, ends it quietly with 141.
   part. Likely ingredients take the heaps in the order that their belts were declared.
 - When clay is drawn from one silo into another, each of its layers is suspect as a whole if any part
   of it is. So some bags may be possibly affected that the stated mingling couldn't really reach.
+  After one draw of 20 t that lay just under the lot, all 20 t are possibly affected at 1 g of
+  mingling. Logging a transfer as several draws narrows that.
 
 A verdict is only as good as the log. Each of these can leave a bad bag clear:
-- **Times are taken as exact.** A heap that lands a second after a `batch` line isn't in that batch,
-  at any allowance.
+- **Times are taken as exact,** and so are the belts' running times. A heap that lands a second after
+  a `batch` line isn't in that batch, at any allowance.
 - **A slip in a name makes another lot,** such as `BC102` for `BC-102`. The report's last table has
   every lot's name, so look there for one that shouldn't exist.
 - **A log that's cut between two lines looks whole.** Check that it ends where it should.
