@@ -1,28 +1,6 @@
 // Whole logs, each with the report that the owner has asked for.
-import server/scenarios { run_command }
-import ./main
-
-pub fn report_on(log: Str, options: Str) -> Text {
-  var report = ""
-  scenarios.run(main.main, autostart: false, files: [("plant.log", log)], () => {
-    result = run_command("plant.log {options}")
-    expect (result.exit_code, result.stderr) == (0, "")
-    report = result.stdout
-  })
-
-  report
-}
-
-pub fn refusal_of(log: Str, lot: Str) -> Text {
-  var message = ""
-  scenarios.run(main.main, autostart: false, files: [("plant.log", log)], () => {
-    result = run_command("plant.log --lot {lot} --mingling 0g")
-    expect (result.exit_code, result.stdout) == (1, "")
-    message = result.stderr
-  })
-
-  message
-}
+import server/scenarios
+import ./tool { cut_off_in, refused, reported, run_tool }
 
 test "a clean mixer's first batch isn't put down to residue" with scenarios {
   log = """
@@ -37,7 +15,7 @@ test "a clean mixer's first batch isn't put down to residue" with scenarios {
     2027-01-04T08:15:00Z bag 1-16 with 25kg of B1
 
     """
-  expect report_on(log, "--lot K2 --mingling 0g") == """
+  expect run_tool("plant.log --lot K2 --mingling 0g", log) == reported("""
     Lot K2, allowing 0 kg of mingling in each silo
 
     Verdict            Bags  Numbers
@@ -54,7 +32,7 @@ test "a clean mixer's first batch isn't put down to residue" with scenarios {
     K2            0.001         0.001         0       0      0
     All lots   1000.001           600     0.001     400      0
 
-    """
+    """)
 }
 
 test "a batch is put down to residue only if nothing suspect was added for it" with scenarios {
@@ -78,7 +56,7 @@ test "a batch is put down to residue only if nothing suspect was added for it" w
     2027-01-04T09:25:00Z bag 49-64 with 25kg of B4
 
     """
-  expect report_on(log, "--lot K2 --mingling 200kg") == """
+  expect run_tool("plant.log --lot K2 --mingling 200kg", log) == reported("""
     Lot K2, allowing 200 kg of mingling in each silo
 
     Verdict            Bags  Numbers
@@ -107,7 +85,7 @@ test "a batch is put down to residue only if nothing suspect was added for it" w
     K3             2000           800         0    1200      0
     All lots       2400           800         0    1600      0
 
-    """
+    """)
 }
 
 test "either of two heaps that land in a silo at once could be the lower" with scenarios {
@@ -129,7 +107,7 @@ test "either of two heaps that land in a silo at once could be the lower" with s
     2027-01-04T08:25:00Z bag 1-20 with 25kg of B1
 
     """
-  expect report_on(log, "--lot K2 --mingling 200kg") == """
+  expect run_tool("plant.log --lot K2 --mingling 200kg", log) == reported("""
     Lot K2, allowing 200 kg of mingling in each silo
 
     Verdict            Bags  Numbers
@@ -146,7 +124,7 @@ test "either of two heaps that land in a silo at once could be the lower" with s
     K2             1000          1000         0       0      0
     All lots       2000          1500         0     500      0
 
-    """
+    """)
 }
 
 test "heaps that land at once share the least mingling that makes either suspect" with scenarios {
@@ -175,7 +153,7 @@ test "heaps that land at once share the least mingling that makes either suspect
     2027-01-04T08:45:00Z bag 21-40 with 25kg of B2
 
     """
-  expect report_on(log, "--lot K2 --mingling 200kg") == """
+  expect run_tool("plant.log --lot K2 --mingling 200kg", log) == reported("""
     Lot K2, allowing 200 kg of mingling in each silo
 
     Verdict            Bags  Numbers
@@ -199,7 +177,7 @@ test "heaps that land at once share the least mingling that makes either suspect
     K2              400           400         0       0      0
     All lots       2800          1800         0    1000      0
 
-    """
+    """)
 }
 
 test "either of two heaps that land on a belt at once could be ahead" with scenarios {
@@ -226,7 +204,7 @@ test "either of two heaps that land on a belt at once could be ahead" with scena
     2027-01-04T08:45:00Z bag 21-60 with 25kg of B2
 
     """
-  expect report_on(log, "--lot K2 --mingling 0g") == """
+  expect run_tool("plant.log --lot K2 --mingling 0g", log) == reported("""
     Lot K2, allowing 0 kg of mingling in each silo
 
     Verdict            Bags  Numbers
@@ -248,7 +226,7 @@ test "either of two heaps that land on a belt at once could be ahead" with scena
     K2             1000           500         0     500      0
     All lots       2000           500         0    1500      0
 
-    """
+    """)
 }
 
 test "heaps that land a second apart, or from one belt, keep their order" with scenarios {
@@ -271,7 +249,7 @@ test "heaps that land a second apart, or from one belt, keep their order" with s
     2027-01-04T08:25:00Z bag 1-20 with 25kg of B1
 
     """
-  expect report_on(log, "--lot K2 --mingling 200kg") == """
+  expect run_tool("plant.log --lot K2 --mingling 200kg", log) == reported("""
     Lot K2, allowing 200 kg of mingling in each silo
 
     Verdict            Bags  Numbers
@@ -288,7 +266,7 @@ test "heaps that land a second apart, or from one belt, keep their order" with s
     K2             1000          1000         0       0      0
     All lots       2000          1500         0     500      0
 
-    """
+    """)
 }
 
 // The whole line went on "and 5kg of B2", which is a batch of the bad lot.
@@ -305,13 +283,8 @@ test "a log that's cut off before a top-up gets no report" with scenarios {
     2027-01-04T08:30:00Z batch B2 from M
     2027-01-04T08:40:00Z bag 1-20 with 20kg of B1
     """
-  scenarios.run(main.main, autostart: false, files: [("plant.log", log)], () => {
-    result = run_command("{each("", "plant.log")} --lot K2 --mingling 200kg", input: log)
-    expect (result.exit_code, result.stdout) == (1, "")
-    expect result.stderr
-      == "whichclay: line 10: the log may be cut off, since this line has no "
-        + "line break. If it's whole, end the line\n"
-  })
+  expect run_tool("plant.log --lot K2 --mingling 200kg", log) == cut_off_in(10)
+  expect run_tool("--lot K2 --mingling 200kg", input: log) == cut_off_in(10)
 }
 
 test "a batch that's named `and` is bagged, also as a top-up" with scenarios {
@@ -330,7 +303,7 @@ test "a batch that's named `and` is bagged, also as a top-up" with scenarios {
     2027-01-04T08:50:00Z bag 13-20 with 25kg of B1
 
     """
-  expect report_on(log, "--lot K2 --mingling 200kg") == """
+  expect run_tool("plant.log --lot K2 --mingling 200kg", log) == reported("""
     Lot K2, allowing 200 kg of mingling in each silo
 
     Verdict            Bags  Numbers
@@ -351,7 +324,7 @@ test "a batch that's named `and` is bagged, also as a top-up" with scenarios {
     K2             1000           900         0     100      0
     All lots       2000          1500         0     500      0
 
-    """
+    """)
 }
 
 const bags_in_no_order = """
@@ -396,7 +369,7 @@ const bags_in_no_order = """
 
 test "bags that are numbered in no order are listed in order" with scenarios {
   log = bags_in_no_order + "2027-01-04T06:34:00Z empty 9000-9001 to waste\n"
-  expect report_on(log, "--lot BC-102 --mingling 50kg") == """
+  expect run_tool("plant.log --lot BC-102 --mingling 50kg", log) == reported("""
     Lot BC-102, allowing 50 kg of mingling in each silo
 
     Verdict            Bags  Numbers
@@ -431,7 +404,7 @@ test "bags that are numbered in no order are listed in order" with scenarios {
     BC-103          500           300         0     200      0
     All lots        800           300         0     450     50
 
-    """
+    """)
 }
 
 test "a bag number that's used twice is found among numbers in no order" with scenarios {
@@ -441,7 +414,8 @@ test "a bag number that's used twice is found among numbers in no order" with sc
     2027-01-04T06:36:00Z bag 8993-8996 with 25kg of B6
 
     """
-  expect refusal_of(log, "BC-102") == "whichclay: line 39: bag 8996 was already filled\n"
+  expect run_tool("plant.log --lot BC-102 --mingling 0g", log)
+    == refused(1, "line 39: bag 8996 was already filled")
 }
 
 test "a printed log may have page breaks, and an export's lines may end in CR CR LF"
@@ -456,7 +430,7 @@ test "a printed log may have page breaks, and an export's lines may end in CR CR
     "2027-01-04T06:03:00Z batch B1 from M1 # end of page\u{c}\r\n",
     " \u{c} 2027-01-04T06:04:00Z bag 1-24 with 25kg of B1\r\r\n",
   ].join("")
-  expect report_on(log, "--lot BC-102 --mingling 100kg") == """
+  expect run_tool("plant.log --lot BC-102 --mingling 100kg", log) == reported("""
     Lot BC-102, allowing 100 kg of mingling in each silo
 
     Verdict            Bags  Numbers
@@ -474,10 +448,9 @@ test "a printed log may have page breaks, and an export's lines may end in CR CR
     BC-102          500           400         0     100      0
     All lots       1000           400         0     600      0
 
-    """
+    """)
 
   for unended in ["\u{c}", "\r\r"] {
-    expect refusal_of(log + unended, "BC-102")
-      .starts_with("whichclay: line 9: the log may be cut off")
+    expect run_tool("plant.log --lot BC-102 --mingling 0g", log + unended) == cut_off_in(9)
   }
 }

@@ -1,6 +1,6 @@
 // Whole logs with rework or emptied bags, each with the answer that the owner has asked for.
 import server/scenarios
-import ./cases { refusal_of, report_on }
+import ./tool { refused, reported, run_tool }
 
 test "rework keeps its lots through two batches, whatever is cleaned" with scenarios {
   log = """
@@ -34,7 +34,7 @@ test "rework keeps its lots through two batches, whatever is cleaned" with scena
     2027-01-04T09:45:00Z bag 53-72 with 25kg of B4
 
     """
-  expect report_on(log, "--lot K2 --mingling 200kg") == """
+  expect run_tool("plant.log --lot K2 --mingling 200kg", log) == reported("""
     Lot K2, allowing 200 kg of mingling in each silo
 
     Verdict            Bags  Numbers
@@ -72,7 +72,7 @@ test "rework keeps its lots through two batches, whatever is cleaned" with scena
     K3             2000           920         0    1048     32
     All lots       4400          2550         0    1800     50
 
-    """
+    """)
 }
 
 test "rework is a layer in a silo, which mingles and is cut in proportion" with scenarios {
@@ -108,7 +108,7 @@ test "rework is a layer in a silo, which mingles and is cut in proportion" with 
     2027-01-04T09:45:00Z bag 57-72 with 25kg of B6
 
     """
-  expect report_on(log, "--lot K2 --mingling 150kg") == """
+  expect run_tool("plant.log --lot K2 --mingling 150kg", log) == reported("""
     Lot K2, allowing 150 kg of mingling in each silo
 
     Verdict            Bags  Numbers
@@ -154,7 +154,7 @@ test "rework is a layer in a silo, which mingles and is cut in proportion" with 
     K4             1000           400         0     600      0
     All lots       2200           400         0    1800      0
 
-    """
+    """)
 }
 
 test "bags from two lines wait on a stopped belt, and name all their batches" with scenarios {
@@ -187,7 +187,7 @@ test "bags from two lines wait on a stopped belt, and name all their batches" wi
     2027-01-04T08:41:00Z empty 22 to south
 
     """
-  expect report_on(log, "--lot K2 --mingling 100kg") == """
+  expect run_tool("plant.log --lot K2 --mingling 100kg", log) == reported("""
     Lot K2, allowing 100 kg of mingling in each silo
 
     Verdict            Bags  Numbers
@@ -219,7 +219,7 @@ test "bags from two lines wait on a stopped belt, and name all their batches" wi
     K2             1000           725        30      95    150
     All lots       3000          1625        50    1175    150
 
-    """
+    """)
 }
 
 test "an emptying is as suspect as its most suspect bag, at every allowance" with scenarios {
@@ -247,7 +247,7 @@ test "an emptying is as suspect as its most suspect bag, at every allowance" wit
     2027-01-04T09:45:00Z bag 53-118 with 25kg of B4
 
     """
-  expect report_on(log, "--lot K2 --mingling 200kg") == """
+  expect run_tool("plant.log --lot K2 --mingling 200kg", log) == reported("""
     Lot K2, allowing 200 kg of mingling in each silo
 
     Verdict            Bags  Numbers
@@ -282,7 +282,7 @@ test "an emptying is as suspect as its most suspect bag, at every allowance" wit
     K5             2000             0         0    2000      0
     All lots       3500           650         0    2850      0
 
-    """
+    """)
 }
 
 test "suspect rework isn't put down to residue, and a cleaning forgets it" with scenarios {
@@ -314,7 +314,7 @@ test "suspect rework isn't put down to residue, and a cleaning forgets it" with 
     2027-01-04T10:15:00Z bag 45-60 with 25kg of B5
 
     """
-  expect report_on(log, "--lot K2 --mingling 0g") == """
+  expect run_tool("plant.log --lot K2 --mingling 0g", log) == reported("""
     Lot K2, allowing 0 kg of mingling in each silo
 
     Verdict            Bags  Numbers
@@ -349,7 +349,7 @@ test "suspect rework isn't put down to residue, and a cleaning forgets it" with 
     K2              400             0         0       0    400
     All lots       3400          1400         0    1400    600
 
-    """
+    """)
 }
 
 test "a bag can't be emptied twice" with scenarios {
@@ -364,7 +364,8 @@ test "a bag can't be emptied twice" with scenarios {
     2027-01-04T08:30:00Z empty 1-8 to waste
 
     """
-  expect refusal_of(log, "K2") == "whichclay: line 8: bag 3 was already emptied\n"
+  expect run_tool("plant.log --lot K2 --mingling 0g", log)
+    == refused(1, "line 8: bag 3 was already emptied")
 }
 
 test "a bag that was never filled can't be emptied" with scenarios {
@@ -379,7 +380,8 @@ test "a bag that was never filled can't be emptied" with scenarios {
     2027-01-04T08:20:00Z empty 7-11 to M
 
     """
-  expect refusal_of(log, "K2") == "whichclay: line 8: bag 9 was never filled\n"
+  expect run_tool("plant.log --lot K2 --mingling 0g", log)
+    == refused(1, "line 8: bag 9 was never filled")
 }
 
 test "emptied bags don't go back to their batch" with scenarios {
@@ -395,7 +397,8 @@ test "emptied bags don't go back to their batch" with scenarios {
     2027-01-04T08:30:00Z rework 101kg of B1 to M
 
     """
-  expect refusal_of(log, "K2") == "whichclay: line 9: batch B1 has only 100 kg left\n"
+  expect run_tool("plant.log --lot K2 --mingling 0g", log)
+    == refused(1, "line 9: batch B1 has only 100 kg left")
 }
 
 test "an emptying and many small transfers are drawn out in order, and name their batches"
@@ -449,7 +452,7 @@ test "an emptying and many small transfers are drawn out in order, and name thei
     2027-01-04T06:42:00Z clean M1
 
     """
-  expect report_on(log, "--lot BC-102 --mingling 20kg") == """
+  expect run_tool("plant.log --lot BC-102 --mingling 20kg", log) == reported("""
     Lot BC-102, allowing 20 kg of mingling in each silo
 
     Verdict            Bags  Numbers
@@ -501,5 +504,5 @@ test "an emptying and many small transfers are drawn out in order, and name thei
     BC-103          150            10       115      25      0
     All lots        200            10       140      50      0
 
-    """
+    """)
 }

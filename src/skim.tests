@@ -1,6 +1,6 @@
 // Whole logs with a skim, each with the answer that the owner has asked for.
 import server/scenarios
-import ./cases { refusal_of, report_on }
+import ./tool { refused, reported, run_tool }
 
 test "a skim takes several layers, after a heap that lands at the same time" with scenarios {
   log = """
@@ -22,7 +22,7 @@ test "a skim takes several layers, after a heap that lands at the same time" wit
     2027-01-04T08:15:00Z bag 1-20 with 25kg of B1
 
     """
-  expect report_on(log, "--lot BC-102 --mingling 100kg") == """
+  expect run_tool("plant.log --lot BC-102 --mingling 100kg", log) == reported("""
     Lot BC-102, allowing 100 kg of mingling in each silo
 
     Verdict            Bags  Numbers
@@ -44,7 +44,7 @@ test "a skim takes several layers, after a heap that lands at the same time" wit
     FS-9            500           350         0     150      0
     All lots       2400          1650         0     500    250
 
-    """
+    """)
 }
 
 test "mingling is measured across a skim with no gap" with scenarios {
@@ -68,7 +68,7 @@ test "mingling is measured across a skim with no gap" with scenarios {
     2027-01-04T09:15:00Z bag 49-68 with 25kg of B3
 
     """
-  expect report_on(log, "--lot BC-102 --mingling 300kg") == """
+  expect run_tool("plant.log --lot BC-102 --mingling 300kg", log) == reported("""
     Lot BC-102, allowing 300 kg of mingling in each silo
 
     Verdict            Bags  Numbers
@@ -95,7 +95,7 @@ test "mingling is measured across a skim with no gap" with scenarios {
     BC-104         1000             0         0    1000      0
     All lots       2500             0         0    1700    800
 
-    """
+    """)
 }
 
 test "a skim changes no earlier batch, and no other silo" with scenarios {
@@ -116,7 +116,7 @@ test "a skim changes no earlier batch, and no other silo" with scenarios {
     2027-01-04T09:15:00Z bag 21-40 with 25kg of B2
 
     """
-  expect report_on(log, "--lot BC-102 --mingling 200kg") == """
+  expect run_tool("plant.log --lot BC-102 --mingling 200kg", log) == reported("""
     Lot BC-102, allowing 200 kg of mingling in each silo
 
     Verdict            Bags  Numbers
@@ -138,7 +138,7 @@ test "a skim changes no earlier batch, and no other silo" with scenarios {
     FS-7           1000           500         0     500      0
     All lots       2900          1500         0    1000    400
 
-    """
+    """)
 }
 
 test "a silo that's skimmed to nothing is empty" with scenarios {
@@ -154,7 +154,7 @@ test "a silo that's skimmed to nothing is empty" with scenarios {
     2027-01-04T08:15:00Z bag 1-20 with 25kg of B1
 
     """
-  expect report_on(log, "--lot BC-102 --mingling 1t") == """
+  expect run_tool("plant.log --lot BC-102 --mingling 1t", log) == reported("""
     Lot BC-102, allowing 1000 kg of mingling in each silo
 
     Verdict            Bags  Numbers
@@ -172,7 +172,7 @@ test "a silo that's skimmed to nothing is empty" with scenarios {
     BC-103         1000           500         0     500      0
     All lots       1900           500         0     500    900
 
-    """
+    """)
 }
 
 test "what's left of a skimmed layer is still in the silo" with scenarios {
@@ -192,7 +192,7 @@ test "what's left of a skimmed layer is still in the silo" with scenarios {
     2027-01-04T08:45:00Z bag 21-40 with 25kg of B2
 
     """
-  expect report_on(log, "--lot BC-102 --mingling 0kg") == """
+  expect run_tool("plant.log --lot BC-102 --mingling 0kg", log) == reported("""
     Lot BC-102, allowing 0 kg of mingling in each silo
 
     Verdict            Bags  Numbers
@@ -215,7 +215,7 @@ test "what's left of a skimmed layer is still in the silo" with scenarios {
     BC-103         1000           500         0     500      0
     All lots       1800           500         0    1000    300
 
-    """
+    """)
 }
 
 test "a skim cuts a layer of rework in proportion" with scenarios {
@@ -238,7 +238,7 @@ test "a skim cuts a layer of rework in proportion" with scenarios {
     2027-01-04T08:45:00Z bag 9-16 with 25kg of B2
 
     """
-  expect report_on(log, "--lot BC-102 --mingling 100kg") == """
+  expect run_tool("plant.log --lot BC-102 --mingling 100kg", log) == reported("""
     Lot BC-102, allowing 100 kg of mingling in each silo
 
     Verdict            Bags  Numbers
@@ -263,7 +263,7 @@ test "a skim cuts a layer of rework in proportion" with scenarios {
     FS-7            100             0         0      80     20
     All lots       1500          1000         0     400    100
 
-    """
+    """)
 }
 
 test "a skim can't take more than the silo holds" with scenarios {
@@ -275,7 +275,8 @@ test "a skim can't take more than the silo holds" with scenarios {
     2027-01-04T08:10:00Z skim 600.001kg from clay
 
     """
-  expect refusal_of(log, "BC-102") == "whichclay: line 5: clay holds only 600 kg\n"
+  expect run_tool("plant.log --lot BC-102 --mingling 0g", log)
+    == refused(1, "line 5: clay holds only 600 kg")
 }
 
 test "only a silo can be skimmed" with scenarios {
@@ -288,5 +289,6 @@ test "only a silo can be skimmed" with scenarios {
     2027-01-04T08:10:00Z skim 100kg from M1
 
     """
-  expect refusal_of(log, "BC-102") == "whichclay: line 6: M1 isn't a silo\n"
+  expect run_tool("plant.log --lot BC-102 --mingling 0g", log)
+    == refused(1, "line 6: M1 isn't a silo")
 }

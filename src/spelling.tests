@@ -1,5 +1,5 @@
 import server/scenarios
-import ./cases { refusal_of, report_on }
+import ./tool { refused, reported, run_tool }
 
 test "a Turkish spelling of the bad lot is refused" with scenarios {
   (first, second, bad_lot, message) = each(
@@ -22,7 +22,7 @@ test "a Turkish spelling of the bad lot is refused" with scenarios {
     2027-01-04T06:04:00Z fill clay with 1t of {second}
 
     """
-  expect refusal_of(log, bad_lot) == "whichclay: {message}\n"
+  expect run_tool("plant.log --lot {bad_lot} --mingling 0g", log) == refused(1, message)
 }
 
 test "other lots are still told apart by their exact names" with scenarios {
@@ -41,7 +41,7 @@ test "other lots are still told apart by their exact names" with scenarios {
     2027-01-04T06:09:00Z bag 21-60 with 25kg of B2
 
     """
-  expect report_on(log, "--lot KİL-2 --mingling 200kg") == """
+  expect run_tool("plant.log --lot KİL-2 --mingling 200kg", log) == reported("""
     Lot KİL-2, allowing 200 kg of mingling in each silo
 
     Verdict            Bags  Numbers
@@ -66,5 +66,5 @@ test "other lots are still told apart by their exact names" with scenarios {
     KİL-2           500             0         0     500      0
     All lots       1500             0         0    1500      0
 
-    """
+    """)
 }
