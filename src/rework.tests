@@ -1,4 +1,4 @@
-// Whole logs with rework or emptied bags, each with the answer that the owner has asked for.
+// Sending powder back into the plant, from a batch or from emptied bags.
 import server/scenarios
 import ./tool { refused, reported, run_tool }
 

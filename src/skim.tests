@@ -1,4 +1,4 @@
-// Whole logs with a skim, each with the answer that the owner has asked for.
+// Skimming the top of a silo to waste.
 import server/scenarios
 import ./tool { refused, reported, run_tool }
 

@@ -1,5 +1,5 @@
 import server/scenarios
-import ./tool { refused, reported, run_tool }
+import ./tool { morning_log, refused, reported, run_tool }
 
 test "a Turkish spelling of the bad lot is refused" with scenarios {
   (first, second, bad_lot, message) = each(
@@ -67,4 +67,16 @@ test "other lots are still told apart by their exact names" with scenarios {
     All lots       1500             0         0    1500      0
 
     """)
+}
+
+// This makes the feldspar a second fill of BC-102, which would put the lot in every bag.
+test "a fill of the bad lot in another spelling doesn't clear its bags" with scenarios {
+  (spelling, shown) = each(
+    ("bc-102", "bc-102"),
+    ("BC-102\u{200b}", "BC-102<U+200B>"),
+    ("BC\u{2013}102", "BC<U+2013>102"),
+    ("BC-102#retested", "BC-102#retested"),
+  )
+  expect run_tool("--lot BC-102 --mingling 0g", input: morning_log.replace("FS-7", spelling))
+    == refused(1, "line 10: lot {shown} could be another spelling of BC-102")
 }

@@ -2,6 +2,9 @@
 import server/scenarios { CommandResult, run_command }
 import ./main
 
+pub const morning_log: Str = embed "../examples/morning.log"
+pub const morning_report: Str = embed "../examples/morning.report"
+
 // The machine has one file, plant.log, which holds `file`.
 pub fn run_tool(arguments: Str, file: [u8] = [], input: [u8] = []) -> CommandResult {
   var result = CommandResult {}
