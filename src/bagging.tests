@@ -1,5 +1,7 @@
 // Filling bags, from one batch or several, and with their numbers in any order.
 import server/scenarios
+import ./entry { BagRange }
+import ./replay { replay }
 import ./tool { refused, reported, run_tool }
 
 test "a batch that's named `and` is bagged, also as a top-up" with scenarios {
@@ -131,4 +133,45 @@ test "a bag number that's used twice is found among numbers in no order" with sc
     """
   expect run_tool("plant.log --lot BC-102 --mingling 0g", log)
     == refused(1, "line 39: bag 8996 was already filled")
+}
+
+test "a bag that's topped up from a second batch gets the worse verdict" {
+  plant = replay([
+    "00 fill S with 1kg of good",
+    "00 draw 1kg from S to M",
+    "00 batch B1 from M",
+    "01 fill S with 990g of bad",
+    "01 draw 990g from S to M",
+    "01 batch B2 from M",
+    "02 bag 1-9 with 100g of B1",
+    "02 bag 10 with 10g of B2 and 90g of B1",
+    "03 scrap 980g of B2",
+  ])
+
+  expect plant.bags.list(:clear, 0) == [BagRange { first: 1, last: 9 }]
+  expect plant.bags.list(:affected, 0) == [BagRange { first: 10, last: 10 }]
+  expect (plant.bagged.grams, plant.scrapped.grams) == (1000, 980)
+}
+
+test "a top-up counts wherever it comes on the line" {
+  plant = replay([
+    "00 fill S with 1kg of good",
+    "00 fill S with 1kg of bad",
+    "00 draw 500g from S to M",
+    "00 batch far from M",
+    "00 draw 500g from S to M",
+    "00 batch near from M",
+    "00 draw 500g from S to M",
+    "00 batch hit from M",
+    "01 bag 1 with 9g of far and 1g of hit",
+    "01 bag 2 with 9g of near and 1g of hit and 9g of far",
+    "01 bag 3 with 9g of hit and 1g of near",
+    "01 bag 4 with 9g of far and 1g of near",
+    "01 bag 5 with 9g of near and 1g of far",
+    "01 bag 6 with 9g of far and 1g of far",
+  ])
+
+  expect plant.bags.list(:affected, 1) == [BagRange { first: 1, last: 3 }]
+  expect plant.bags.list(:possibly_affected, 1) == [BagRange { first: 4, last: 5 }]
+  expect plant.bags.list(:clear, 1) == [BagRange { first: 6, last: 6 }]
 }

@@ -1,5 +1,7 @@
 // When and in what order the heaps on belts land, and what's suspect if that can't be known.
 import server/scenarios
+import ./plant { Plant }
+import ./replay { replay, replay_lines, verdicts }
 import ./tool { reported, run_tool }
 
 test "either of two heaps that land in a silo at once could be the lower" with scenarios {
@@ -181,4 +183,89 @@ test "heaps that land a second apart, or from one belt, keep their order" with s
     All lots       2000          1500         0     500      0
 
     """)
+}
+
+test "what a stop holds up on the belt goes into the next batch" {
+  plant = replay([
+    "00 fill S with 1kg of good",
+    "00 fill S with 1kg of bad",
+    "00 start C",
+    "00 draw 900g from S to C",
+    "01 draw 1kg from S to C",
+    "02 stop C",
+    "10 batch B1 from M",
+    "20 start C",
+    "21 batch B2 from M",
+  ])
+
+  expect plant.batches["B1"].ingredients.by_lot == Map.of_pairs([("good", 890)])
+  expect plant.batches["B2"].ingredients.by_lot == Map.of_pairs([("good", 109), ("bad", 891)])
+  expect verdicts(plant, 100) == [:clear, :affected]
+  expect verdicts(plant, 101) == [:possibly_affected, :affected]
+}
+
+test "the trace ends at the last event, even if a belt is still running" {
+  loaded = "00 fill S with 99g of bad,00 start C,00 draw 99g from S to C".split(',').list()
+  expect replay(loaded + ["01 clean S"]).floor.units[1] is :mixer(empty)
+    and empty.contents.grams == 0
+  expect replay(loaded + ["02 clean S"]).floor.units[1] is :mixer(full)
+    and full.contents.grams == 99
+}
+
+type Few = Int where 1 <= it <= 6
+
+// A belt's heap has a layer of the bad lot between two good ones, or is all good. `lag` is how many
+// milliseconds late it really lands.
+data Heap { below: Few, bad: Few?, above: Few, lag: u8, is_by_shared_belt: Bool }
+
+// Each heap goes by a belt of its own to one silo, which is then skimmed of up to `skimmed`
+// grams, and drawn into batches of a gram.
+fn plant_after(heaps: [Heap], skimmed: Int, logs_lag: Bool) -> Plant {
+  var lines: List<Text> = ["silo S", "silo day", "mixer M keeps 0g", "belt shared takes 1m to day"]
+  var events: List<Text> = ["start shared"], total = 0
+  for at, heap in heaps {
+    lag = if logs_lag { heap.lag } else { 0 }
+    route = if heap.is_by_shared_belt { "1m{lag}ms to shared" } else { "2m{lag}ms to day" }
+    lines.push("belt C{at} takes {route}")
+    events.push("start C{at}")
+    for (lot, layer) in [
+      ("good", some(heap.below)),
+      ("bad", heap.bad),
+      ("good", some(heap.above)),
+    ] {
+      grams = layer else continue
+      events.append(["fill S with {grams}g of {lot}", "draw {grams}g from S to C{at}"])
+      total += grams
+    }
+  }
+
+  lines.append(events.map(event => "2027-01-04T08:00:00Z {event}"))
+  left = max(0, total - skimmed)
+  if left < total {
+    lines.push("2027-01-04T09:00:00Z skim {total - left}g from day")
+  }
+
+  for gram in 0..left {
+    for event in ["draw 1g from day to M", "batch B{gram} from M", "clean M"] {
+      lines.push("2027-01-04T09:00:00Z {event}")
+    }
+  }
+
+  replay_lines(lines, "bad")
+}
+
+test "whichever belt really dropped first, nothing that could hold the lot is clear" (
+  heaps: List<Heap>,
+  allowance: u8,
+) {
+  skimmed = each(0, 4, 13)
+  logged = plant_after(heaps, skimmed, logs_lag: false)
+  real = plant_after(heaps, skimmed, logs_lag: true)
+  for mingling in [0, allowance] {
+    for batch, verdict in verdicts(real, mingling) {
+      if verdict != :clear {
+        expect logged.batches["B{batch}"].finding.verdict(mingling) != :clear
+      }
+    }
+  }
 }

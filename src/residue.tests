@@ -1,5 +1,6 @@
 // What a mixer carries into later batches, and when the report puts a verdict down to that.
 import server/scenarios
+import ./replay { replay, verdicts }
 import ./tool { morning_log, reported, run_tool }
 
 test "without a cleaning, residue reaches the last batch" with scenarios {
@@ -95,4 +96,34 @@ test "a batch is put down to residue only if nothing suspect was added for it" w
     All lots       2400           800         0    1600      0
 
     """)
+}
+
+test "batches stay suspect until the mixer is cleaned" {
+  plant = replay([
+    "00 fill S with 1kg of bad",
+    "00 draw 1kg from S to M",
+    "00 batch B1 from M",
+    "01 fill S with 9kg of good",
+    "01 draw 2kg from S to M",
+    "01 batch B2 from M",
+    "02 draw 2kg from S to M",
+    "02 batch B3 from M",
+    "03 clean M",
+    "04 draw 2kg from S to M",
+    "04 batch B4 from M",
+  ])
+
+  expect verdicts(plant, 0) == [:affected, :affected, :possibly_affected, :clear]
+}
+
+test "a batch isn't clear if the lot's only gram is rounded into the residue" {
+  plant = replay([
+    "00 fill S with 10g of good",
+    "00 fill S with 1g of bad",
+    "00 draw 11g from S to M",
+    "00 batch B from M",
+  ])
+
+  expect plant.batches["B"].ingredients.by_lot == Map.of_pairs([("good", 1)])
+  expect verdicts(plant, 0) == [:possibly_affected]
 }

@@ -1,5 +1,7 @@
 // Sending powder back into the plant, from a batch or from emptied bags.
 import server/scenarios
+import ./finding { Verdict }
+import ./replay { replay, verdicts }
 import ./tool { refused, reported, run_tool }
 
 test "rework keeps its lots through two batches, whatever is cleaned" with scenarios {
@@ -505,4 +507,36 @@ test "an emptying and many small transfers are drawn out in order, and name thei
     All lots        200            10       140      50      0
 
     """)
+}
+
+test "rework is suspect after a cleaning, even with no whole gram of the lot" {
+  plant = replay([
+    "00 fill S with 5kg of good",
+    "00 fill S with 2g of bad",
+    "00 draw 5002g from S to M",
+    "00 batch B1 from M",
+    "01 clean M",
+    "01 rework 100g of B1 to {each("S", "M")}",
+    "01 fill S with 100g of good",
+    "01 draw 100g from S to M",
+    "01 batch B2 from M",
+  ])
+
+  expect verdicts(plant, 0) == [:affected, :possibly_affected]
+}
+
+test "a last gram that's rounded into the rework makes each batch of a chain affected" {
+  var events: List<Text> = ["00 fill S with 1g of bad", "00 fill S with 9kg of good"]
+  for batch in 0..9 {
+    events.append([
+      "00 draw 400g from S to M",
+      "00 batch B{batch} from M",
+      "00 clean M",
+      "00 rework 100g of B{batch} to M",
+    ])
+  }
+
+  plant = replay(events)
+  expect verdicts(plant, 0) == List.filled(9, Verdict.affected)
+  expect plant.batches.all((_, batch) => batch.ingredients.grams_of("bad") == 1)
 }

@@ -134,12 +134,13 @@ fn mingle(edit grams: List<RealGram>, allowance: Int, edit rng: random.Rng) {
   }
 }
 
-type SmallAllowance = Int where 0 <= it <= 8
+// How many places a real gram may move each way.
+type Leeway = Int where 0 <= it <= 8
 
 // This knows nothing of how a silo remembers. It just mingles the grams, and sees where they go.
 test "however a silo is skimmed, a bad gram that really comes out of it is suspect" (
   seed: u32,
-  allowance: SmallAllowance,
+  allowance: Leeway,
 ) {
   var rng = random.new(seed), silo = Silo(), real = List<RealGram>()
   for _ in 0..200 {

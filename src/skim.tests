@@ -1,5 +1,7 @@
 // Skimming the top of a silo to waste.
 import server/scenarios
+import ./finding { Verdict }
+import ./replay { replay, verdicts }
 import ./tool { refused, reported, run_tool }
 
 test "a skim takes several layers, after a heap that lands at the same time" with scenarios {
@@ -291,4 +293,22 @@ test "only a silo can be skimmed" with scenarios {
     """
   expect run_tool("plant.log --lot BC-102 --mingling 0g", log)
     == refused(1, "line 6: M1 isn't a silo")
+}
+
+test "skimming off the bad lot clears only what's beyond the allowance of the cut" {
+  var events: List<Text> = [
+    "00 fill S with 1kg of good",
+    "00 fill S with 400g of bad",
+    "00 skim 400g from S",
+    "00 fill S with 1kg of good",
+  ]
+  for batch in 0..4 {
+    events.append(["01 draw 500g from S to M", "01 batch B{batch} from M", "01 clean M"])
+  }
+
+  plant = replay(events)
+  expect plant.floor.waste.grams_of("bad") == 400
+  expect verdicts(plant, 0) == [:clear, :clear, :clear, :clear]
+  expect verdicts(plant, each(1, 500)) == [:clear, :possibly_affected, :possibly_affected, :clear]
+  expect verdicts(plant, 501) == List.filled(4, Verdict.possibly_affected)
 }

@@ -1,4 +1,6 @@
 import server/scenarios
+import ./finding { Verdict }
+import ./replay { replay, verdicts }
 import ./tool { morning_log, refused, reported, run_tool }
 
 test "a Turkish spelling of the bad lot is refused" with scenarios {
@@ -79,4 +81,96 @@ test "a fill of the bad lot in another spelling doesn't clear its bags" with sce
   )
   expect run_tool("--lot BC-102 --mingling 0g", input: morning_log.replace("FS-7", spelling))
     == refused(1, "line 10: lot {shown} could be another spelling of BC-102")
+}
+
+// What can happen to a name on its way through a keyboard, a spreadsheet or a web page.
+type Slip =
+  | other_case
+  | turkish_case
+  | other_dash
+  | full_width
+  | split_accents
+  | invisible
+  | stuck_comment
+
+const dashes: List<Text> = ["\u{2010}", "\u{2011}", "\u{2013}", "\u{2014}", "\u{2212}"]
+const invisibles: List<Text> = ["\u{a0}", "\u{ad}", "\u{200b}", "\u{202f}", "\u{3164}", "\u{feff}"]
+
+const lots: List<Text> = ["BC-102", "BC-10", "BC-1-02", "BC-10-2", "Thé-7", "The-7", "K#1", "K#2"]
+  + ["Sarı-1", "Sar-1", "KİL-1", "Kíl-1", "Siż-1", "Siz-1"]
+
+// Turkish pairs i with İ, and ı with I.
+fn turkish_upper(name: Str) -> Text { unicode.upper(name.replace("i", "İ")) }
+fn turkish_lower(name: Str) -> Text { unicode.lower(name.replace("İ", "i").replace("I", "ı")) }
+
+fn with_slip(name: Str, slip: Slip, choice: u8) -> Text {
+  chars = name.char_list().map(char => "{char}")
+  at = Int(choice) % (chars.size + 1)
+  match slip {
+    :other_case => unicode.lower(chars[..at].join("")) + unicode.upper(chars[at..].join(""))
+    :turkish_case => turkish_lower(chars[..at].join("")) + turkish_upper(chars[at..].join(""))
+    :other_dash => name.replace("-", dashes[Int(choice) % dashes.size])
+    :full_width => name.replace("1", "１").replace("K", "Ｋ")
+    :split_accents => unicode.nfd(name)
+    :invisible =>
+      chars[..at].join("") + invisibles[Int(choice) % invisibles.size] + chars[at..].join("")
+    :stuck_comment => "{name}#note"
+  }
+}
+
+// Returns none if the fill is refused.
+fn verdict_on_fill(lot: Str, bad_lot: Str) -> Verdict? {
+  events: List<Text> = [
+    "00 fill S with 1kg of {lot}",
+    "00 draw 1kg from S to M",
+    "00 batch B from M",
+  ]
+  plant = replay(events, bad_lot) catch _ { return none }
+  verdicts(plant, 0)[0]
+}
+
+test "however the bad lot's name has slipped, it's never clear" (
+  which: u8,
+  slips: List<(Slip, u8)>,
+) {
+  bad_lot = lots[Int(which) % lots.size]
+  var name = copy bad_lot
+  for (slip, choice) in slips { name = with_slip(name, slip, choice) }
+  expect verdict_on_fill(name, bad_lot) != :clear
+}
+
+test "the bad lot is never clear in another case, whatever its letters and accents" {
+  accent = each("", "\u{301}", "\u{307}", "\u{323}")
+  var missed = List<Text>()
+  for code in 0..=0x1ffff {
+    letter = Char.of(u32(code)) else continue
+    if not unicode.is_upper(letter) and not unicode.is_lower(letter) { continue }
+
+    // Unicode has accents split off first, or one on ᾳ would move to the Ι of its capital, ΑΙ.
+    name = unicode.nfd("{letter}{accent}-1")
+    for other in [
+      unicode.upper(name),
+      unicode.lower(name),
+      turkish_upper(name),
+      turkish_lower(name),
+    ] {
+      if verdict_on_fill(other, name) == :clear or verdict_on_fill(name, other) == :clear {
+        missed.push("{name} as {other}")
+      }
+    }
+  }
+
+  expect missed == []
+}
+
+test "a lot that's really another is accepted, however it's spelled" (slip: Slip, choice: u8) {
+  for bad_lot in lots {
+    for lot in lots {
+      if lot == bad_lot {
+        expect verdict_on_fill(lot, bad_lot) == :affected
+      } else {
+        expect verdict_on_fill(with_slip(lot, slip, choice), bad_lot) == :clear
+      }
+    }
+  }
 }
