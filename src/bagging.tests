@@ -175,3 +175,19 @@ test "a top-up counts wherever it comes on the line" {
   expect plant.bags.list(:possibly_affected, 1) == [BagRange { first: 4, last: 5 }]
   expect plant.bags.list(:clear, 1) == [BagRange { first: 6, last: 6 }]
 }
+
+test "an emptied bag's number can't be used again" with scenarios {
+  log = """
+    silo clay
+    mixer M1 keeps 0kg
+    2027-01-04T08:00:00Z fill clay with 1t of BC-102
+    2027-01-04T08:02:00Z draw 500kg from clay to M1
+    2027-01-04T08:04:00Z batch B1 from M1
+    2027-01-04T08:06:00Z bag 5-12 with 25kg of B1
+    2027-01-04T08:08:00Z empty 5-8 to clay
+    2027-01-04T08:10:00Z bag 3-6 with 25kg of B1
+
+    """
+  expect run_tool("plant.log --lot BC-102 --mingling 0kg", log)
+    == refused(1, "line 8: bag 5 was already filled")
+}

@@ -269,3 +269,55 @@ test "whichever belt really dropped first, nothing that could hold the lot is cl
     }
   }
 }
+
+test "what's cleaned off a belt, or waits on one that never starts, reaches no batch"
+    with scenarios {
+  log = """
+    silo clay
+    silo spar
+    mixer M1 keeps 20kg
+    belt C1 takes 10m to M1
+    belt C2 takes 1m to waste
+    belt C3 takes 1m to M1
+    2027-01-04T08:00:00Z fill clay with 600kg of BC-102
+    2027-01-04T08:02:00Z fill spar with 1t of FS-7
+    2027-01-04T08:04:00Z start C1
+    2027-01-04T08:06:00Z start C2
+    2027-01-04T08:08:00Z draw 100kg from clay to C1
+    2027-01-04T08:10:00Z clean C1
+    2027-01-04T08:12:00Z draw 50kg from clay to C2
+    2027-01-04T08:14:00Z draw 30kg from clay to waste
+    2027-01-04T08:16:00Z draw 200kg from clay to C3
+    2027-01-04T08:18:00Z clean clay
+    2027-01-04T08:20:00Z draw 420kg from spar to C1
+    2027-01-04T08:22:00Z fill clay with 500kg of BC-103
+    2027-01-04T08:24:00Z draw 80kg from clay to M1
+    2027-01-04T08:26:00Z stop C2
+    2027-01-04T08:28:00Z start C2
+    2027-01-04T08:30:00Z batch B1 from M1
+    2027-01-04T08:32:00Z bag 1-18 with 25kg of B1
+    2027-01-04T08:34:00Z scrap 25kg of B1
+    2027-01-04T08:36:00Z clean M1
+
+    """
+  expect run_tool("plant.log --lot BC-102 --mingling 1t", log) == reported("""
+    Lot BC-102, allowing 1000 kg of mingling in each silo
+
+    Verdict            Bags  Numbers
+    affected              0
+    possibly affected     0
+    clear                18  1-18
+
+    Batch B1: clear
+      480 kg from M1 at 2027-01-04T08:30:00Z
+      BC-103   76.8 kg  16.0%
+      FS-7    403.2 kg  84.0%
+
+    Lot (kg)  Delivered  In equipment  Unbagged  Bagged  Waste
+    BC-102          600           200         0       0    400
+    FS-7           1000           580       4.2     378   37.8
+    BC-103          500           420       0.8      72    7.2
+    All lots       2100          1200         5     450    445
+
+    """)
+}

@@ -127,3 +127,46 @@ test "a damaged log is traced or refused, with no crash or hang" (position: u16,
     size
   })
 }
+
+test "times may have any offset, weights any unit, and bag numbers leading zeros" with scenarios {
+  log = """
+    # Monday, line 1
+    silo clay
+    mixer M1 keeps 0g
+    belt C1 takes 120s to M1
+
+    2027-01-04T07:00:00+01:00 fill clay with 0.5t of BC-101
+    2027-01-04T07:10:00+01:00 fill clay with 500000g of BC-102  # off grade
+    2027-01-04T09:00:00+01:00 start C1
+    2027-01-04T08:00:00Z draw 250kg from clay to C1
+    2027-01-04T03:02:00-05:00 batch B1 from M1
+    2027-01-04T09:05:00+01:00 bag 007-016 with 25kg of B1
+    2027-01-04T09:10:00+01:00 draw 500kg from clay to C1
+    2027-01-04T09:20:00+01:00 batch B2 from M1
+    2027-01-04T09:25:00+01:00 bag 0017-36 with 25kg of B2
+
+    """
+  expect run_tool("- --lot BC-102 --mingling 0.1t", input: log) == reported("""
+    Lot BC-102, allowing 100 kg of mingling in each silo
+
+    Verdict            Bags  Numbers
+    affected             20  17-36
+    possibly affected     0
+    clear                10  7-16
+
+    Batch B1: clear, unless mingling reaches 250.001 kg
+      250 kg from M1 at 2027-01-04T08:02:00Z
+      BC-101  250 kg  100.0%
+
+    Batch B2: affected
+      500 kg from M1 at 2027-01-04T08:20:00Z
+      BC-101  250 kg  50.0%
+      BC-102  250 kg  50.0%
+
+    Lot (kg)  Delivered  In equipment  Unbagged  Bagged  Waste
+    BC-101          500             0         0     500      0
+    BC-102          500           250         0     250      0
+    All lots       1000           250         0     750      0
+
+    """)
+}

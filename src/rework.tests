@@ -540,3 +540,60 @@ test "a last gram that's rounded into the rework makes each batch of a chain aff
   expect verdicts(plant, 0) == List.filled(9, Verdict.affected)
   expect plant.batches.all((_, batch) => batch.ingredients.grams_of("bad") == 1)
 }
+
+test "the last table follows each lot through a top-up, a scrap and several emptyings"
+    with scenarios {
+  log = """
+    silo north
+    silo south
+    silo bin
+    mixer M1 keeps 0kg
+    2027-01-04T08:00:00Z fill north with 1t of BC-101
+    2027-01-04T08:02:00Z fill south with 200kg of BC-102
+    2027-01-04T08:04:00Z draw 400kg from north to M1
+    2027-01-04T08:06:00Z batch B1 from M1
+    2027-01-04T08:08:00Z draw 100kg from south to M1
+    2027-01-04T08:10:00Z batch B2 from M1
+    2027-01-04T08:12:00Z clean M1
+    2027-01-04T08:14:00Z bag 1-10 with 20kg of B1 and 5kg of B2
+    2027-01-04T08:16:00Z bag 11-16 with 25kg of B1
+    2027-01-04T08:18:00Z scrap 30kg of B2
+    2027-01-04T08:20:00Z empty 7-12 to bin
+    2027-01-04T08:22:00Z draw 150kg from bin to M1
+    2027-01-04T08:24:00Z draw 100kg from north to M1
+    2027-01-04T08:26:00Z batch B3 from M1
+    2027-01-04T08:28:00Z bag 17-26 with 25kg of B3
+    2027-01-04T08:30:00Z empty 16-18 to waste
+    2027-01-04T08:32:00Z empty 25-26 to bin
+
+    """
+  expect run_tool("plant.log --lot BC-102 --mingling 100kg", log) == reported("""
+    Lot BC-102, allowing 100 kg of mingling in each silo
+
+    Verdict            Bags  Numbers
+    affected             12  1-6, 19-24
+    possibly affected     0
+    clear                 3  13-15
+    emptied              11  7-12, 16-18, 25-26
+
+    Batch B1: clear
+      400 kg from M1 at 2027-01-04T08:06:00Z
+      BC-101  400 kg  100.0%
+
+    Batch B2: affected
+      100 kg from M1 at 2027-01-04T08:10:00Z
+      BC-102  100 kg  100.0%
+
+    Batch B3: affected
+      250 kg from M1 at 2027-01-04T08:26:00Z
+      with rework of B1, B2
+      BC-101  230 kg  92.0%
+      BC-102   20 kg   8.0%
+
+    Lot (kg)  Delivered  In equipment  Unbagged  Bagged  Waste
+    BC-101         1000           546        50     333     71
+    BC-102          200           104        20      42     34
+    All lots       1200           650        70     375    105
+
+    """)
+}

@@ -312,3 +312,62 @@ test "skimming off the bad lot clears only what's beyond the allowance of the cu
   expect verdicts(plant, each(1, 500)) == [:clear, :possibly_affected, :possibly_affected, :clear]
   expect verdicts(plant, 501) == List.filled(4, Verdict.possibly_affected)
 }
+
+test "the batch on each side of a skim's cut is possibly affected" with scenarios {
+  log = """
+    silo clay
+    mixer M1 keeps 0kg
+    2027-01-04T08:00:00Z fill clay with 1t of BC-101
+    2027-01-04T08:02:00Z fill clay with 400kg of BC-102
+    2027-01-04T08:04:00Z skim 400kg from clay
+    2027-01-04T08:06:00Z fill clay with 1t of BC-103
+    2027-01-04T08:08:00Z draw 500kg from clay to M1
+    2027-01-04T08:10:00Z batch B1 from M1
+    2027-01-04T08:12:00Z bag 1-20 with 25kg of B1
+    2027-01-04T08:14:00Z clean M1
+    2027-01-04T08:16:00Z draw 500kg from clay to M1
+    2027-01-04T08:18:00Z batch B2 from M1
+    2027-01-04T08:20:00Z bag 21-40 with 25kg of B2
+    2027-01-04T08:22:00Z clean M1
+    2027-01-04T08:24:00Z draw 500kg from clay to M1
+    2027-01-04T08:26:00Z batch B3 from M1
+    2027-01-04T08:28:00Z bag 41-60 with 25kg of B3
+    2027-01-04T08:30:00Z clean M1
+    2027-01-04T08:32:00Z draw 500kg from clay to M1
+    2027-01-04T08:34:00Z batch B4 from M1
+    2027-01-04T08:36:00Z bag 61-80 with 25kg of B4
+    2027-01-04T08:38:00Z clean M1
+
+    """
+  expect run_tool("plant.log --lot BC-102 --mingling 200kg", log) == reported("""
+    Lot BC-102, allowing 200 kg of mingling in each silo
+
+    Verdict            Bags  Numbers
+    affected              0
+    possibly affected    40  21-60
+    clear                40  1-20, 61-80
+
+    Batch B1: clear, unless mingling reaches 500.001 kg
+      500 kg from M1 at 2027-01-04T08:10:00Z
+      BC-101  500 kg  100.0%
+
+    Batch B2: possibly affected, if mingling reaches 0.001 kg
+      500 kg from M1 at 2027-01-04T08:18:00Z
+      BC-101  500 kg  100.0%
+
+    Batch B3: possibly affected, if mingling reaches 0.001 kg
+      500 kg from M1 at 2027-01-04T08:26:00Z
+      BC-103  500 kg  100.0%
+
+    Batch B4: clear, unless mingling reaches 500.001 kg
+      500 kg from M1 at 2027-01-04T08:34:00Z
+      BC-103  500 kg  100.0%
+
+    Lot (kg)  Delivered  In equipment  Unbagged  Bagged  Waste
+    BC-101         1000             0         0    1000      0
+    BC-102          400             0         0       0    400
+    BC-103         1000             0         0    1000      0
+    All lots       2400             0         0    2000    400
+
+    """)
+}

@@ -174,3 +174,18 @@ test "a lot that's really another is accepted, however it's spelled" (slip: Slip
     }
   }
 }
+
+test "a lot that's asked for without its dash isn't found" with scenarios {
+  log = """
+    silo clay
+    mixer M1 keeps 0kg
+    2027-01-04T08:00:00Z fill clay with 1t of BC-102
+    2027-01-04T08:02:00Z draw 500kg from clay to M1
+    2027-01-04T08:04:00Z batch B1 from M1
+    2027-01-04T08:06:00Z bag 5-12 with 25kg of B1
+    2027-01-04T08:08:00Z empty 5-8 to clay
+
+    """
+  expect run_tool("plant.log --lot BC102 --mingling 200kg", log)
+    == refused(1, "the log has no delivery of lot BC102")
+}
