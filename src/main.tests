@@ -1,6 +1,6 @@
 // These tests run the real main on a simulated machine.
 import server/scenarios
-import ./model { Mistake, WrongLine }
+import ./model_log { Mistake, WrongLine }
 import ./model_report { expected_report }
 import ./tool { morning_log, morning_report, refused, reported, run_tool }
 import ./trial { SmallAllowance, Trial }
@@ -27,11 +27,11 @@ test "a generated log gets the model's report, word for word" (
 ) with scenarios {
   var trial = Trial(seed, allowance, has_transfers, has_rework, has_skims)
   trial.play(rounds)
-  result = run_tool("--lot bad --mingling {allowance}g", input: as_log(trial.model.lines))
-  if trial.model.delivered.has("bad") {
+  result = run_tool("--lot bad --mingling {allowance}g", input: as_log(trial.log.lines))
+  if trial.log.model.delivered.has("bad") {
     expect (result.exit_code, result.stderr) == (0, "")
     expect result.stdout.lines().map(line => line.words().list().join(" "))
-      == expected_report(trial.model)
+      == expected_report(trial.log.model)
   } else {
     expect result == refused(1, "the log has no delivery of lot bad")
   }
@@ -58,16 +58,16 @@ test "a generated log with one wrong line is refused at that line" (
   var trial = Trial(seed, 0, has_transfers, has_rework, has_skims)
   trial.play(rounds)
   for mistake in Mistake.all {
-    var wrong = trial.model.wrong_line(mistake)
+    var wrong = trial.log.wrong_line(mistake)
     while wrong is none {
       trial.play(2)
-      wrong = trial.model.wrong_line(mistake)
+      wrong = trial.log.wrong_line(mistake)
     }
 
     WrongLine { line, reason } = wrong else panic("the loop found one")
-    at = trial.model.lines.size
+    at = trial.log.lines.size
     trial.play(2)
-    input = as_log(trial.model.lines[..at] + [line] + trial.model.lines[at..])
+    input = as_log(trial.log.lines[..at] + [line] + trial.log.lines[at..])
     expect run_tool("--lot bad --mingling 0g", input: input)
       == refused(1, "line {at + 1}: {reason}")
   }

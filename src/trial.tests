@@ -1,8 +1,9 @@
-// Runs the program beside the model, on the logs that the model makes up.
+// Runs the program beside the model, on logs that are made up at random.
 import ./blend { Blend }
 import ./entry
 import ./finding { Verdict }
-import ./model { Model, Scoop, Tally }
+import ./model { Scoop, Tally }
+import ./model_log { ModelLog }
 import ./layer { Layer }
 import ./plant { Plant }
 
@@ -10,7 +11,12 @@ pub type SmallAllowance = Int where 0 <= it <= 25
 
 type Program { plant: Plant = Plant("bad"), lines_read: Size = 0 }
 
-pub type Trial { pub model: Model, has_skims: Bool, program: Program = Program {} }
+pub type Trial {
+  pub log: ModelLog,
+  has_rework: Bool,
+  has_skims: Bool,
+  program: Program = Program {},
+}
 
 fn tally(blend: Blend) -> Tally {
   Map.of(blend.by_lot.keys(), lot => (lot, Int(blend.grams_of(lot))))
@@ -60,43 +66,41 @@ pub fn Trial.new(
   has_rework: Bool,
   has_skims: Bool,
 ) -> Trial {
-  Trial { model: Model(seed, allowance, has_transfers, has_rework), has_skims }
+  Trial { log: ModelLog(seed, allowance, has_transfers), has_rework, has_skims }
 }
 
 pub fn Trial.play(edit self, rounds: Int) {
   for round in 0..rounds {
-    for _ in 0..3 {
-      @model.step((lines, silo) => @program.bottom_of(lines, silo))
-    }
+    for _ in 0..3 { @log.step((lines, silo) => @program.bottom_of(lines, silo)) }
 
-    if @model.make_batch(if round % 2 == 0 { "M1" } else { "M2" }) is some(scoop) {
+    if @log.make_batch(if round % 2 == 0 { "M1" } else { "M2" }) is some(scoop) {
       @catch_up([scoop])
     }
 
-    @catch_up(@model.pack())
-    if @model.has_rework and round % 3 == 0 { @catch_up(@model.rework()) }
-    if @model.has_rework and round % 4 == 3 {
-      @model.empty_bags((lines, first_bag) => @program.left_in(lines, first_bag))
+    @catch_up(@log.pack())
+    if @has_rework and round % 3 == 0 { @catch_up(@log.rework()) }
+    if @has_rework and round % 4 == 3 {
+      @log.empty_bags((lines, first_bag) => @program.left_in(lines, first_bag))
     }
 
-    if @has_skims { @model.skim((lines, silo) => @program.top_of(lines, silo)) }
+    if @has_skims { @log.skim((lines, silo) => @program.top_of(lines, silo)) }
   }
 
-  @model.bring_log_up_to_date()
+  @log.bring_up_to_date()
   @catch_up([])
 }
 
 fn Trial.catch_up(edit self, scoops: [Scoop]) {
-  @program.catch_up(@model.lines)
+  @program.catch_up(@log.lines)
   for scoop in scoops {
-    @model.settle(scoop, tally(@program.plant.batches[scoop.batch].unbagged))
+    @log.settle(scoop, tally(@program.plant.batches[scoop.batch].unbagged))
   }
 }
 
 fn Trial.check_verdict(self, verdict: Verdict, batches: [Text], is_exact: Bool) {
-  may_be_bad = batches.any(batch => @model.batches[batch].may_be_bad)
+  may_be_bad = batches.any(batch => @log.model.batches[batch].may_be_bad)
   expect (verdict == :affected)
-    == batches.any(batch => @model.batches[batch].ingredients.has("bad"))
+    == batches.any(batch => @log.model.batches[batch].ingredients.has("bad"))
   if may_be_bad { expect verdict != :clear }
   if is_exact and not may_be_bad { expect verdict == :clear }
 }
@@ -111,7 +115,7 @@ test "agrees with a model that follows every gram" (
   var trial = Trial(seed, allowance, has_transfers, has_rework, has_skims)
   trial.play(40)
   plant = trial.program.plant
-  model = trial.model
+  model = trial.log.model
 
   // A layer that goes into a second silo is suspect as a whole, which errs on the safe side.
   is_exact = allowance == 0 or not has_transfers
