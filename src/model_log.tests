@@ -1,16 +1,16 @@
 // Makes up a log at random, and has the model act out each line. Like the model, it shares no code
 // with the program.
 import random
-import ./model { Model, Scoop, Tally, kg, time_text }
+import ./model { Model, Scoop, Tally }
 
 const lots: List<Text> = ["bad", "x", "y"]
-const belts: List<Text> = ["C1", "C2", "C3", "C4"]
+pub const belts: List<Text> = ["C1", "C2", "C3", "C4"]
 
 pub type ModelLog {
   pub readonly model: Model,
   pub readonly lines: List<Text> = [],
-  last_logged_at: Moment? = none,
-  rng: random.Rng,
+  pub readonly last_logged_at: Moment? = none,
+  pub rng: random.Rng,
   has_transfers: Bool,
 }
 
@@ -39,10 +39,14 @@ pub fn ModelLog.new(seed: u32, allowance: Int, has_transfers: Bool) -> ModelLog 
   log
 }
 
+pub fn ModelLog.wait_up_to(edit self, seconds: Int) {
+  for _ in 0..@rng.below(seconds + 1) { @model.tick() }
+}
+
 // Lets a few seconds pass, and then does something that the plant could do. If that cuts a blend,
 // it gives the log so far and the silo's name to `bottom_of`, to learn how the program rounded it.
 pub fn ModelLog.step(edit self, bottom_of: fn([Text], Str) -> Tally) {
-  for _ in 0..@rng.below(4) { @model.tick() }
+  @wait_up_to(3)
   match @rng.below(22) {
     0..=3 => @fill()
     4..=14 => {
@@ -192,177 +196,19 @@ fn ModelLog.add_event(edit self, event: Str) {
   @last_logged_at = @model.now()
 }
 
-fn ModelLog.pick(edit self, names: [Str]) -> Text { names[@rng.below(names.size)] }
+pub fn ModelLog.pick(edit self, names: [Str]) -> Text { names[@rng.below(names.size)] }
 
 fn ModelLog.pick_place(edit self) -> Text { @pick(belts + ["S1", "S1", "S2", "M1", "M2", "waste"]) }
 
-fn ModelLog.pick_batch(edit self, least_grams: Int) -> Text? {
+pub fn ModelLog.pick_batch(edit self, least_grams: Int) -> Text? {
   names = @model.batches.keys().filter(batch => @model.grams_left(batch) >= least_grams)
   if names.is_empty() { none } else { @pick(names) }
 }
 
-fn ModelLog.pick_full_bag(edit self) -> Int? {
+pub fn ModelLog.pick_full_bag(edit self) -> Int? {
   copy try @rng.choice(@model.bags.keys().filter(bag => @model.is_full(bag)))
 }
 
-fn range_text(first: Int, last: Int) -> Text {
+pub fn range_text(first: Int, last: Int) -> Text {
   if first == last { "{first}" } else { "{first}-{last}" }
-}
-
-pub type Mistake =
-  | name_taken
-  | undeclared
-  | wrong_kind
-  | time_backward
-  | switched_twice
-  | overdrawn
-  | overskimmed
-  | skimmed_from_non_silo
-  | only_residue
-  | batch_name_taken
-  | batch_not_made
-  | overscrapped
-  | overreworked
-  | reworked_to_undeclared
-  | overbagged
-  | overbagged_by_top_up
-  | bag_number_taken
-  | bag_not_full
-  | emptied_to_undeclared
-
-pub data WrongLine { line: Text, reason: Text }
-
-// Lets a few seconds pass, and makes up a line that couldn't come next, by as little as possible.
-// It isn't logged. Returns none if the plant isn't ready for that mistake.
-pub fn ModelLog.wrong_line(edit self, mistake: Mistake) -> WrongLine? {
-  for _ in 0..@rng.below(6) { @model.tick() }
-  silo = @pick(["S1", "S2"])
-  belt = @pick(belts)
-  mixer = @pick(["M1", "M2"])
-  match mistake {
-    :name_taken => {
-      name = @pick([silo, belt, mixer, "waste"])
-      WrongLine {
-        line: @pick(["silo {name}", "mixer {name} keeps 1g"]),
-        reason: "the name {name} is taken",
-      }
-    }
-    :undeclared => {
-      event = @pick([
-        "fill X with 1g of x",
-        "draw 1g from X to M1",
-        "draw 1g from S1 to X",
-        "skim 1g from X",
-        "start X",
-        "stop X",
-        "batch new from X",
-        "clean X",
-      ])
-      @wrong(event, "X hasn't been declared")
-    }
-    :wrong_kind => match @rng.below(4) {
-      0 => @wrong("fill {belt} with 1g of bad", "{belt} isn't a silo")
-      1 => @wrong("draw 1g from {mixer} to waste", "{mixer} isn't a silo")
-      2 => @wrong("stop {mixer}", "{mixer} isn't a belt")
-      else => @wrong("batch new from {silo}", "{silo} isn't a mixer")
-    }
-    :time_backward => {
-      latest = try @last_logged_at
-      WrongLine {
-        line: "{latest - 1ms} clean {mixer}",
-        reason: "the time goes backward, from {time_text(latest)}",
-      }
-    }
-    :switched_twice => if @model.is_running(belt) {
-      @wrong("start {belt}", "{belt} is already running")
-    } else {
-      @wrong("stop {belt}", "{belt} is already stopped")
-    }
-    :overdrawn => {
-      held = @model.grams_in_silo(silo)
-      @wrong("draw {held + 1}g from {silo} to {belt}", "{silo} holds only {kg(held)} kg")
-    }
-    :overskimmed => {
-      held = @model.grams_in_silo(silo)
-      @wrong("skim {held + 1}g from {silo}", "{silo} holds only {kg(held)} kg")
-    }
-    :skimmed_from_non_silo => {
-      name = @pick([belt, mixer])
-      @wrong("skim 1g from {name}", "{name} isn't a silo")
-    }
-    :only_residue => {
-      if @model.has_batch(mixer) { return none }
-      held = @model.grams_in_mixer(mixer)
-      @wrong(
-        "batch new from {mixer}",
-        "{mixer} holds {kg(held)} kg, which is no more than the residue that it keeps",
-      )
-    }
-    :batch_name_taken => {
-      batch = try @pick_batch(0)
-      @wrong("batch {batch} from {mixer}", "batch {batch} was already made")
-    }
-    :batch_not_made => {
-      batch = try @pick_batch(1)
-      event = @pick([
-        "scrap 1g of new",
-        "rework 1g of new to M1",
-        "bag 500 with 1g of new",
-        "bag 500 with 1g of {batch} and 1g of new",
-      ])
-      @wrong(event, "batch new hasn't been made")
-    }
-    :overscrapped => {
-      batch = try @pick_batch(0)
-      left = @model.grams_left(batch)
-      @wrong("scrap {left + 1}g of {batch}", "batch {batch} has only {kg(left)} kg left")
-    }
-    :overreworked => {
-      batch = try @pick_batch(0)
-      left = @model.grams_left(batch)
-      @wrong("rework {left + 1}g of {batch} to {belt}", "batch {batch} has only {kg(left)} kg left")
-    }
-    :reworked_to_undeclared => {
-      batch = try @pick_batch(1)
-      @wrong("rework 1g of {batch} to X", "X hasn't been declared")
-    }
-    :overbagged => {
-      batch = try @pick_batch(0)
-      left = @model.grams_left(batch)
-      @wrong("bag 500-{500 + left} with 1g of {batch}", "batch {batch} has only {kg(left)} kg left")
-    }
-    :overbagged_by_top_up => {
-      batch = try @pick_batch(1)
-      @wrong(
-        "bag 500 with {@model.grams_left(batch)}g of {batch} and 1g of {batch}",
-        "batch {batch} has only 0 kg left",
-      )
-    }
-    :bag_number_taken => {
-      batch = try @pick_batch(3)
-      taken: Int = copy try @rng.choice(@model.bags.keys())
-      first = max(0, taken - @rng.below(2))
-      lowest = if @model.bags.has(first) { first } else { taken }
-      last = taken + @rng.below(2)
-      @wrong("bag {first}-{last} with 1g of {batch}", "bag {lowest} was already filled")
-    }
-    :bag_not_full => {
-      filled: Int = copy try @rng.choice(@model.bags.keys())
-      first = max(0, filled - @rng.below(3))
-      var lowest = first
-      while @model.is_full(lowest) { lowest += 1 }
-      @wrong(
-        "empty {range_text(first, lowest + @rng.below(9))} to {silo}",
-        "bag {lowest} was {if @model.bags.has(lowest) { "already emptied" } else { "never filled" }}",
-      )
-    }
-    :emptied_to_undeclared => {
-      bag = try @pick_full_bag()
-      @wrong("empty {bag} to X", "X hasn't been declared")
-    }
-  }
-}
-
-fn ModelLog.wrong(self, event: Str, reason: Str) -> WrongLine {
-  WrongLine { line: "{@model.now()} {event}", reason }
 }

@@ -1,22 +1,21 @@
 // Runs the program beside the model, on logs that are made up at random.
+import server/scenarios
 import ./blend { Blend }
 import ./entry
 import ./finding { Verdict }
+import ./layer { Layer }
 import ./model { Scoop, Tally }
 import ./model_log { ModelLog }
-import ./layer { Layer }
+import ./model_mistakes { Mistake, wrong_lines }
+import ./model_report { expected_report }
 import ./plant { Plant }
+import ./tool { refused, run_tool }
 
-pub type SmallAllowance = Int where 0 <= it <= 25
+type SmallAllowance = Int where 0 <= it <= 25
 
 type Program { plant: Plant = Plant("bad"), lines_read: Size = 0 }
 
-pub type Trial {
-  pub log: ModelLog,
-  has_rework: Bool,
-  has_skims: Bool,
-  program: Program = Program {},
-}
+type Trial { log: ModelLog, has_rework: Bool, has_skims: Bool, program: Program = Program {} }
 
 fn tally(blend: Blend) -> Tally {
   Map.of(blend.by_lot.keys(), lot => (lot, Int(blend.grams_of(lot))))
@@ -59,7 +58,7 @@ fn Program.left_in(edit self, lines: [Text], first_bag: Int) -> Tally {
   tally(run.contents)
 }
 
-pub fn Trial.new(
+fn Trial.new(
   seed: u32,
   allowance: Int,
   has_transfers: Bool,
@@ -69,7 +68,7 @@ pub fn Trial.new(
   Trial { log: ModelLog(seed, allowance, has_transfers), has_rework, has_skims }
 }
 
-pub fn Trial.play(edit self, rounds: Int) {
+fn Trial.play(edit self, rounds: Int) {
   for round in 0..rounds {
     for _ in 0..3 { @log.step((lines, silo) => @program.bottom_of(lines, silo)) }
 
@@ -143,5 +142,55 @@ test "agrees with a model that follows every gram" (
     expect plant.bagged.grams_of(lot) == (model.bagged.get(lot) else 0)
     expect plant.scrapped.grams_of(lot) == (model.scrapped.get(lot) else 0)
     expect plant.floor.waste.grams_of(lot) == (model.waste.get(lot) else 0)
+  }
+}
+
+fn as_log(lines: [Text]) -> Text { lines.join("\n") + "\n" }
+
+type Rounds = Int where 1 <= it <= 40
+
+test "a generated log gets the model's report, word for word" (
+  seed: u32,
+  allowance: SmallAllowance,
+  has_transfers: Bool,
+  has_rework: Bool,
+  has_skims: Bool,
+  rounds: Rounds,
+) with scenarios {
+  var trial = Trial(seed, allowance, has_transfers, has_rework, has_skims)
+  trial.play(rounds)
+  result = run_tool("--lot bad --mingling {allowance}g", input: as_log(trial.log.lines))
+  if trial.log.model.delivered.has("bad") {
+    expect (result.exit_code, result.stderr) == (0, "")
+    expect result.stdout.lines().map(line => line.words().list().join(" "))
+      == expected_report(trial.log.model)
+  } else {
+    expect result == refused(1, "the log has no delivery of lot bad")
+  }
+}
+
+test "a generated log with one wrong line is refused at that line" (
+  seed: u32,
+  has_transfers: Bool,
+  has_rework: Bool,
+  has_skims: Bool,
+  rounds: Rounds,
+) with scenarios {
+  var trial = Trial(seed, 0, has_transfers, has_rework, has_skims)
+  trial.play(rounds)
+  for mistake in Mistake.all {
+    var found = wrong_lines(edit trial.log, mistake)
+    while found is none {
+      trial.play(2)
+      found = wrong_lines(edit trial.log, mistake)
+    }
+
+    at = trial.log.lines.size
+    trial.play(2)
+    for wrong in found else panic("the loop found them") {
+      input = as_log(trial.log.lines[..at] + [wrong.line] + trial.log.lines[at..])
+      expect run_tool("--lot bad --mingling 0g", input: input)
+        == refused(1, "line {at + 1}: {wrong.reason}")
+    }
   }
 }
