@@ -5,6 +5,7 @@ from itertools import islice
 
 from measure import at_once, trace
 
+EQUIPMENT = ["silo S", "mixer M keeps 0g"]
 BAGS = 500_000
 
 
@@ -36,11 +37,15 @@ def other_orders():
     yield "from both ends", (bag for low in range(BAGS // 2) for bag in (low, BAGS - 1 - low))
 
 
+def trace_x(events):
+    return trace(EQUIPMENT, at_once(events), lot="X", mingling="0g")
+
+
 def check_every_order(kind, events):
-    rising = trace(at_once(events(range(BAGS))))
+    rising = trace_x(events(range(BAGS)))
     report = list(rising.rows())
     for order, numbers in other_orders():
-        result = trace(at_once(events(numbers)))
+        result = trace_x(events(numbers))
         assert result.is_about_as_quick_as(rising), (kind, order, result, rising)
         assert list(result.rows()) == report, (kind, order)
 
@@ -55,8 +60,8 @@ check_every_order("filled", filled_singly)
 
 # Two bagging machines take turns at 50,000 batches, and each has its own series of numbers.
 firsts = (batch % 2 * 10_000_000 + batch // 2 * 40 for batch in range(50_000))
-result = trace(at_once(filled_singly(first + bag for first in firsts for bag in range(40))))
+result = trace_x(filled_singly(first + bag for first in firsts for bag in range(40)))
 assert affected(result) == "affected 2000000 0-999999, 10000000-10999999", affected(result)
 
-result = trace(at_once(filled_singly(range(1_000_000, 0, -1))))
+result = trace_x(filled_singly(range(1_000_000, 0, -1)))
 assert affected(result) == "affected 1000000 1-1000000", affected(result)

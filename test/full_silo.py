@@ -5,6 +5,7 @@ from datetime import date, timedelta
 
 from measure import at_once, trace
 
+EQUIPMENT = ["silo S", "silo day", "mixer M keeps 0g"]
 LAYERS = 200_000
 
 
@@ -66,18 +67,17 @@ def busy_silo(seed, stock):
                 ])
 
 
-def totals(result):
-    *_, last = result.rows()
-    return last
+def trace_x(events, mingling="0g"):
+    return trace(EQUIPMENT, events, lot="X", mingling=mingling)
 
 
 for seed in range(2):
-    nearly_empty = trace(at_once(busy_silo(seed, stock=100)))
-    full = trace(at_once(busy_silo(seed, stock=LAYERS)))
+    nearly_empty = trace_x(at_once(busy_silo(seed, stock=100)))
+    full = trace_x(at_once(busy_silo(seed, stock=LAYERS)))
     assert full.is_about_as_quick_as(nearly_empty), (seed, full, nearly_empty)
 
-result = trace(weigh_feeders(days=30, stock=60_000), mingling="200kg")
-assert totals(result) == "All lots 2600000 68999 2531001 0 0", totals(result)
+result = trace_x(weigh_feeders(days=30, stock=60_000), mingling="200kg")
+assert result.totals() == "All lots 2600000 68999 2531001 0 0", result.totals()
 
-result = trace(at_once(returned_bags(400_000)))
-assert totals(result) == "All lots 10000000 0 10000000 0 0", totals(result)
+result = trace_x(at_once(returned_bags(400_000)))
+assert result.totals() == "All lots 10000000 0 10000000 0 0", result.totals()

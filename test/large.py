@@ -1,12 +1,10 @@
 #!/usr/bin/env python3
-"""Runs a log of 20,000 batches through the built program, $PROGRAM, and checks the bag lists.
-
-The clay goes through two silos that are never emptied, which is the slowest kind of log to trace.
-"""
-import os
-import subprocess
+"""Checks the bag lists of 20,000 batches, whose clay comes through two silos and along a belt."""
 from datetime import datetime, timedelta
 
+from measure import trace
+
+EQUIPMENT = ["silo store", "silo day", "mixer M keeps 5kg", "belt C takes 1m to M"]
 BATCHES = 20_000
 
 
@@ -25,16 +23,13 @@ def events():
         yield "clean M"
 
 
-lines = ["silo store", "silo day", "mixer M keeps 5kg", "belt C takes 1m to M"]
-for minute, event in enumerate(events()):
-    lines.append(f"{(datetime(2027, 1, 1) + timedelta(minutes=minute)).isoformat()}Z {event}")
+def a_minute_apart(events):
+    for minute, event in enumerate(events):
+        yield f"{(datetime(2027, 1, 1) + timedelta(minutes=minute)).isoformat()}Z {event}"
 
-report = subprocess.run(
-    [os.environ["PROGRAM"], "--lot", "K1", "--mingling", "400kg"],
-    input="\n".join(lines) + "\n",
-    capture_output=True, text=True, check=True,
-).stdout
-rows = [" ".join(row.split()) for row in report.splitlines()]
+
+result = trace(EQUIPMENT, a_minute_apart(events()), lot="K1", mingling="400kg", piped=True)
+rows = list(result.rows())
 
 # K1 follows two batches of opening stock and 50 of K0. Each silo can move it by one batch.
 assert rows[3:6] == [

@@ -4,6 +4,8 @@ import random
 
 from measure import at_once, trace
 
+EQUIPMENT = ["silo S", "silo day", "silo hopper", "mixer M keeps 0g"]
+
 
 def bagged(batches):
     yield f"fill S with {batches}t of X"
@@ -44,7 +46,7 @@ def two_recalls(seed, batches, later_batches):
 
 def check(events, batches, later_batches):
     """Checks a log in which each of the later batches has rework of all the first ones."""
-    result = trace(at_once(events))
+    result = trace(EQUIPMENT, at_once(events), lot="X", mingling="0g")
     assert result.peak_bytes < 3 * result.report_bytes, result
 
     names = "with rework of " + ", ".join(f"B{batch}" for batch in range(batches))

@@ -1,15 +1,14 @@
 #!/usr/bin/env python3
-"""Runs a chain of 50,000 batches, each reworked into the next, through the built program, $PROGRAM.
+"""Checks the report on a chain of 50,000 batches, each reworked into the next.
 
 Then the chain is broken, and most of its bags come back, some singly and the rest on one line.
-It should take under a second. The limit leaves room for a slow machine.
 """
-import os
 import random
-import subprocess
 
+from measure import at_once, trace
+
+EQUIPMENT = ["silo S", "mixer M keeps 0g"]
 BATCHES = 50_000
-TIME_LIMIT = 30
 
 
 def events():
@@ -36,13 +35,7 @@ def events():
     yield "batch returned from M"
 
 
-lines = ["silo S", "mixer M keeps 0g"] + [f"2027-01-04T08:00:00Z {event}" for event in events()]
-report = subprocess.run(
-    [os.environ["PROGRAM"], "--lot", "bad", "--mingling", "0g"],
-    input="\n".join(lines) + "\n",
-    capture_output=True, text=True, check=True, timeout=TIME_LIMIT,
-).stdout
-rows = [" ".join(row.split()) for row in report.splitlines()]
+rows = list(trace(EQUIPMENT, at_once(events()), lot="bad", mingling="0g", piped=True).rows())
 
 # The lot's last gram was bagged long before the chain ended, but the chain stayed suspect.
 assert rows[3:7] == [

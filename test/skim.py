@@ -1,16 +1,14 @@
 #!/usr/bin/env python3
-"""Runs a log of 150,000 skims through the built program, $PROGRAM, and checks the bag lists.
+"""Checks the bag lists of a log with 150,000 skims.
 
 First a silo is given 100,000 suspect layers, which are skimmed off one by one. Then the bad lot is
-delivered and skimmed off again between batches. It should take under a second. The limit leaves
-room for a slow machine.
+delivered and skimmed off again between batches.
 """
-import os
-import subprocess
+from measure import at_once, trace
 
+EQUIPMENT = ["silo S", "mixer M keeps 0g"]
 LAYERS = 100_000
 BATCHES = 50_000
-TIME_LIMIT = 30
 
 
 def events():
@@ -29,13 +27,7 @@ def events():
         yield "clean M"
 
 
-lines = ["silo S", "mixer M keeps 0g"] + [f"2027-01-04T08:00:00Z {event}" for event in events()]
-report = subprocess.run(
-    [os.environ["PROGRAM"], "--lot", "bad", "--mingling", "100kg"],
-    input="\n".join(lines) + "\n",
-    capture_output=True, text=True, check=True, timeout=TIME_LIMIT,
-).stdout
-rows = [" ".join(row.split()) for row in report.splitlines()]
+rows = list(trace(EQUIPMENT, at_once(events()), lot="bad", mingling="100kg", piped=True).rows())
 
 # The batch on each side of a cut is suspect, if the skim didn't go deep enough.
 assert rows[3:6] == [

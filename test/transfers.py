@@ -1,14 +1,11 @@
 #!/usr/bin/env python3
-"""Times the built program, $PROGRAM, on logs that move the same clay from silo to silo many times.
+"""Checks that logs which move the same clay from silo to silo many times are traced in time.
 
-Each draw cuts a layer in two, so the silos end up with thousands of thin layers, all of them suspect.
-A log should take under a second. The limit leaves room for a slow machine.
+Each draw cuts a layer in two, so the silos end up with thousands of thin layers, all suspect.
 """
-import os
 import random
-import subprocess
 
-TIME_LIMIT = 30
+from measure import at_once, trace
 
 
 def check(routes, draws, seed):
@@ -23,14 +20,10 @@ def check(routes, draws, seed):
         held[destination] += grams
         events.append(f"draw {grams}g from {source} to {destination}")
 
-    lines = [f"silo {silo}" for silo in held] + [f"2027-01-04T08:00:00Z {e}" for e in events]
-    report = subprocess.run(
-        [os.environ["PROGRAM"], "--lot", "K", "--mingling", "100kg"],
-        input="\n".join(lines) + "\n",
-        capture_output=True, text=True, check=True, timeout=TIME_LIMIT,
-    ).stdout
+    equipment = [f"silo {silo}" for silo in held]
+    result = trace(equipment, at_once(events), lot="K", mingling="100kg", piped=True)
     total = 21_000 * len(held)
-    assert report.splitlines()[-1].split() == f"All lots {total} {total} 0 0 0".split(), report
+    assert result.totals() == f"All lots {total} {total} 0 0 0", result.totals()
 
 
 # A silo that's blended by running its clay back to the top.
