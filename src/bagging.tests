@@ -150,7 +150,7 @@ test "a bag that's topped up from a second batch gets the worse verdict" {
 
   expect plant.bags.list(:clear, 0) == [BagRange { first: 1, last: 9 }]
   expect plant.bags.list(:affected, 0) == [BagRange { first: 10, last: 10 }]
-  expect (plant.bagged.grams, plant.scrapped.grams) == (1000, 980)
+  expect (plant.bags.contents().grams, plant.scrapped.grams) == (1000, 980)
 }
 
 test "a top-up counts wherever it comes on the line" {

@@ -21,6 +21,8 @@ pub type Bags { by_last: ByLast<Box<Run>> = SortedMap.new() }
 
 pub spec fn Bags.runs(self) -> [Box<Run>] { by_last.values_of(@by_last) }
 
+pub spec fn Bags.grams(self) -> Int { @runs().sum(run => run.contents.grams) }
+
 pub spec fn Bags.grams_of(self, lot: Str) -> Int { @runs().sum(run => run.contents.grams_of(lot)) }
 
 spec fn has_verdict(runs: [Box<Run>], bag: Int, verdict: Verdict, allowance: Grams) -> Bool {
@@ -67,12 +69,17 @@ spec fn weight_in(runs: [Box<Run>], numbers: BagRange) -> Int {
   runs.sum(run => run.grams_each * count_in_both(run.numbers, numbers))
 }
 
-// Just these bags have been emptied, and all that left them is in the layer. It's as suspect as the
-// most suspect of them, and names just the batches that filled them.
-pub spec fn Bags.has_emptied(self, numbers: BagRange, layer: Layer, before: Bags) -> Bool {
+// Just these bags have been emptied.
+pub spec fn Bags.has_emptied(self, numbers: BagRange, before: Bags) -> Bool {
   @runs().size == before.runs().size
     and (every at, run in before.runs() { @runs()[at].has_emptied(numbers, run.value) })
-    and layer.grams == before.weight_of(numbers)
+    and @grams() == before.grams() - before.weight_of(numbers)
+}
+
+// The layer is all that left these bags. It's as suspect as the most suspect of them, and names
+// just the batches that filled them.
+pub spec fn Bags.has_given(self, layer: Layer, numbers: BagRange, before: Bags) -> Bool {
+  layer.grams == before.weight_of(numbers)
     and (every lot: Lot { @grams_of(lot) + layer.grams_of(lot) == before.grams_of(lot) })
     and (every allowance: Grams {
       layer.exposure.is_suspect(allowance) == is_any_suspect(before.runs(), numbers, allowance)
@@ -95,6 +102,24 @@ spec fn is_any_filled_from(runs: [Box<Run>], numbers: BagRange, batch: Name) -> 
 }
 
 pub fn Bags.new() -> Bags { Bags {} }
+
+// All that's in the bags that are still full.
+pub fn Bags.contents(self) -> Blend {
+  claim result.grams == @grams()
+  claim every lot: Lot { result.grams_of(lot) == @grams_of(lot) }
+
+  var total = Blend()
+  for at, entry in @by_last.iter() {
+    invariant total.grams == @runs()[..at].sum(run => run.contents.grams)
+    invariant every lot: Lot {
+      total.grams_of(lot) == @runs()[..at].sum(run => run.contents.grams_of(lot))
+    }
+
+    total.add_all(entry.value.contents)
+  }
+
+  total
+}
 
 // The run that has this bag, or else the next one above it.
 pub fn Bags.run_from(self, bag: BagNumber) -> read Run? {
@@ -121,7 +146,10 @@ pub fn Bags.add(edit self, take added: Run) {
 // Returns all that was in these bags, as one even blend. If it fails, it may have emptied some.
 pub fn Bags.empty(edit self, numbers: BagRange) -> Layer {
   claim succeeds == (old self).are_full(numbers)
-  claim if succeeds { @has_emptied(numbers, result, old self) }
+  claim if succeeds {
+    @has_emptied(numbers, old self) and @has_given(result, numbers, old self)
+  }
+
   claim @runs().size == (old self).runs().size
     and every at, run in @runs() { run.is_left_of((old self).runs()[at].value) }
 
@@ -147,6 +175,7 @@ pub fn Bags.empty(edit self, numbers: BagRange) -> Layer {
         and (first == numbers.first or first <= @runs()[later].numbers.first)
     }
 
+    invariant @grams() + lots.grams == (old self).grams()
     invariant lots.grams == weight_in((old self).runs()[..at], numbers)
     invariant every lot: Lot {
       @grams_of(lot) + lots.grams_of(lot) == (old self).grams_of(lot)

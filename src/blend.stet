@@ -43,33 +43,6 @@ pub fn Blend.add_all(edit self, other: Blend) {
   }
 }
 
-// This has to hold all of the other.
-pub fn Blend.remove_all(edit self, other: Blend) {
-  claim @grams == old @grams - other.grams
-  claim every lot: Lot {
-    @grams_of(lot) == (old self).grams_of(lot) - other.grams_of(lot)
-  }
-
-  for lot, grams in other.by_lot {
-    invariant @grams - _rest.entry_list().sum(entry => entry.value) == old @grams - other.grams
-
-    @remove(lot, grams)
-  }
-}
-
-fn Blend.remove(edit self, lot: Str, grams: Grams) {
-  require grams <= @grams_of(lot)
-
-  claim @grams == old @grams - grams
-  claim every other: Lot {
-    @grams_of(other) == (old self).grams_of(other) - if other == lot { grams } else { 0 }
-  }
-
-  left = @grams_of(lot) - grams
-  if left == 0 { @by_lot.swap_remove(lot) } else { @by_lot[lot] = left }
-  @grams -= grams
-}
-
 // Removes so many grams, with each lot in proportion to within a gram, and returns them.
 pub fn Blend.scoop(edit self, wanted: Grams) -> Blend {
   require wanted <= @grams

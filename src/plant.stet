@@ -30,7 +30,6 @@ pub type Plant {
   pub readonly batches: Map<Name, Batch> = Map(),
   pub readonly bags: Bags = Bags(),
   pub readonly delivered: Blend = Blend(),
-  pub readonly bagged: Blend = Blend(),
   pub readonly scrapped: Blend = Blend(),
   now: Moment? = none,
   // The sum of all fills, draws, rework and emptied bags. No other count of grams can be larger, so
@@ -43,7 +42,7 @@ pub type Plant {
     @delivered.grams_of(lot)
       == @floor.grams_of(lot)
         + unbagged_grams(@batches, lot)
-        + @bagged.grams_of(lot)
+        + @bags.grams_of(lot)
         + @scrapped.grams_of(lot)
   }
   // No gram of the bad lot is ever anywhere in the equipment without being suspect.
@@ -124,7 +123,7 @@ pub fn Plant.apply(edit self, entry: Entry) {
   }
 
   // If a gram of the bad lot goes into bags, all of the line's bags are listed as affected.
-  claim if succeeds and @bagged.grams_of(@bad_lot) > (old @bagged).grams_of(@bad_lot) {
+  claim if succeeds and @bags.grams_of(@bad_lot) > (old @bags).grams_of(@bad_lot) {
     entry is :event(_, :bag(numbers, _)) and @bags.are_affected(numbers)
   }
 
@@ -243,7 +242,7 @@ fn Plant.make_batch(edit self, name: Str, mixer: Str, made_at: Moment) {
 fn Plant.bag(edit self, numbers: BagRange, portions: [Portion]) {
   claim succeeds == (old self).can_bag(numbers, portions)
   claim if succeeds { @has_bagged(numbers, portions, old self) }
-  claim if succeeds and @bagged.grams_of(@bad_lot) > (old @bagged).grams_of(@bad_lot) {
+  claim if succeeds and @bags.grams_of(@bad_lot) > (old @bags).grams_of(@bad_lot) {
     @bags.are_affected(numbers)
   }
 
@@ -263,23 +262,19 @@ fn Plant.bag(edit self, numbers: BagRange, portions: [Portion]) {
       )
     }
 
-    invariant @bagged.grams
-      == old @bagged.grams + portions[..at].sum(each => portion_total(each, numbers))
-    invariant contents.grams == @bagged.grams - old @bagged.grams
+    invariant contents.grams == portions[..at].sum(each => portion_total(each, numbers))
     invariant every lot: Lot {
-      contents.grams_of(lot) == @bagged.grams_of(lot) - (old @bagged).grams_of(lot)
+      unbagged_grams(@batches, lot) + contents.grams_of(lot) == unbagged_grams(old @batches, lot)
     }
 
-    invariant finding.is_likely or @bagged.grams_of(@bad_lot) == (old @bagged).grams_of(@bad_lot)
+    invariant finding.is_likely or contents.grams_of(@bad_lot) == 0
     invariant every done in portions[..at] { (old @batches).has(done.batch) }
     invariant is_worst_of(finding, portions[..at], old @batches)
 
     prove bagged_from(portion.batch, numbers, portions[..at]) + portion_total(portion, numbers)
       <= bagged_from(portion.batch, numbers, portions)
     grams = (i128(numbers.last - numbers.first) + 1) * portion.grams
-    scooped = scoop(edit @batches, portion.batch, grams)
-    @bagged.add_all(scooped)
-    contents.add_all(scooped)
+    contents.add_all(scoop(edit @batches, portion.batch, grams))
     finding = finding.combined(@batches[portion.batch].finding)
   }
 
@@ -316,10 +311,6 @@ fn Plant.empty(edit self, numbers: BagRange, destination: Str) {
 
   prove layer.is_suspect_if_of(@bad_lot)
   @weigh(layer.grams)
-
-  var lots = Blend()
-  layer.add_to(edit lots)
-  @bagged.remove_all(lots)
   @floor.send([layer], place)
 }
 

@@ -57,7 +57,6 @@ spec fn Plant.has_books_of(self, before: Plant) -> Bool {
     and identical(@batches, before.batches)
     and identical(@bags, before.bags)
     and identical(@delivered, before.delivered)
-    and identical(@bagged, before.bagged)
     and identical(@scrapped, before.scrapped)
 }
 
@@ -85,7 +84,7 @@ spec fn Plant.has_changed_floor(self, event: Event, earlier: Plant) -> Bool {
       earlier.can_rework_as(layer, name, grams) and @floor.has_been_sent(destination, layer, before)
     }
     :empty(numbers, destination) => any layer: Layer {
-      @bags.has_emptied(numbers, layer, earlier.bags)
+      @bags.has_given(layer, numbers, earlier.bags)
         and @floor.has_been_sent(destination, layer, before)
     }
     :clean(equipment) => @floor.has_cleaned(equipment, before)
@@ -183,17 +182,14 @@ spec fn portion_total(portion: Portion, numbers: BagRange) -> Int {
 spec fn Plant.has_changed_bags(self, event: Event, before: Plant) -> Bool {
   match event {
     :bag(numbers, portions) => @has_bagged(numbers, portions, before)
-    // `has_changed_floor` says which bags are emptied, and where their powder goes.
-    :empty(numbers, _) => @counts_bags_since(before)
-      and @bagged.grams == before.bagged.grams - before.bags.weight_of(numbers)
-    else => identical(@bags, before.bags) and identical(@bagged, before.bagged)
+    :empty(numbers, _) => @bags.has_emptied(numbers, before.bags)
+    else => identical(@bags, before.bags)
   }
 }
 
 // The bags weigh what the line says, and get the findings of all their batches.
 spec fn Plant.has_bagged(self, numbers: BagRange, portions: [Portion], before: Plant) -> Bool {
-  @bagged.grams == before.bagged.grams + portions.sum(portion => portion_total(portion, numbers))
-    and @counts_bags_since(before)
+  @bags.grams() == before.bags.grams() + portions.sum(portion => portion_total(portion, numbers))
     and any run: Run {
       run.numbers == numbers
         and run.emptied().is_empty()
@@ -202,14 +198,6 @@ spec fn Plant.has_bagged(self, numbers: BagRange, portions: [Portion], before: P
         and is_worst_of(run.finding, portions, before.batches)
         and @bags.has_added(run, before.bags)
     }
-}
-
-// The total that's bagged has changed by just as much as what's in the bags.
-spec fn Plant.counts_bags_since(self, before: Plant) -> Bool {
-  every lot: Lot {
-    @bagged.grams_of(lot) - before.bagged.grams_of(lot)
-      == @bags.grams_of(lot) - before.bags.grams_of(lot)
-  }
 }
 
 spec fn Plant.has_changed_scrap(self, event: Event, before: Blend) -> Bool {

@@ -87,9 +87,10 @@ data Balance { delivered: Blend, in_equipment: Blend, unbagged: Blend, bagged: B
 
 fn balance_of(plant: Plant) -> Balance {
   // Each gram is in the right column.
-  claim identical(result.delivered, plant.delivered) and identical(result.bagged, plant.bagged)
+  claim identical(result.delivered, plant.delivered) and result.bagged.grams == plant.bags.grams()
   claim every lot: Lot {
     result.waste.grams_of(lot) == plant.floor.waste.grams_of(lot) + plant.scrapped.grams_of(lot)
+      and result.bagged.grams_of(lot) == plant.bags.grams_of(lot)
       and result.unbagged.grams_of(lot)
         == plant.batches.values().sum(batch => batch.unbagged.grams_of(lot))
       and result.in_equipment.grams_of(lot)
@@ -112,7 +113,7 @@ fn balance_of(plant: Plant) -> Balance {
     delivered: plant.delivered,
     in_equipment: plant.floor.contents(),
     unbagged,
-    bagged: plant.bagged,
+    bagged: plant.bags.contents(),
     waste,
   }
 }

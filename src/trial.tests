@@ -139,7 +139,7 @@ test "agrees with a model that follows every gram" (
   for lot in ["bad", "x", "y"] {
     expect plant.delivered.grams_of(lot) == (model.delivered.get(lot) else 0)
     expect plant.floor.contents().grams_of(lot) == model.in_equipment(lot)
-    expect plant.bagged.grams_of(lot) == (model.bagged.get(lot) else 0)
+    expect plant.bags.contents().grams_of(lot) == (model.bagged.get(lot) else 0)
     expect plant.scrapped.grams_of(lot) == (model.scrapped.get(lot) else 0)
     expect plant.floor.waste.grams_of(lot) == (model.waste.get(lot) else 0)
   }
