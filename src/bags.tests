@@ -8,10 +8,10 @@ const near = Finding { exposure: :from_mingling(50) }
 fn range(first: BagNumber, last: BagNumber) -> BagRange { BagRange { first, last } }
 
 // Each bag has 10 g of a batch and a lot that are named after the first bag.
-fn filled(numbers: BagRange, finding: Finding) -> Run {
+fn filled(numbers: BagRange, finding: Finding) -> BagLine {
   var contents = Blend()
   contents.add("K{numbers.first}", 10 * (numbers.last - numbers.first + 1))
-  Run(numbers, finding, ["B{numbers.first}"], 10, contents)
+  BagLine(numbers, finding, ["B{numbers.first}"], 10, contents)
 }
 
 test "bags are listed by verdict, in order, with neighbors joined" {

@@ -2,6 +2,7 @@
 part plant_rules
 
 import time
+import ./bag_line { BagLine }
 import ./bags { Bags }
 import ./blend { Blend, Lot }
 import ./entry { Amount, BagRange, Entry, Event, Name, Portion, refusal }
@@ -10,7 +11,6 @@ import ./finding { Finding }
 import ./floor { Floor }
 import ./layer { Layer, Origin }
 import ./mixer { Output }
-import ./run { Run }
 import ./spelling { is_mistakable, spelled_out }
 import ./weight { Grams }
 
@@ -55,16 +55,16 @@ pub type Plant {
       and (not batch.finding.is_likely or batch.finding.exposure.is_suspect(0))
   }
   // The same goes for bags.
-  claim every run in @bags.runs() {
-    (run.finding.is_likely or run.contents.grams_of(@bad_lot) == 0)
-      and (not run.finding.is_likely or run.finding.exposure.is_suspect(0))
+  claim every line in @bags.lines() {
+    (line.finding.is_likely or line.contents.grams_of(@bad_lot) == 0)
+      and (not line.finding.is_likely or line.finding.exposure.is_suspect(0))
   }
   claim every method { @bad_lot == old @bad_lot }
 
 pub fn Plant.new(bad_lot: Str) -> Plant {
   claim result.bad_lot == bad_lot and result.now is none and result.weighed == 0
   claim result.delivered.grams == 0 and result.floor.units.is_empty()
-  claim result.batches.is_empty() and result.bags.runs().is_empty()
+  claim result.batches.is_empty() and result.bags.lines().is_empty()
 
   Plant { bad_lot }
 }
@@ -289,7 +289,7 @@ fn Plant.bag(edit self, numbers: BagRange, portions: [Portion]) {
   }
 
   batches = portions.map(portion => portion.batch)
-  @bags.add(Run(numbers, finding, batches, portions.sum(portion => portion.grams), contents))
+  @bags.add(BagLine(numbers, finding, batches, portions.sum(portion => portion.grams), contents))
 }
 
 fn Plant.rework(edit self, batch: Str, destination: Str, grams: Amount) {
@@ -304,8 +304,8 @@ fn Plant.empty(edit self, numbers: BagRange, destination: Str) {
   place = @floor.place(destination)
   layer = @bags.empty(numbers)
   prove if not layer.exposure.is_suspect(0) {
-    every at, run in @bags.runs() {
-      run.contents.grams_of(@bad_lot) == (old @bags).runs()[at].contents.grams_of(@bad_lot)
+    every at, line in @bags.lines() {
+      line.contents.grams_of(@bad_lot) == (old @bags).lines()[at].contents.grams_of(@bad_lot)
     }
   }
 

@@ -190,13 +190,13 @@ spec fn Plant.has_changed_bags(self, event: Event, before: Plant) -> Bool {
 // The bags weigh what the line says, and get the findings of all their batches.
 spec fn Plant.has_bagged(self, numbers: BagRange, portions: [Portion], before: Plant) -> Bool {
   @bags.grams() == before.bags.grams() + portions.sum(portion => portion_total(portion, numbers))
-    and any run: Run {
-      run.numbers == numbers
-        and run.emptied().is_empty()
-        and run.batches == portions.map(portion => portion.batch)
-        and run.grams_each == portions.sum(portion => portion.grams)
-        and is_worst_of(run.finding, portions, before.batches)
-        and @bags.has_added(run, before.bags)
+    and any line: BagLine {
+      line.numbers == numbers
+        and line.emptied().is_empty()
+        and line.batches == portions.map(portion => portion.batch)
+        and line.grams_each == portions.sum(portion => portion.grams)
+        and is_worst_of(line.finding, portions, before.batches)
+        and @bags.has_added(line, before.bags)
     }
 }
 

@@ -54,8 +54,8 @@ fn Program.top_of(edit self, lines: [Text], name: Str) -> Tally {
 
 fn Program.left_in(edit self, lines: [Text], first_bag: Int) -> Tally {
   @catch_up(lines)
-  run = @plant.bags.run_from(first_bag) else panic("it's filled")
-  tally(run.contents)
+  line = @plant.bags.line_from(first_bag) else panic("it's filled")
+  tally(line.contents)
 }
 
 fn Trial.new(

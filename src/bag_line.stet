@@ -5,7 +5,7 @@ import ./by_last { ByLast }
 import ./entry { Amount, BagNumber, BagRange, Name, refusal }
 import ./finding { Finding }
 
-pub type Run {
+pub type BagLine {
   pub readonly numbers: BagRange,
   pub readonly finding: Finding,
   pub readonly batches: List<Name>,
@@ -23,7 +23,7 @@ pub type Run {
     every earlier in 0..later { @emptied()[earlier].last < @emptied()[later].first }
   }
 
-pub spec fn Run.emptied(self) -> [BagRange] { by_last.values_of(@emptied_by_last) }
+pub spec fn BagLine.emptied(self) -> [BagRange] { by_last.values_of(@emptied_by_last) }
 
 pub spec fn count_of(range: BagRange) -> Int { range.last - range.first + 1 }
 
@@ -35,12 +35,12 @@ pub spec fn includes(ranges: [BagRange], bag: Int) -> Bool {
   any range in ranges { range.first <= bag <= range.last }
 }
 
-pub spec fn Run.is_full(self, bag: Int) -> Bool {
+pub spec fn BagLine.is_full(self, bag: Int) -> Bool {
   @numbers.first <= bag <= @numbers.last and not includes(@emptied(), bag)
 }
 
 // These are the same bags, with the same history, and nothing has been added to them.
-pub spec fn Run.is_left_of(self, before: Run) -> Bool {
+pub spec fn BagLine.is_left_of(self, before: BagLine) -> Bool {
   @numbers == before.numbers
     and @finding == before.finding
     and @batches == before.batches
@@ -48,28 +48,28 @@ pub spec fn Run.is_left_of(self, before: Run) -> Bool {
     and every lot: Lot { @contents.grams_of(lot) <= before.contents.grams_of(lot) }
 }
 
-// Those of these bags that are in this run have been emptied, and no others.
-pub spec fn Run.has_emptied(self, bags: BagRange, before: Run) -> Bool {
+// Those of these bags that are in this line have been emptied, and no others.
+pub spec fn BagLine.has_emptied(self, bags: BagRange, before: BagLine) -> Bool {
   if count_in_both(before.numbers, bags) == 0 { return identical(self, before) }
   @is_left_of(before) and every bag: BagNumber {
     @is_full(bag) == (before.is_full(bag) and not bags.first <= bag <= bags.last)
   }
 }
 
-pub fn Run.new(
+pub fn BagLine.new(
   numbers: BagRange,
   finding: Finding,
   take batches: List<Name>,
   grams_each: Amount,
   take contents: Blend,
-) -> Run {
+) -> BagLine {
   require contents.grams == grams_each * (numbers.last - numbers.first + 1)
 
-  Run { numbers, finding, batches, grams_each, contents }
+  BagLine { numbers, finding, batches, grams_each, contents }
 }
 
 // Returns what was in these bags.
-pub fn Run.empty(edit self, bags: BagRange) -> Blend {
+pub fn BagLine.empty(edit self, bags: BagRange) -> Blend {
   proved require @numbers.first <= bags.first and bags.last <= @numbers.last
 
   claim succeeds == every bag in bags.first..=bags.last { (old self).is_full(bag) }
@@ -102,14 +102,14 @@ pub fn Run.empty(edit self, bags: BagRange) -> Blend {
   @contents.scoop(@grams_each * (bags.last - bags.first + 1))
 }
 
-pub fn Run.list_emptied(self) -> List<BagRange> {
+pub fn BagLine.list_emptied(self) -> List<BagRange> {
   claim result == @emptied()
 
   @emptied_by_last.values()
 }
 
 // Lists the bags that haven't been emptied, in rising order.
-pub fn Run.list_full(self) -> List<BagRange> {
+pub fn BagLine.list_full(self) -> List<BagRange> {
   claim every bag: BagNumber { includes(result, bag) == @is_full(bag) }
 
   var full = List<BagRange>(), passed = @numbers.first - 1

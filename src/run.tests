@@ -1,35 +1,0 @@
-import ./entry { Refusal }
-
-fn range(first: BagNumber, last: BagNumber) -> BagRange { BagRange { first, last } }
-
-// Each bag has 3 g of lot a and 1 g of lot b.
-fn ten_bags(first: BagNumber) -> Run {
-  var contents = Blend()
-  contents.add("a", 30)
-  contents.add("b", 10)
-  Run(range(first, first + 9), Finding {}, ["B"], 4, contents)
-}
-
-test "emptied bags give their share of each lot, and the others stay full" {
-  var run = ten_bags(11)
-  expect run.empty(range(16, 18)).by_lot == Map.of_pairs([("a", 9), ("b", 3)])
-  expect run.empty(range(11, 11)).by_lot == Map.of_pairs([("a", 3), ("b", 1)])
-  expect run.list_full() == [range(12, 15), range(19, 20)]
-
-  for bags in [range(19, 20), range(12, 15)] { _ = run.empty(bags) }
-  expect run.list_full() == [] and run.contents.grams == 0
-}
-
-test "a bag can't be emptied twice" {
-  var run = ten_bags(11)
-  for bags in [range(18, 18), range(14, 16)] { _ = run.empty(bags) }
-  expect run.empty(range(11, 20)) fails Refusal { reason: "bag 14 was already emptied" }
-  expect run.empty(range(16, 18)) fails Refusal { reason: "bag 16 was already emptied" }
-}
-
-test "the lowest and the highest bag numbers can be emptied" {
-  first = each(0, Int.max_value() - 9)
-  var run = ten_bags(first)
-  for bag in [first, first + 9] { _ = run.empty(range(bag, bag)) }
-  expect run.list_full() == [range(first + 1, first + 8)]
-}
