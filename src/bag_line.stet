@@ -1,8 +1,9 @@
 // The bags that one line of the log filled. They all weigh the same, and hold one even blend.
 import sorted { SortedMap }
+import ./bag_range { BagNumber, BagRange, count_in_both, count_of, includes }
 import ./blend { Blend, Lot }
 import ./by_last { ByLast }
-import ./entry { Amount, BagNumber, BagRange, Name, refusal }
+import ./entry { Amount, Name, refusal }
 import ./finding { Finding }
 
 pub type BagLine {
@@ -24,16 +25,6 @@ pub type BagLine {
   }
 
 pub spec fn BagLine.emptied(self) -> [BagRange] { by_last.values_of(@emptied_by_last) }
-
-pub spec fn count_of(range: BagRange) -> Int { range.last - range.first + 1 }
-
-pub spec fn count_in_both(a: BagRange, b: BagRange) -> Int {
-  max(0, min(a.last, b.last) - max(a.first, b.first) + 1)
-}
-
-pub spec fn includes(ranges: [BagRange], bag: Int) -> Bool {
-  any range in ranges { range.first <= bag <= range.last }
-}
 
 pub spec fn BagLine.is_full(self, bag: Int) -> Bool {
   @numbers.first <= bag <= @numbers.last and not includes(@emptied(), bag)
@@ -63,7 +54,7 @@ pub fn BagLine.new(
   grams_each: Amount,
   take contents: Blend,
 ) -> BagLine {
-  require contents.grams == grams_each * (numbers.last - numbers.first + 1)
+  require contents.grams == grams_each * numbers.count()
 
   BagLine { numbers, finding, batches, grams_each, contents }
 }
@@ -99,7 +90,7 @@ pub fn BagLine.empty(edit self, bags: BagRange) -> Blend {
   prove by_last.count_below(@emptied_by_last, bags.last)
     == by_last.count_below(@emptied_by_last, bags.first)
   by_last.insert(edit @emptied_by_last, bags.last, bags)
-  @contents.scoop(@grams_each * (bags.last - bags.first + 1))
+  @contents.scoop(Int(@grams_each * bags.count()))
 }
 
 pub fn BagLine.list_emptied(self) -> List<BagRange> {

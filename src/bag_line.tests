@@ -1,6 +1,5 @@
+import ./bag_range { range }
 import ./entry { Refusal }
-
-fn range(first: BagNumber, last: BagNumber) -> BagRange { BagRange { first, last } }
 
 // Each bag has 3 g of lot a and 1 g of lot b.
 fn ten_bags(first: BagNumber) -> BagLine {

@@ -1,12 +1,13 @@
 // The register of filled bags. It keeps them in ranges, as the log does.
 import sorted { SortedMap }
+import ./bag_line { BagLine }
+import ./bag_range { BagNumber, BagRange, append_all, count_in_both, includes }
 import ./blend { Blend, Lot }
 import ./by_last { ByLast }
-import ./entry { BagNumber, BagRange, Name, refusal }
+import ./entry { Name, refusal }
 import ./exposure { Exposure }
 import ./finding { Verdict }
 import ./layer { Layer }
-import ./bag_line { BagLine, count_in_both, includes }
 import ./weight { Grams }
 
 // Each line is kept under its last bag's number. They're boxed, since adding one moves its
@@ -255,26 +256,6 @@ pub fn Bags.list_emptied(self) -> List<BagRange> {
   }
 
   ranges
-}
-
-fn append_all(edit ranges: List<BagRange>, more: [BagRange]) {
-  claim every bag: BagNumber {
-    includes(ranges, bag) == (includes(old ranges, bag) or includes(more, bag))
-  }
-
-  for next in more { append(edit ranges, next) }
-}
-
-fn append(edit ranges: List<BagRange>, next: BagRange) {
-  claim every bag: BagNumber {
-    includes(ranges, bag) == (includes(old ranges, bag) or next.first <= bag <= next.last)
-  }
-
-  if edit ranges.last() is some(previous) and previous.last == next.first - 1 {
-    previous.last = next.last
-  } else {
-    ranges.push(next)
-  }
 }
 
 proof fn later_lines_add_no_weight(lines: [Box<BagLine>], end: Int, numbers: BagRange) {

@@ -1,3 +1,4 @@
+import ./bag_range { range }
 import ./blend { Blend }
 import ./entry { Refusal }
 import ./finding { Finding }
@@ -5,12 +6,10 @@ import ./finding { Finding }
 const likely = Finding { is_likely: true, exposure: :from_mingling(0) }
 const near = Finding { exposure: :from_mingling(50) }
 
-fn range(first: BagNumber, last: BagNumber) -> BagRange { BagRange { first, last } }
-
 // Each bag has 10 g of a batch and a lot that are named after the first bag.
 fn filled(numbers: BagRange, finding: Finding) -> BagLine {
   var contents = Blend()
-  contents.add("K{numbers.first}", 10 * (numbers.last - numbers.first + 1))
+  contents.add("K{numbers.first}", Int(10 * numbers.count()))
   BagLine(numbers, finding, ["B{numbers.first}"], 10, contents)
 }
 

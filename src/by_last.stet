@@ -1,6 +1,6 @@
 // Ranges of bags come in any order, so they're kept in sorted maps, under their last bag's number.
 import sorted { Entry, SortedMap }
-import ./entry { BagNumber }
+import ./bag_range { BagNumber }
 
 pub type ByLast<V> = SortedMap<BagNumber, V>
 

@@ -2,15 +2,13 @@
 // plant to decide.
 import time
 import unicode
+import ./bag_range { BagRange }
 import ./belt { TravelTime }
 import ./blend { Lot }
 import ./weight { Grams }
 
 pub type Name = Text
 pub type Amount = Grams where it > 0
-pub type BagNumber = Int where it >= 0
-
-pub data BagRange { first: BagNumber, last: BagNumber } where first <= last
 
 // What one batch gives to each bag of a range.
 pub data Portion { batch: Name, grams: Amount }
@@ -148,14 +146,6 @@ fn parse_amount(word: Str) -> Amount {
 }
 
 fn parse_bag_range(word: Str) -> BagRange {
-  (from, to) = word.cut('-')
-  if parse_bag_number(from) is some(first)
-      and parse_bag_number(to else from) is some(last)
-      and first <= last {
-    return BagRange { first, last }
-  }
-
-  fail refusal("{word} isn't a bag number or a rising range, such as 1001-1040")
+  bag_range.parse(word)
+    else fail refusal("{word} isn't a bag number or a rising range, such as 1001-1040")
 }
-
-fn parse_bag_number(digits: Str) -> BagNumber? { BagNumber.of(try digits.parse_digits(10)) }

@@ -3,9 +3,10 @@ part plant_rules
 
 import time
 import ./bag_line { BagLine }
+import ./bag_range { BagRange, count_of }
 import ./bags { Bags }
 import ./blend { Blend, Lot }
-import ./entry { Amount, BagRange, Entry, Event, Name, Portion, refusal }
+import ./entry { Amount, Entry, Event, Name, Portion, refusal }
 import ./exposure { Exposure }
 import ./finding { Finding }
 import ./floor { Floor }
@@ -273,8 +274,7 @@ fn Plant.bag(edit self, numbers: BagRange, portions: [Portion]) {
 
     prove bagged_from(portion.batch, numbers, portions[..at]) + portion_total(portion, numbers)
       <= bagged_from(portion.batch, numbers, portions)
-    grams = (i128(numbers.last - numbers.first) + 1) * portion.grams
-    contents.add_all(scoop(edit @batches, portion.batch, grams))
+    contents.add_all(scoop(edit @batches, portion.batch, numbers.count() * portion.grams))
     finding = finding.combined(@batches[portion.batch].finding)
   }
 

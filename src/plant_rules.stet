@@ -176,7 +176,7 @@ spec fn bagged_from(batch: Str, numbers: BagRange, portions: [Portion]) -> Int {
 spec fn portion_total(portion: Portion, numbers: BagRange) -> Int {
   claim result > 0
 
-  (numbers.last - numbers.first + 1) * portion.grams
+  count_of(numbers) * portion.grams
 }
 
 spec fn Plant.has_changed_bags(self, event: Event, before: Plant) -> Bool {

@@ -1,8 +1,9 @@
 // The report: which bags are suspect, what went into each batch, and where each lot is now.
 import time
 import unicode
+import ./bag_range { BagRange }
 import ./blend { Blend, Lot }
-import ./entry { BagRange, Name }
+import ./entry { Name }
 import ./finding { Verdict }
 import ./plant { Batch, Plant }
 import ./weight { Grams, kilograms }
@@ -28,12 +29,8 @@ fn bag_section(plant: Plant, allowance: Grams) -> Text {
 }
 
 fn bag_row(label: Str, ranges: [BagRange]) -> List<Text> {
-  count = ranges.sum(range => range.last - range.first + 1)
-  [label, "{count}", ranges.map(range_text).join(", ")]
-}
-
-fn range_text(range: BagRange) -> Text {
-  if range.first == range.last { "{range.first}" } else { "{range.first}-{range.last}" }
+  count = ranges.sum(range => range.count())
+  [label, "{count}", ranges.map(range => range.text()).join(", ")]
 }
 
 fn batch_text(name: Str, batch: Batch, plant: Plant, allowance: Grams) -> Text {
