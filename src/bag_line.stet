@@ -1,10 +1,9 @@
 // The bags that one line of the log filled. They all weigh the same, and hold one even blend.
-import sorted { SortedMap }
 import ./bag_range { BagNumber, BagRange, count_in_both, count_of, includes }
 import ./blend { Blend, Lot }
-import ./by_last { ByLast }
 import ./entry { Amount, Name, refusal }
 import ./finding { Finding }
+import ./range_map { Numbered, RangeMap }
 
 pub type BagLine {
   pub readonly numbers: BagRange,
@@ -12,19 +11,17 @@ pub type BagLine {
   pub readonly batches: List<Name>,
   pub readonly grams_each: Amount,
   pub readonly contents: Blend,  // All that's in the bags that are still full.
-  emptied_by_last: ByLast<BagRange> = SortedMap.new(),
+  emptied_ranges: RangeMap<BagRange> = RangeMap.new(),
 }
-  claim @emptied_by_last.is_valid()
-  claim every entry in @emptied_by_last.entries() { entry.key == entry.value.last }
   claim @contents.grams
     == @grams_each * (count_of(@numbers) - @emptied().sum(gone => count_of(gone)))
-  // The emptied ranges are among these bags, and in order, and no bag is in two of them.
   claim every gone in @emptied() { @numbers.first <= gone.first and gone.last <= @numbers.last }
-  claim every later in 0..@emptied().size {
-    every earlier in 0..later { @emptied()[earlier].last < @emptied()[later].first }
-  }
 
-pub spec fn BagLine.emptied(self) -> [BagRange] { by_last.values_of(@emptied_by_last) }
+pub BagLine is Numbered {
+  fn range(self) -> BagRange { @numbers }
+}
+
+pub spec fn BagLine.emptied(self) -> [BagRange] { @emptied_ranges.all() }
 
 pub spec fn BagLine.is_full(self, bag: Int) -> Bool {
   @numbers.first <= bag <= @numbers.last and not includes(@emptied(), bag)
@@ -82,21 +79,19 @@ pub fn BagLine.empty(edit self, bags: BagRange) -> Blend {
     }
   }
 
-  if by_last.first_from(@emptied_by_last, bags.first) is some(gone) and gone.first <= bags.last {
-    prove not @is_full(max(bags.first, gone.first))
-    fail refusal("bag {max(bags.first, gone.first)} was already emptied")
+  if @emptied_ranges.lowest_of(bags) is some(bag) {
+    prove not @is_full(bag)
+    fail refusal("bag {bag} was already emptied")
   }
 
-  prove by_last.count_below(@emptied_by_last, bags.last)
-    == by_last.count_below(@emptied_by_last, bags.first)
-  by_last.insert(edit @emptied_by_last, bags.last, bags)
+  @emptied_ranges.insert(bags)
   @contents.scoop(Int(@grams_each * bags.count()))
 }
 
 pub fn BagLine.list_emptied(self) -> List<BagRange> {
   claim result == @emptied()
 
-  @emptied_by_last.values()
+  @emptied_ranges.iter().map((_, gone) => gone)
 }
 
 // Lists the bags that haven't been emptied, in rising order.

@@ -1,28 +1,18 @@
 // The register of filled bags. It keeps them in ranges, as the log does.
-import sorted { SortedMap }
 import ./bag_line { BagLine }
 import ./bag_range { BagNumber, BagRange, append_all, count_in_both, includes }
 import ./blend { Blend, Lot }
-import ./by_last { ByLast }
 import ./entry { Name, refusal }
 import ./exposure { Exposure }
 import ./finding { Verdict }
 import ./layer { Layer }
+import ./range_map { RangeMap }
 import ./weight { Grams }
 
-// Each line is kept under its last bag's number. They're boxed, since adding one moves its
-// neighbors.
-pub type Bags { by_last: ByLast<Box<BagLine>> = SortedMap.new() }
-  claim @by_last.is_valid()
-  claim every entry in @by_last.entries() { entry.key == entry.value.numbers.last }
-  // The lines are in order, and no bag is in two of them.
-  claim every later in 0..@lines().size {
-    every earlier in 0..later {
-      @lines()[earlier].numbers.last < @lines()[later].numbers.first
-    }
-  }
+// The lines are boxed, since adding one moves its neighbors.
+pub type Bags { filled: RangeMap<Box<BagLine>> = RangeMap.new() }
 
-pub spec fn Bags.lines(self) -> [Box<BagLine>] { by_last.values_of(@by_last) }
+pub spec fn Bags.lines(self) -> [Box<BagLine>] { @filled.all() }
 
 pub spec fn Bags.grams(self) -> Int { @lines().sum(line => line.contents.grams) }
 
@@ -36,11 +26,7 @@ spec fn has_verdict(lines: [Box<BagLine>], bag: Int, verdict: Verdict, allowance
   }
 }
 
-pub spec fn Bags.has_any_of(self, numbers: BagRange) -> Bool {
-  any line in @lines() {
-    line.numbers.first <= numbers.last and numbers.first <= line.numbers.last
-  }
-}
+pub spec fn Bags.has_any_of(self, numbers: BagRange) -> Bool { @filled.has_any_of(numbers) }
 
 // This line is now in the register, and no other has changed.
 pub spec fn Bags.has_added(self, added: BagLine, before: Bags) -> Bool {
@@ -114,7 +100,7 @@ pub fn Bags.contents(self) -> Blend {
   claim every lot: Lot { result.grams_of(lot) == @grams_of(lot) }
 
   var total = Blend()
-  for at, entry in @by_last.iter() {
+  for at, entry in @filled.iter() {
     invariant total.grams == @lines()[..at].sum(line => line.contents.grams)
     invariant every lot: Lot {
       total.grams_of(lot) == @lines()[..at].sum(line => line.contents.grams_of(lot))
@@ -127,9 +113,7 @@ pub fn Bags.contents(self) -> Blend {
 }
 
 // The line that has this bag, or else the next one above it.
-pub fn Bags.line_from(self, bag: BagNumber) -> read BagLine? {
-  (try by_last.first_from(@by_last, bag)).value
-}
+pub fn Bags.line_from(self, bag: BagNumber) -> read BagLine? { (try @filled.first_from(bag)).value }
 
 pub fn Bags.add(edit self, take added: BagLine) {
   claim if succeeds { @has_added(old added, old self) } else { identical(self, old self) }
@@ -140,12 +124,8 @@ pub fn Bags.add(edit self, take added: BagLine) {
     }
   }
 
-  numbers = added.numbers
-  if @line_from(numbers.first)?.numbers is some(next) and next.first <= numbers.last {
-    fail refusal("bag {max(numbers.first, next.first)} was already filled")
-  }
-
-  by_last.insert(edit @by_last, numbers.last, Box.of(added))
+  if @filled.lowest_of(added.numbers) is some(bag) { fail refusal("bag {bag} was already filled") }
+  @filled.insert(Box.of(added))
 }
 
 // Returns all that was in these bags, as one even blend. If it fails, it may have emptied some.
@@ -159,11 +139,11 @@ pub fn Bags.empty(edit self, numbers: BagRange) -> Layer {
     and every at, line in @lines() { line.is_left_of((old self).lines()[at].value) }
 
   var lots = Blend(), batches = Set<Name>(), exposure = Exposure.unexposed, first = numbers.first
-  spec var at = by_last.count_below(@by_last, first)
+  spec var at = @filled.count_below(first)
   while @line_from(first)?.numbers is some(next) and next.first <= first {
     // The bags below `first` have been emptied, and the lines from this one on haven't been
     // touched.
-    invariant at == by_last.count_below(@by_last, first)
+    invariant at == @filled.count_below(first)
     invariant numbers.first <= first <= numbers.last and @lines().size == (old self).lines().size
     invariant every bag in numbers.first..first {
       any line in (old self).lines() { line.is_full(bag) }
@@ -195,8 +175,7 @@ pub fn Bags.empty(edit self, numbers: BagRange) -> Layer {
       batches.has(batch) == is_any_filled_from((old self).lines()[..at], numbers, batch)
     }
 
-    prove sorted.index_of(@by_last.entries(), next.last) == at
-    edit line = @by_last.get(next.last) else panic("a line is kept under its last number")
+    edit line = @filled.ending_at(next.last) else panic("that line was just found")
     last = min(line.numbers.last, numbers.last)
     lots.add_all(line.empty(BagRange { first, last }))
     batches.extend(line.batches)
@@ -213,8 +192,8 @@ pub fn Bags.empty(edit self, numbers: BagRange) -> Layer {
     }
 
     first = last + 1
-    prove @by_last.entries()[at].key < first
-      and (at + 1 == @lines().size or first <= @by_last.entries()[at + 1].key)
+    prove @lines()[at].numbers.last < first
+      and (at + 1 == @lines().size or first <= @lines()[at + 1].numbers.last)
     spec at += 1
   }
 
@@ -228,7 +207,7 @@ pub fn Bags.list(self, verdict: Verdict, allowance: Grams) -> List<BagRange> {
   }
 
   var ranges = List<BagRange>()
-  for at, entry in @by_last.iter() {
+  for at, entry in @filled.iter() {
     invariant every bag: BagNumber {
       includes(ranges, bag) == has_verdict(@lines()[..at], bag, verdict, allowance)
     }
@@ -247,7 +226,7 @@ pub fn Bags.list_emptied(self) -> List<BagRange> {
   }
 
   var ranges = List<BagRange>()
-  for at, entry in @by_last.iter() {
+  for at, entry in @filled.iter() {
     invariant every bag: BagNumber {
       includes(ranges, bag) == any line in @lines()[..at] { includes(line.emptied(), bag) }
     }
