@@ -4,6 +4,7 @@ import ./blend { Blend, Lot }
 import ./entry { Amount, Name, refusal }
 import ./finding { Finding }
 import ./range_map { Numbered, RangeMap }
+import ./weight { Grams }
 
 pub type BagLine {
   pub readonly numbers: BagRange,
@@ -25,6 +26,10 @@ pub spec fn BagLine.emptied(self) -> [BagRange] { @emptied_ranges.all() }
 
 pub spec fn BagLine.is_full(self, bag: Int) -> Bool {
   @numbers.first <= bag <= @numbers.last and not includes(@emptied(), bag)
+}
+
+pub spec fn BagLine.are_full(self, bags: BagRange) -> Bool {
+  every bag in bags.first..=bags.last { @is_full(bag) }
 }
 
 // These are the same bags, with the same history, and nothing has been added to them.
@@ -56,32 +61,40 @@ pub fn BagLine.new(
   BagLine { numbers, finding, batches, grams_each, contents }
 }
 
-// Returns what was in these bags.
-pub fn BagLine.empty(edit self, bags: BagRange) -> Blend {
+// Refuses any of these bags that isn't full.
+pub fn BagLine.weigh(self, bags: BagRange) -> Grams {
   proved require @numbers.first <= bags.first and bags.last <= @numbers.last
 
-  claim succeeds == every bag in bags.first..=bags.last { (old self).is_full(bag) }
-  claim if succeeds { @is_left_of(old self) } else { identical(self, old self) }
-  claim if succeeds {
-    result.grams == @grams_each * count_of(bags) and result.is_share_of(old @contents)
-  }
-
-  claim every lot: Lot {
-    if succeeds {
-      @contents.grams_of(lot) + result.grams_of(lot) == (old @contents).grams_of(lot)
-    }
-  }
-
-  claim every bag: BagNumber {
-    if succeeds {
-      includes(@emptied(), bag)
-        == (includes((old self).emptied(), bag) or bags.first <= bag <= bags.last)
-    }
-  }
+  claim succeeds == @are_full(bags)
+  claim if succeeds { result == @grams_each * count_of(bags) }
 
   if @emptied_ranges.lowest_of(bags) is some(bag) {
     prove not @is_full(bag)
     fail refusal("bag {bag} was already emptied")
+  }
+
+  Int(@grams_each * bags.count())
+}
+
+// Returns what was in these bags.
+pub fn BagLine.empty(edit self, bags: BagRange) -> Blend {
+  proved require @are_full(bags)
+
+  claim @is_left_of(old self)
+  claim result.grams == @grams_each * count_of(bags) and result.is_share_of(old @contents)
+  claim @contents.grams + result.grams == old @contents.grams
+  claim every lot: Lot {
+    @contents.grams_of(lot) + result.grams_of(lot) == (old @contents).grams_of(lot)
+  }
+
+  claim every bag: BagNumber {
+    includes(@emptied(), bag)
+      == (includes((old self).emptied(), bag) or bags.first <= bag <= bags.last)
+  }
+
+  prove @is_full(bags.first) and @is_full(bags.last)
+  prove every gone in @emptied() {
+    if gone.first <= bags.last and bags.first <= gone.last { @is_full(max(bags.first, gone.first)) }
   }
 
   @emptied_ranges.insert(bags)

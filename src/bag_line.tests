@@ -22,8 +22,8 @@ test "emptied bags give their share of each lot, and the others stay full" {
 test "a bag can't be emptied twice" {
   var line = ten_bags(11)
   for bags in [range(18, 18), range(14, 16)] { _ = line.empty(bags) }
-  expect line.empty(range(11, 20)) fails Refusal { reason: "bag 14 was already emptied" }
-  expect line.empty(range(16, 18)) fails Refusal { reason: "bag 16 was already emptied" }
+  expect line.weigh(range(11, 20)) fails Refusal { reason: "bag 14 was already emptied" }
+  expect line.weigh(range(16, 18)) fails Refusal { reason: "bag 16 was already emptied" }
 }
 
 test "the lowest and the highest bag numbers can be emptied" {

@@ -115,40 +115,74 @@ pub fn Bags.contents(self) -> Blend {
 // The line that has this bag, or else the next one above it.
 pub fn Bags.line_from(self, bag: BagNumber) -> read BagLine? { (try @filled.first_from(bag)).value }
 
+pub fn Bags.check_unused(self, numbers: BagRange) {
+  claim fails == @has_any_of(numbers)
+
+  if @filled.lowest_of(numbers) is some(bag) { fail refusal("bag {bag} was already filled") }
+}
+
 pub fn Bags.add(edit self, take added: BagLine) {
-  claim if succeeds { @has_added(old added, old self) } else { identical(self, old self) }
-  claim fails == (old self).has_any_of(old added.numbers)
+  proved require not @has_any_of(added.numbers)
+
+  claim @has_added(old added, old self)
+  claim @grams() == (old self).grams() + (old added).contents.grams
   claim every lot: Lot {
-    if succeeds {
-      @grams_of(lot) == (old self).grams_of(lot) + (old added).contents.grams_of(lot)
-    }
+    @grams_of(lot) == (old self).grams_of(lot) + (old added).contents.grams_of(lot)
   }
 
-  if @filled.lowest_of(added.numbers) is some(bag) { fail refusal("bag {bag} was already filled") }
   @filled.insert(Box.of(added))
 }
 
-// Returns all that was in these bags, as one even blend. If it fails, it may have emptied some.
-pub fn Bags.empty(edit self, numbers: BagRange) -> Layer {
-  claim succeeds == (old self).are_full(numbers)
-  claim if succeeds {
-    @has_emptied(numbers, old self) and @has_given(result, numbers, old self)
+// Refuses the lowest of these bags that isn't full.
+pub fn Bags.weigh(self, numbers: BagRange) -> Grams {
+  claim succeeds == @are_full(numbers)
+  claim if succeeds { result == @weight_of(numbers) }
+
+  var grams = 0, first = numbers.first
+  spec var at = @filled.count_below(first)
+  while @line_from(first) is some(line) and line.numbers.first <= first {
+    // The bags below `first` are full, and are in the lines before this one.
+    invariant at == @filled.count_below(first) and numbers.first <= first <= numbers.last
+    invariant every later in at..@lines().size {
+      first == numbers.first or first <= @lines()[later].numbers.first
+    }
+
+    invariant every bag in numbers.first..first {
+      any earlier in @lines() { earlier.is_full(bag) }
+    }
+
+    invariant grams == weight_in(@lines()[..at], numbers)
+
+    last = min(line.numbers.last, numbers.last)
+    grams += line.weigh(BagRange { first, last })
+    prove grams == weight_in(@lines()[..at + 1], numbers)
+    if last == numbers.last {
+      proof later_lines_add_no_weight(@lines(), at + 1, numbers)
+      return grams
+    }
+
+    first = last + 1
+    prove @lines()[at].numbers.last < first
+      and (at + 1 == @lines().size or first <= @lines()[at + 1].numbers.last)
+    spec at += 1
   }
 
-  claim @lines().size == (old self).lines().size
-    and every at, line in @lines() { line.is_left_of((old self).lines()[at].value) }
+  fail refusal("bag {first} was never filled")
+}
+
+// Returns all that was in these bags, as one even blend.
+pub fn Bags.empty(edit self, numbers: BagRange) -> Layer {
+  proved require @are_full(numbers)
+
+  claim @has_emptied(numbers, old self) and @has_given(result, numbers, old self)
+  claim every at, line in @lines() { line.is_left_of((old self).lines()[at].value) }
 
   var lots = Blend(), batches = Set<Name>(), exposure = Exposure.unexposed, first = numbers.first
   spec var at = @filled.count_below(first)
-  while @line_from(first)?.numbers is some(next) and next.first <= first {
-    // The bags below `first` have been emptied, and the lines from this one on haven't been
-    // touched.
+  loop {
+    // The bags below `first` have been emptied, and no line from this one on has been touched.
     invariant at == @filled.count_below(first)
     invariant numbers.first <= first <= numbers.last and @lines().size == (old self).lines().size
-    invariant every bag in numbers.first..first {
-      any line in (old self).lines() { line.is_full(bag) }
-    }
-
     invariant every done in 0..at {
       (old self).lines()[done].numbers.last < first
         and @lines()[done].is_left_of((old self).lines()[done].value)
@@ -175,6 +209,7 @@ pub fn Bags.empty(edit self, numbers: BagRange) -> Layer {
       batches.has(batch) == is_any_filled_from((old self).lines()[..at], numbers, batch)
     }
 
+    next = @line_from(first)?.numbers else panic("every one of the bags is full")
     edit line = @filled.ending_at(next.last) else panic("that line was just found")
     last = min(line.numbers.last, numbers.last)
     lots.add_all(line.empty(BagRange { first, last }))
@@ -196,8 +231,6 @@ pub fn Bags.empty(edit self, numbers: BagRange) -> Layer {
       and (at + 1 == @lines().size or first <= @lines()[at + 1].numbers.last)
     spec at += 1
   }
-
-  fail refusal("bag {first} was never filled")
 }
 
 // Lists the full bags that get this verdict, in rising order, with neighbors joined into one range.

@@ -31,9 +31,9 @@ test "bags are listed by verdict, in order, with neighbors joined" {
 test "a bag number can't be used twice" {
   var bags = Bags()
   bags.add(filled(range(10, 20), near))
-  expect bags.add(filled(range(1, 10), near)) fails Refusal { reason: "bag 10 was already filled" }
-  expect bags.add(filled(range(1, 30), near)) fails Refusal { reason: "bag 10 was already filled" }
-  expect bags.add(filled(range(20, 30), near)) fails Refusal { reason: "bag 20 was already filled" }
+  expect bags.check_unused(range(1, 10)) fails Refusal { reason: "bag 10 was already filled" }
+  expect bags.check_unused(range(1, 30)) fails Refusal { reason: "bag 10 was already filled" }
+  expect bags.check_unused(range(20, 30)) fails Refusal { reason: "bag 20 was already filled" }
 }
 
 test "bags from several lines are emptied as one blend, as suspect as the worst of them" {
@@ -45,6 +45,7 @@ test "bags from several lines are emptied as one blend, as suspect as the worst 
   var lots = Blend()
   lots.add("K1", 20)
   lots.add("K11", 100)
+  expect bags.weigh(range(9, 20)) == 120
   expect bags.empty(range(9, 20))
     == Layer.of_rework(lots, Frozen.of(Set.of(["B1", "B11"])), :from_mingling(50))
   expect bags.empty(range(1, 2)).exposure == :unexposed
@@ -63,10 +64,10 @@ test "the lowest bag that isn't full is named, whether it was emptied or never f
     (range(21, 31), "bag 25 was already emptied"),
     (range(26, 40), "bag 31 was never filled"),
   )
-  _ = bags.empty(numbers) catch e {
+  _ = bags.weigh(numbers) catch e {
     expect e.reason == reason
     return
   }
 
-  panic("the bags were emptied")
+  panic("the bags were weighed")
 }

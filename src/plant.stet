@@ -253,6 +253,9 @@ fn Plant.bag(edit self, numbers: BagRange, portions: [Portion]) {
     }
   }
 
+  check_portions(@batches, numbers, portions)
+  @bags.check_unused(numbers)
+
   var finding = Finding {}, contents = Blend()
   for at, portion in portions {
     invariant every name: Name {
@@ -278,16 +281,6 @@ fn Plant.bag(edit self, numbers: BagRange, portions: [Portion]) {
     finding = finding.combined(@batches[portion.batch].finding)
   }
 
-  prove every portion in portions {
-    has_left(old @batches, portion.batch, bagged_from(portion.batch, numbers, portions))
-  } by {
-    prove has_lost(
-      @batches.get(portion.batch),
-      bagged_from(portion.batch, numbers, portions),
-      (old @batches).get(portion.batch),
-    )
-  }
-
   batches = portions.map(portion => portion.batch)
   @bags.add(BagLine(numbers, finding, batches, portions.sum(portion => portion.grams), contents))
 }
@@ -302,6 +295,7 @@ fn Plant.rework(edit self, batch: Str, destination: Str, grams: Amount) {
 
 fn Plant.empty(edit self, numbers: BagRange, destination: Str) {
   place = @floor.place(destination)
+  @weigh(@bags.weigh(numbers))
   layer = @bags.empty(numbers)
   prove if not layer.exposure.is_suspect(0) {
     every at, line in @bags.lines() {
@@ -310,11 +304,46 @@ fn Plant.empty(edit self, numbers: BagRange, destination: Str) {
   }
 
   prove layer.is_suspect_if_of(@bad_lot)
-  @weigh(layer.grams)
   @floor.send([layer], place)
 }
 
-// Takes from what's left of a batch. A range of bags can ask for more grams than an Int holds.
+// A line is checked whole before any of it is scooped, or a refusal would lose that powder.
+fn check_portions(batches: Map<Name, Batch>, numbers: BagRange, portions: [Portion]) {
+  claim succeeds == every portion in portions {
+    has_left(batches, portion.batch, bagged_from(portion.batch, numbers, portions))
+  }
+
+  var reserved = Map<Name, Grams>()
+  for at, portion in portions {
+    invariant every name: Name {
+      (reserved.get(name) else 0) == bagged_from(name, numbers, portions[..at])
+    }
+
+    invariant every done in portions[..at] {
+      has_left(batches, done.batch, bagged_from(done.batch, numbers, portions[..at]))
+    }
+
+    prove bagged_from(portion.batch, numbers, portions[..at]) + portion_total(portion, numbers)
+      <= bagged_from(portion.batch, numbers, portions)
+    grams = numbers.count() * portion.grams
+    edit earlier = reserved.get_or_insert(portion.batch, 0)
+    check_left(batches, portion.batch, grams, reserved: earlier)
+    earlier += Int(grams)
+  }
+}
+
+// A range of bags can ask for more grams than an Int holds.
+fn check_left(batches: Map<Name, Batch>, name: Str, grams: i128, reserved: Grams = 0) {
+  claim succeeds == has_left(batches, name, reserved + grams)
+
+  batch = batches.get(name) else fail refusal("batch {name} hasn't been made")
+  left = batch.unbagged.grams - reserved
+  if grams > left {
+    fail refusal("batch {name} has only {weight.kilograms(left)} kg left")
+  }
+}
+
+// Takes from what's left of a batch.
 fn scoop(edit batches: Map<Name, Batch>, name: Str, grams: i128) -> Blend {
   proved require grams > 0
 
@@ -336,10 +365,6 @@ fn scoop(edit batches: Map<Name, Batch>, name: Str, grams: i128) -> Blend {
       == unbagged_grams(old batches, lot)
   }
 
-  edit batch = batches.get(name) else fail refusal("batch {name} hasn't been made")
-  if grams > batch.unbagged.grams {
-    fail refusal("batch {name} has only {weight.kilograms(batch.unbagged.grams)} kg left")
-  }
-
-  batch.unbagged.scoop(Int(grams))
+  check_left(batches, name, grams)
+  batches[name].unbagged.scoop(Int(grams))
 }

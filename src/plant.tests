@@ -58,3 +58,18 @@ test "emptied bags count toward the limit too" {
   expect reason(made + ["00 empty {quarter + 1}-{quarter + 20} to S"])
     == "the weights are too large to add up"
 }
+
+test "a refused line leaves the powder in its batch and its bags" {
+  made = replay([
+    "00 fill S with 1kg of a",
+    "00 draw 1kg from S to M",
+    "00 batch B from M",
+    "00 bag 1-4 with 100g of B",
+  ])
+  event = each("bag 5 with 500g of B and 91g of B", "bag 4-5 with 1g of B", "empty 3-5 to S")
+  line = entry.parse("2027-01-04T08:00:00Z {event}") else panic("the line isn't blank")
+
+  var plant = copy made
+  expect plant.apply(line) fails _
+  expect (plant.batches["B"].unbagged.grams, plant.bags.contents().grams) == (590, 400)
+}
