@@ -1,5 +1,5 @@
 // The bags that one line of the log filled. They all weigh the same, and hold one even blend.
-import ./bag_range { BagNumber, BagRange, count_in_both, count_of, includes }
+import ./bag_range { BagNumber, BagRange, append, count_in_both, count_of, includes }
 import ./blend { Blend, Lot }
 import ./entry { Amount, Name, refusal }
 import ./finding { Finding }
@@ -101,31 +101,43 @@ pub fn BagLine.empty(edit self, bags: BagRange) -> Blend {
   @contents.scoop(Int(@grams_each * bags.count()))
 }
 
-pub fn BagLine.list_emptied(self) -> List<BagRange> {
-  claim result == @emptied()
+// Adds the emptied bags to the end of a list, in rising order.
+pub fn BagLine.list_emptied(self, edit ranges: List<BagRange>) {
+  claim every bag: BagNumber {
+    includes(ranges, bag) == (includes(old ranges, bag) or includes(@emptied(), bag))
+  }
 
-  @emptied_ranges.iter().map((_, gone) => gone)
+  for at, entry in @emptied_ranges.iter() {
+    invariant every bag: BagNumber {
+      includes(ranges, bag) == (includes(old ranges, bag) or includes(@emptied()[..at], bag))
+    }
+
+    append(edit ranges, entry.value)
+  }
 }
 
-// Lists the bags that haven't been emptied, in rising order.
-pub fn BagLine.list_full(self) -> List<BagRange> {
-  claim every bag: BagNumber { includes(result, bag) == @is_full(bag) }
+// Adds the other bags in the same way.
+pub fn BagLine.list_full(self, edit ranges: List<BagRange>) {
+  claim every bag: BagNumber {
+    includes(ranges, bag) == (includes(old ranges, bag) or @is_full(bag))
+  }
 
-  var full = List<BagRange>(), passed = @numbers.first - 1
-  for at, gone in @list_emptied() {
+  var passed = @numbers.first - 1
+  for at, entry in @emptied_ranges.iter() {
     invariant passed == if at == 0 { @numbers.first - 1 } else { @emptied()[at - 1].last }
-    invariant every bag: BagNumber { includes(full, bag) == (bag <= passed and @is_full(bag)) }
+    invariant every bag: BagNumber {
+      includes(ranges, bag) == (includes(old ranges, bag) or bag <= passed and @is_full(bag))
+    }
 
+    gone = entry.value
     if passed < gone.first - 1 {
-      full.push(BagRange { first: passed + 1, last: gone.first - 1 })
+      append(edit ranges, BagRange { first: passed + 1, last: gone.first - 1 })
     }
 
     passed = gone.last
   }
 
   if passed < @numbers.last {
-    full.push(BagRange { first: passed + 1, last: @numbers.last })
+    append(edit ranges, BagRange { first: passed + 1, last: @numbers.last })
   }
-
-  full
 }

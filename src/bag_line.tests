@@ -9,14 +9,20 @@ fn ten_bags(first: BagNumber) -> BagLine {
   BagLine(range(first, first + 9), Finding {}, ["B"], 4, contents)
 }
 
+fn BagLine.full_ranges(self) -> List<BagRange> {
+  var ranges = List<BagRange>()
+  @list_full(edit ranges)
+  ranges
+}
+
 test "emptied bags give their share of each lot, and the others stay full" {
   var line = ten_bags(11)
   expect line.empty(range(16, 18)).by_lot == Map.of_pairs([("a", 9), ("b", 3)])
   expect line.empty(range(11, 11)).by_lot == Map.of_pairs([("a", 3), ("b", 1)])
-  expect line.list_full() == [range(12, 15), range(19, 20)]
+  expect line.full_ranges() == [range(12, 15), range(19, 20)]
 
   for bags in [range(19, 20), range(12, 15)] { _ = line.empty(bags) }
-  expect line.list_full() == [] and line.contents.grams == 0
+  expect line.full_ranges() == [] and line.contents.grams == 0
 }
 
 test "a bag can't be emptied twice" {
@@ -30,5 +36,5 @@ test "the lowest and the highest bag numbers can be emptied" {
   first = each(0, Int.max_value() - 9)
   var line = ten_bags(first)
   for bag in [first, first + 9] { _ = line.empty(range(bag, bag)) }
-  expect line.list_full() == [range(first + 1, first + 8)]
+  expect line.full_ranges() == [range(first + 1, first + 8)]
 }

@@ -47,11 +47,3 @@ pub fn append(edit ranges: List<BagRange>, next: BagRange) {
     ranges.push(next)
   }
 }
-
-pub fn append_all(edit ranges: List<BagRange>, more: [BagRange]) {
-  claim every bag: BagNumber {
-    includes(ranges, bag) == (includes(old ranges, bag) or includes(more, bag))
-  }
-
-  for next in more { append(edit ranges, next) }
-}

@@ -1,6 +1,6 @@
 // The register of filled bags. It keeps them in ranges, as the log does.
 import ./bag_line { BagLine }
-import ./bag_range { BagNumber, BagRange, append_all, count_in_both, includes }
+import ./bag_range { BagNumber, BagRange, count_in_both, includes }
 import ./blend { Blend, Lot }
 import ./entry { Name, refusal }
 import ./exposure { Exposure }
@@ -212,7 +212,7 @@ pub fn Bags.empty(edit self, numbers: BagRange) -> Layer {
     next = @line_from(first)?.numbers else panic("every one of the bags is full")
     edit line = @filled.ending_at(next.last) else panic("that line was just found")
     last = min(line.numbers.last, numbers.last)
-    lots.add_all(line.empty(BagRange { first, last }))
+    lots.absorb(line.empty(BagRange { first, last }))
     batches.extend(line.batches)
     exposure = exposure.combined(line.finding.exposure)
     prove @lines()[at].has_emptied(numbers, (old self).lines()[at].value)
@@ -246,7 +246,7 @@ pub fn Bags.list(self, verdict: Verdict, allowance: Grams) -> List<BagRange> {
     }
 
     line = entry.value
-    if line.finding.verdict(allowance) == verdict { append_all(edit ranges, line.list_full()) }
+    if line.finding.verdict(allowance) == verdict { line.list_full(edit ranges) }
   }
 
   ranges
@@ -264,7 +264,7 @@ pub fn Bags.list_emptied(self) -> List<BagRange> {
       includes(ranges, bag) == any line in @lines()[..at] { includes(line.emptied(), bag) }
     }
 
-    append_all(edit ranges, entry.value.list_emptied())
+    entry.value.list_emptied(edit ranges)
   }
 
   ranges

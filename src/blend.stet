@@ -43,6 +43,16 @@ pub fn Blend.add_all(edit self, other: Blend) {
   }
 }
 
+// Does what `add_all` does, but needn't copy the other if this is empty.
+pub fn Blend.absorb(edit self, take other: Blend) {
+  claim @grams == old @grams + old other.grams
+  claim every lot: Lot {
+    @grams_of(lot) == (old self).grams_of(lot) + (old other).grams_of(lot)
+  }
+
+  if @by_lot.is_empty() { self = other } else { @add_all(other) }
+}
+
 // Removes so many grams, with each lot in proportion to within a gram, and returns them.
 pub fn Blend.scoop(edit self, wanted: Grams) -> Blend {
   require wanted <= @grams

@@ -277,7 +277,7 @@ fn Plant.bag(edit self, numbers: BagRange, portions: [Portion]) {
 
     prove bagged_from(portion.batch, numbers, portions[..at]) + portion_total(portion, numbers)
       <= bagged_from(portion.batch, numbers, portions)
-    contents.add_all(scoop(edit @batches, portion.batch, numbers.count() * portion.grams))
+    contents.absorb(scoop(edit @batches, portion.batch, numbers.count() * portion.grams))
     finding = finding.combined(@batches[portion.batch].finding)
   }
 
@@ -311,6 +311,11 @@ fn Plant.empty(edit self, numbers: BagRange, destination: Str) {
 fn check_portions(batches: Map<Name, Batch>, numbers: BagRange, portions: [Portion]) {
   claim succeeds == every portion in portions {
     has_left(batches, portion.batch, bagged_from(portion.batch, numbers, portions))
+  }
+
+  // Nearly every line has one portion, which needs no map.
+  if portions is [only] {
+    return check_left(batches, only.batch, numbers.count() * only.grams)
   }
 
   var reserved = Map<Name, Grams>()
