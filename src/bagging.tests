@@ -148,8 +148,8 @@ test "a bag that's topped up from a second batch gets the worse verdict" {
     "03 scrap 980g of B2",
   ])
 
-  expect plant.bags.list(:clear, 0) == [range(1, 9)]
-  expect plant.bags.list(:affected, 0) == [range(10, 10)]
+  expect plant.bags.lists(0).clear == [range(1, 9)]
+  expect plant.bags.lists(0).affected == [range(10, 10)]
   expect (plant.bags.contents().grams, plant.scrapped.grams) == (1000, 980)
 }
 
@@ -171,9 +171,9 @@ test "a top-up counts wherever it comes on the line" {
     "01 bag 6 with 9g of far and 1g of far",
   ])
 
-  expect plant.bags.list(:affected, 1) == [range(1, 3)]
-  expect plant.bags.list(:possibly_affected, 1) == [range(4, 5)]
-  expect plant.bags.list(:clear, 1) == [range(6, 6)]
+  expect plant.bags.lists(1).affected == [range(1, 3)]
+  expect plant.bags.lists(1).possibly_affected == [range(4, 5)]
+  expect plant.bags.lists(1).clear == [range(6, 6)]
 }
 
 test "an emptied bag's number can't be used again" with scenarios {

@@ -12,6 +12,33 @@ import ./weight { Grams }
 // The lines are boxed, since adding one moves its neighbors.
 pub type Bags { filled: RangeMap<Box<BagLine>> = RangeMap.new() }
 
+// The full bags that get each verdict, and the emptied ones. Each list is in rising order, with
+// neighbors joined into one range.
+pub data BagLists {
+  affected: List<BagRange> = [],
+  possibly_affected: List<BagRange> = [],
+  clear: List<BagRange> = [],
+  emptied: List<BagRange> = [],
+}
+
+pub fn BagLists.for_verdict(self, verdict: Verdict) -> edit List<BagRange> {
+  match verdict {
+    :affected => @affected
+    :possibly_affected => @possibly_affected
+    :clear => @clear
+  }
+}
+
+spec fn BagLists.are_of(self, lines: [Box<BagLine>], allowance: Grams) -> Bool {
+  every bag: BagNumber {
+    includes(@affected, bag) == has_verdict(lines, bag, :affected, allowance)
+      and includes(@possibly_affected, bag)
+        == has_verdict(lines, bag, :possibly_affected, allowance)
+      and includes(@clear, bag) == has_verdict(lines, bag, :clear, allowance)
+      and includes(@emptied, bag) == any line in lines { includes(line.emptied(), bag) }
+  }
+}
+
 pub spec fn Bags.lines(self) -> [Box<BagLine>] { @filled.all() }
 
 pub spec fn Bags.grams(self) -> Int { @lines().sum(line => line.contents.grams) }
@@ -233,41 +260,20 @@ pub fn Bags.empty(edit self, numbers: BagRange) -> Layer {
   }
 }
 
-// Lists the full bags that get this verdict, in rising order, with neighbors joined into one range.
-pub fn Bags.list(self, verdict: Verdict, allowance: Grams) -> List<BagRange> {
-  claim every bag: BagNumber {
-    includes(result, bag) == has_verdict(@lines(), bag, verdict, allowance)
-  }
+// Makes all four lists in one pass, since a million lines don't fit in the processor's cache.
+pub fn Bags.lists(self, allowance: Grams) -> BagLists {
+  claim result.are_of(@lines(), allowance)
 
-  var ranges = List<BagRange>()
+  var lists = BagLists {}
   for at, entry in @filled.iter() {
-    invariant every bag: BagNumber {
-      includes(ranges, bag) == has_verdict(@lines()[..at], bag, verdict, allowance)
-    }
+    invariant lists.are_of(@lines()[..at], allowance)
 
     line = entry.value
-    if line.finding.verdict(allowance) == verdict { line.list_full(edit ranges) }
+    line.list_full(edit lists.for_verdict(line.finding.verdict(allowance)))
+    line.list_emptied(edit lists.emptied)
   }
 
-  ranges
-}
-
-// Lists the emptied bags in the same way.
-pub fn Bags.list_emptied(self) -> List<BagRange> {
-  claim every bag: BagNumber {
-    includes(result, bag) == any line in @lines() { includes(line.emptied(), bag) }
-  }
-
-  var ranges = List<BagRange>()
-  for at, entry in @filled.iter() {
-    invariant every bag: BagNumber {
-      includes(ranges, bag) == any line in @lines()[..at] { includes(line.emptied(), bag) }
-    }
-
-    entry.value.list_emptied(edit ranges)
-  }
-
-  ranges
+  lists
 }
 
 proof fn later_lines_add_no_weight(lines: [Box<BagLine>], end: Int, numbers: BagRange) {
@@ -288,18 +294,18 @@ pub proof fn more_mingling_never_shortens_the_suspect_list(
 ) {
   require less <= more
 
-  claim includes(bags.list(:affected, less), bag) == includes(bags.list(:affected, more), bag)
-  claim if includes(bags.list(:possibly_affected, less), bag) {
-    includes(bags.list(:possibly_affected, more), bag)
+  claim includes(bags.lists(less).affected, bag) == includes(bags.lists(more).affected, bag)
+  claim if includes(bags.lists(less).possibly_affected, bag) {
+    includes(bags.lists(more).possibly_affected, bag)
   }
 }
 
 pub proof fn each_filled_bag_is_in_one_list(bags: Bags, bag: BagNumber, allowance: Grams) {
   spec is_filled = any line in bags.lines() { line.numbers.first <= bag <= line.numbers.last }
-  spec is_emptied = includes(bags.list_emptied(), bag)
-  spec is_affected = includes(bags.list(:affected, allowance), bag)
-  spec is_possible = includes(bags.list(:possibly_affected, allowance), bag)
-  spec is_clear = includes(bags.list(:clear, allowance), bag)
+  spec is_emptied = includes(bags.lists(allowance).emptied, bag)
+  spec is_affected = includes(bags.lists(allowance).affected, bag)
+  spec is_possible = includes(bags.lists(allowance).possibly_affected, bag)
+  spec is_clear = includes(bags.lists(allowance).clear, bag)
   claim is_filled == (is_affected or is_possible or is_clear or is_emptied)
   claim not (is_emptied and (is_affected or is_possible or is_clear))
   claim not (is_affected and is_possible)

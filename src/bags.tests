@@ -21,11 +21,11 @@ test "bags are listed by verdict, in order, with neighbors joined" {
   bags.add(filled(range(11, 20), near))
   bags.add(filled(range(31, 35), likely.combined(near)))
 
-  expect bags.list(:affected, 50) == [range(31, 35)]
-  expect bags.list(:possibly_affected, 50) == [range(11, 30), range(40, 40)]
-  expect bags.list(:clear, 50) == [range(1, 10)]
-  expect bags.list(:possibly_affected, 49) == []
-  expect bags.list(:clear, 49) == [range(1, 30), range(40, 40)]
+  expect bags.lists(50).affected == [range(31, 35)]
+  expect bags.lists(50).possibly_affected == [range(11, 30), range(40, 40)]
+  expect bags.lists(50).clear == [range(1, 10)]
+  expect bags.lists(49).possibly_affected == []
+  expect bags.lists(49).clear == [range(1, 30), range(40, 40)]
 }
 
 test "a bag number can't be used twice" {
@@ -49,8 +49,11 @@ test "bags from several lines are emptied as one blend, as suspect as the worst 
   expect bags.empty(range(9, 20))
     == Layer.of_rework(lots, Frozen.of(Set.of(["B1", "B11"])), :from_mingling(50))
   expect bags.empty(range(1, 2)).exposure == :unexposed
-  expect bags.list_emptied() == [range(1, 2), range(9, 20)]
-  expect Verdict.all.map(verdict => bags.list(verdict, 50)) == [[range(21, 30)], [], [range(3, 8)]]
+  expect bags.lists(50) == BagLists {
+    affected: [range(21, 30)],
+    clear: [range(3, 8)],
+    emptied: [range(1, 2), range(9, 20)],
+  }
 }
 
 test "the lowest bag that isn't full is named, whether it was emptied or never filled" {

@@ -19,12 +19,12 @@ pub fn write<E>(plant: Plant, allowance: Grams, print: fn([u8]) fails E) {
 
 fn bag_section(plant: Plant, allowance: Grams) -> Text {
   var rows: List<List<Text>> = [["Verdict", "Bags", "Numbers"]]
+  lists = plant.bags.lists(allowance)
   for verdict in Verdict.all {
-    rows.push(bag_row(verdict.label, plant.bags.list(verdict, allowance)))
+    rows.push(bag_row(verdict.label, lists.for_verdict(verdict)))
   }
 
-  emptied = plant.bags.list_emptied()
-  if not emptied.is_empty() { rows.push(bag_row("emptied", emptied)) }
+  if not lists.emptied.is_empty() { rows.push(bag_row("emptied", lists.emptied)) }
   unicode.format_table(rows, [:left, :right])
 }
 

@@ -127,7 +127,7 @@ test "agrees with a model that follows every gram" (
 
   var listed = List<Int>()
   for verdict in Verdict.all {
-    for range in plant.bags.list(verdict, allowance) {
+    for range in plant.bags.lists(allowance).for_verdict(verdict) {
       for bag in range.first..=range.last {
         listed.push(bag)
         trial.check_verdict(verdict, model.bags[bag], is_exact)
