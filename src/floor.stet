@@ -6,7 +6,7 @@ import ./blend { Blend, Lot }
 import ./entry { Equipment, Name, refusal }
 import ./exposure { Exposure }
 import ./layer { Layer, grams_in, total_grams }
-import ./mixer { Mixer, Output }
+import ./mixer { Mix, Mixer }
 import ./silo { Silo }
 import ./weight { Grams }
 
@@ -48,7 +48,7 @@ pub fn Floor.contents(self) -> Blend {
     match unit {
       :silo(silo) => for layer in silo.layers { layer.add_to(edit total) }
       :belt(belt, _) => for parcel in belt.parcels { parcel.layer.add_to(edit total) }
-      :mixer(mixer) => total.add_all(mixer.contents)
+      :mixer(mixer) => total.add_all(mixer.mix.lots)
     }
   }
 
@@ -145,19 +145,19 @@ pub fn Floor.set_running(edit self, name: Str, is_running: Bool) {
   belt.set_running(is_running)
 }
 
-pub fn Floor.discharge(edit self, name: Str) -> Output {
+pub fn Floor.discharge(edit self, name: Str) -> Mix {
   claim succeeds == (old self).can_discharge(name)
   claim if succeeds { @has_discharged(name, result, old self) } else { identical(self, old self) }
 
   claim every lot: Lot {
-    @grams_of(lot) + (if succeeds { result.ingredients.grams_of(lot) } else { 0 })
+    @grams_of(lot) + (if succeeds { result.lots.grams_of(lot) } else { 0 })
       == (old self).grams_of(lot)
   }
 
   at = @position(name)
   :mixer(mixer) = edit @units[at] else fail refusal("{name} isn't a mixer")
   if not mixer.has_batch() {
-    held = weight.kilograms(mixer.contents.grams)
+    held = weight.kilograms(mixer.mix.lots.grams)
     fail refusal("{name} holds {held} kg, which is no more than the residue that it keeps")
   }
 

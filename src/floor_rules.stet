@@ -5,7 +5,7 @@ spec fn Unit.grams_of(self, lot: Str) -> Int {
   match self {
     :silo(silo) => grams_in(silo.layers.items(), lot)
     :belt(belt, _) => belt.grams_of(lot)
-    :mixer(mixer) => mixer.contents.grams_of(lot)
+    :mixer(mixer) => mixer.mix.lots.grams_of(lot)
   }
 }
 
@@ -16,7 +16,7 @@ pub spec fn Floor.grams_of(self, lot: Str) -> Int {
 
 // Says whether the unit at this position is a mixer that could hold some of the bad lot.
 pub spec fn Floor.is_suspect_mixer(self, at: Int, allowance: Grams) -> Bool {
-  0 <= at < @units.size and @units[at] is :mixer(mixer) and mixer.exposure.is_suspect(allowance)
+  0 <= at < @units.size and @units[at] is :mixer(mixer) and mixer.mix.exposure.is_suspect(allowance)
 }
 
 pub spec fn Floor.keeps_residue_of(self, before: Floor, exempt: Size?) -> Bool {
@@ -33,10 +33,10 @@ pub spec fn Floor.keeps_residue_of(self, before: Floor, exempt: Size?) -> Bool {
 spec fn Unit.keeps_grams_of(self, before: Unit, made_batch: Bool) -> Bool {
   :mixer(earlier) = before else return true
   :mixer(mixer) = self else return false
-  mixer.contents.grams >= min(earlier.contents.grams, earlier.residue)
+  mixer.mix.lots.grams >= min(earlier.mix.lots.grams, earlier.residue)
     and mixer.residue == earlier.residue
     and (made_batch or every lot: Lot {
-      mixer.contents.grams_of(lot) >= earlier.contents.grams_of(lot)
+      mixer.mix.lots.grams_of(lot) >= earlier.mix.lots.grams_of(lot)
     })
 }
 
@@ -139,7 +139,7 @@ pub spec fn Floor.can_switch(self, name: Str, is_running: Bool) -> Bool {
 }
 
 pub spec fn Floor.can_discharge(self, name: Str) -> Bool {
-  @unit(name) is some(:mixer(mixer)) and mixer.contents.grams > mixer.residue
+  @unit(name) is some(:mixer(mixer)) and mixer.mix.lots.grams > mixer.residue
 }
 
 pub spec fn Floor.can_clean(self, name: Str) -> Bool { @unit(name) is not none }
@@ -169,10 +169,10 @@ spec fn Unit.is_empty(self) -> Bool {
   match self {
     :silo(silo) => silo.layers.is_empty()
     :belt(belt, _) => belt.parcels.is_empty()
-    :mixer(mixer) => mixer.contents.grams == 0
-      and mixer.exposure is :unexposed
-      and mixer.fresh_exposure is :unexposed
-      and mixer.reworked.is_empty()
+    :mixer(mixer) => mixer.mix.lots.grams == 0
+      and mixer.mix.exposure is :unexposed
+      and mixer.mix.exposure_without_residue is :unexposed
+      and mixer.mix.reworked.is_empty()
   }
 }
 
@@ -227,23 +227,22 @@ pub spec fn Floor.has_switched(self, name: Str, is_running: Bool, before: Floor)
 }
 
 // The batch has the mixer's exposures and rework, and all of its contents but for the residue.
-pub spec fn Floor.has_discharged(self, name: Str, batch: Output, before: Floor) -> Bool {
+pub spec fn Floor.has_discharged(self, name: Str, batch: Mix, before: Floor) -> Bool {
   @differs_only_in(name, before)
     and identical(@waste, before.waste)
     and before.unit(name) is some(:mixer(earlier))
     and @unit(name) is some(:mixer(mixer))
-    and batch.exposure == earlier.exposure
-    and mixer.exposure == earlier.exposure
-    and batch.fresh_exposure == earlier.fresh_exposure
-    and mixer.fresh_exposure is :unexposed
-    and identical(batch.reworked, earlier.reworked)
-    and mixer.reworked.is_empty()
+    and batch.exposure == earlier.mix.exposure
+    and mixer.mix.exposure == earlier.mix.exposure
+    and batch.exposure_without_residue == earlier.mix.exposure_without_residue
+    and mixer.mix.exposure_without_residue is :unexposed
+    and identical(batch.reworked, earlier.mix.reworked)
+    and mixer.mix.reworked.is_empty()
     and mixer.residue == earlier.residue
-    and mixer.contents.grams == earlier.residue
-    and batch.ingredients.is_share_of(earlier.contents)
+    and mixer.mix.lots.grams == earlier.residue
+    and batch.lots.is_share_of(earlier.mix.lots)
     and every lot: Lot {
-      mixer.contents.grams_of(lot) + batch.ingredients.grams_of(lot)
-        == earlier.contents.grams_of(lot)
+      mixer.mix.lots.grams_of(lot) + batch.lots.grams_of(lot) == earlier.mix.lots.grams_of(lot)
     }
 }
 
@@ -312,9 +311,9 @@ spec fn Floor.has_carried(self, at: Int, parcel: Parcel, elapsed: Duration) -> B
           elapsed - parcel.time_left,
         )
     }
-    :mixer(mixer) => mixer.exposure.covers(parcel.layer.exposure)
-      and mixer.fresh_exposure.covers(parcel.layer.exposure)
-      and parcel.layer.is_within(mixer.contents)
+    :mixer(mixer) => mixer.mix.exposure.covers(parcel.layer.exposure)
+      and mixer.mix.exposure_without_residue.covers(parcel.layer.exposure)
+      and parcel.layer.is_within(mixer.mix.lots)
   }
 }
 
@@ -362,11 +361,11 @@ spec fn Unit.keeps_all_of(self, before: Unit) -> Bool {
     :silo(earlier) => self is :silo(silo) and silo.keeps_all_of(earlier)
     :belt(earlier, _) => self is :belt(belt, _) and earlier.parcels.is_prefix_of(belt.parcels)
     :mixer(earlier) => self is :mixer(mixer)
-      and mixer.exposure.covers(earlier.exposure)
-      and mixer.fresh_exposure.covers(earlier.fresh_exposure)
-      and mixer.contents.grams >= earlier.contents.grams
+      and mixer.mix.exposure.covers(earlier.mix.exposure)
+      and mixer.mix.exposure_without_residue.covers(earlier.mix.exposure_without_residue)
+      and mixer.mix.lots.grams >= earlier.mix.lots.grams
       and every lot: Lot {
-        mixer.contents.grams_of(lot) >= earlier.contents.grams_of(lot)
+        mixer.mix.lots.grams_of(lot) >= earlier.mix.lots.grams_of(lot)
       }
   }
 }
@@ -384,8 +383,8 @@ pub spec fn Floor.was_given_suspect(self, name: Str, allowance: Grams) -> Bool {
     :silo(silo) => silo.layers.items().last() is some(top) and top.exposure.is_suspect(allowance)
     :belt(belt, _) =>
       belt.parcels.last() is some(parcel) and parcel.layer.exposure.is_suspect(allowance)
-    :mixer(mixer) =>
-      mixer.exposure.is_suspect(allowance) and mixer.fresh_exposure.is_suspect(allowance)
+    :mixer(mixer) => mixer.mix.exposure.is_suspect(allowance)
+      and mixer.mix.exposure_without_residue.is_suspect(allowance)
   }
 }
 
@@ -398,7 +397,7 @@ spec fn Unit.suspects_all_of(self, lot: Str) -> Bool {
   match self {
     :silo(silo) => are_suspect_if_of(silo.layers.items(), lot)
     :belt(belt, _) => every parcel in belt.parcels { parcel.layer.is_suspect_if_of(lot) }
-    :mixer(mixer) => mixer.contents.grams_of(lot) == 0 or mixer.exposure.is_suspect(0)
+    :mixer(mixer) => mixer.mix.lots.grams_of(lot) == 0 or mixer.mix.exposure.is_suspect(0)
   }
 }
 

@@ -198,8 +198,8 @@ test "what a stop holds up on the belt goes into the next batch" {
     "21 batch B2 from M",
   ])
 
-  expect plant.batches["B1"].ingredients.by_lot == Map.of_pairs([("good", 890)])
-  expect plant.batches["B2"].ingredients.by_lot == Map.of_pairs([("good", 109), ("bad", 891)])
+  expect plant.batches["B1"].mix.lots.by_lot == Map.of_pairs([("good", 890)])
+  expect plant.batches["B2"].mix.lots.by_lot == Map.of_pairs([("good", 109), ("bad", 891)])
   expect verdicts(plant, 100) == [:clear, :affected]
   expect verdicts(plant, 101) == [:possibly_affected, :affected]
 }
@@ -207,9 +207,9 @@ test "what a stop holds up on the belt goes into the next batch" {
 test "the trace ends at the last event, even if a belt is still running" {
   loaded = "00 fill S with 99g of bad,00 start C,00 draw 99g from S to C".split(',').list()
   expect replay(loaded + ["01 clean S"]).floor.units[1] is :mixer(empty)
-    and empty.contents.grams == 0
+    and empty.mix.lots.grams == 0
   expect replay(loaded + ["02 clean S"]).floor.units[1] is :mixer(full)
-    and full.contents.grams == 99
+    and full.mix.lots.grams == 99
 }
 
 type Few = Int where 1 <= it <= 6
@@ -264,7 +264,7 @@ test "whichever belt really dropped first, nothing that could hold the lot is cl
   for mingling in [0, allowance] {
     for batch, verdict in verdicts(real, mingling) {
       if verdict != :clear {
-        expect logged.batches["B{batch}"].finding.verdict(mingling) != :clear
+        expect logged.batches["B{batch}"].finding().verdict(mingling) != :clear
       }
     }
   }

@@ -5,37 +5,32 @@ import ./exposure { Exposure }
 import ./layer { Layer, Origin, grams_in, total_grams }
 import ./weight { Grams }
 
-pub type Mixer {
-  pub readonly residue: Grams,
-  pub readonly contents: Blend = Blend(),
+// What's in a mixer, and what's known of it. A batch keeps the one that it was made from.
+pub data Mix {
+  lots: Blend = Blend(),
   // This outlasts the bad lot's last whole gram, since a trace stays until the mixer is cleaned.
-  pub readonly exposure: Exposure = :unexposed,
-  // The exposure of just what it's been given since its last batch or cleaning.
-  pub readonly fresh_exposure: Exposure = :unexposed,
+  exposure: Exposure = :unexposed,
+  // The exposure of just what the mixer has been given since its last batch or cleaning.
+  exposure_without_residue: Exposure = :unexposed,
   // The origins of the rework that it's been given in that time. A batch may be in several.
-  pub readonly reworked: List<Origin> = [],
+  reworked: List<Origin> = [],
 }
 
-// What a mixer makes a batch of, with what it knew just then.
-pub data Output {
-  ingredients: Blend,
-  exposure: Exposure,
-  fresh_exposure: Exposure,
-  reworked: List<Origin>,
-}
+pub type Mixer { pub readonly residue: Grams, pub readonly mix: Mix = Mix {} }
 
 // These layers have been added, and all that was in the mixer is still there.
 pub spec fn Mixer.has_received(self, layers: [Layer], before: Mixer) -> Bool {
+  earlier = before.mix
   @residue == before.residue
-    and @contents.grams == before.contents.grams + total_grams(layers)
+    and @mix.lots.grams == earlier.lots.grams + total_grams(layers)
     and (every lot: Lot {
-      @contents.grams_of(lot) == before.contents.grams_of(lot) + grams_in(layers, lot)
+      @mix.lots.grams_of(lot) == earlier.lots.grams_of(lot) + grams_in(layers, lot)
     })
-    and has_gained(@exposure, layers, before.exposure)
-    and has_gained(@fresh_exposure, layers, before.fresh_exposure)
+    and has_gained(@mix.exposure, layers, earlier.exposure)
+    and has_gained(@mix.exposure_without_residue, layers, earlier.exposure_without_residue)
     and every batch: Name {
-      any_has(@reworked, batch)
-        == (any_has(before.reworked, batch) or any layer in layers { layer.is_rework_of(batch) })
+      any_has(@mix.reworked, batch)
+        == (any_has(earlier.reworked, batch) or any layer in layers { layer.is_rework_of(batch) })
     }
 }
 
@@ -54,44 +49,41 @@ spec fn has_gained(exposure: Exposure, layers: [Layer], before: Exposure) -> Boo
 pub fn Mixer.new(residue: Grams) -> Mixer { Mixer { residue } }
 
 pub fn Mixer.charge(edit self, layer: Layer) {
-  claim @exposure == (old @exposure).combined(layer.exposure)
+  claim @mix.exposure == (old @mix.exposure).combined(layer.exposure)
   claim @has_received([layer], old self)
 
-  layer.add_to(edit @contents)
-  @exposure = @exposure.combined(layer.exposure)
-  @fresh_exposure = @fresh_exposure.combined(layer.exposure)
+  layer.add_to(edit @mix.lots)
+  @mix.exposure = @mix.exposure.combined(layer.exposure)
+  @mix.exposure_without_residue = @mix.exposure_without_residue.combined(layer.exposure)
 
   // A weigh feeder gives many pieces of one layer in a row, and their origin is only kept once.
-  if layer.powder is :rework(_, origin) and @reworked.last() != origin { @reworked.push(origin) }
+  if layer.powder is :rework(_, origin) and @mix.reworked.last() != origin {
+    @mix.reworked.push(origin)
+  }
 }
 
-pub fn Mixer.has_batch(self) -> Bool { @contents.grams > @residue }
+pub fn Mixer.has_batch(self) -> Bool { @mix.lots.grams > @residue }
 
-// Returns all but the residue. The batch has the mixer's exposure.
-pub fn Mixer.discharge(edit self) -> Output {
+// Returns all but the residue, which keeps only the exposure.
+pub fn Mixer.discharge(edit self) -> Mix {
   require @has_batch()
 
-  claim @contents.grams == @residue and @exposure == old @exposure
-  claim result.ingredients.is_share_of(old @contents)
+  claim @mix.lots.grams == @residue and @mix.exposure == old @mix.exposure
+  claim result.lots.is_share_of(old @mix.lots)
   claim every lot: Lot {
-    @contents.grams_of(lot) + result.ingredients.grams_of(lot) == (old @contents).grams_of(lot)
+    @mix.lots.grams_of(lot) + result.lots.grams_of(lot) == (old @mix.lots).grams_of(lot)
   }
 
-  Output {
-    ingredients: @contents.scoop(@contents.grams - @residue),
-    exposure: @exposure,
-    fresh_exposure: replace(edit @fresh_exposure, :unexposed),
-    reworked: replace(edit @reworked, []),
-  }
+  var batch = replace(edit @mix, Mix { exposure: @mix.exposure })
+  scooped = batch.lots.scoop(batch.lots.grams - @residue)
+  @mix.lots = replace(edit batch.lots, scooped)
+  batch
 }
 
 // Returns all that was in the mixer.
 pub fn Mixer.clean(edit self) -> Blend {
-  claim @contents.grams == 0 and @exposure == :unexposed
-  claim identical(result, old @contents)
+  claim @mix.lots.grams == 0 and @mix.exposure == :unexposed
+  claim identical(result, old @mix.lots)
 
-  @exposure = :unexposed
-  @fresh_exposure = :unexposed
-  @reworked = []
-  replace(edit @contents, Blend())
+  replace(edit @mix, Mix {}).lots
 }

@@ -3,7 +3,7 @@ const good = Layer.of_lot("good", 990, :unexposed)
 
 fn Mixer.make_batch(edit self, layer: Layer) -> List<(Text, Grams)> {
   @charge(layer)
-  @discharge().ingredients.by_lot.map((lot, grams) => (lot, grams))
+  @discharge().lots.by_lot.map((lot, grams) => (lot, grams))
 }
 
 test "residue thins out in later batches, and still exposes them once it's under a gram" {
@@ -11,7 +11,7 @@ test "residue thins out in later batches, and still exposes them once it's under
   expect mixer.make_batch(bad) == [("bad", 990)]
   expect mixer.make_batch(good) == [("bad", 10), ("good", 980)]
   expect mixer.make_batch(good) == [("good", 990)]
-  expect mixer.exposure.is_suspect(0)
+  expect mixer.mix.exposure.is_suspect(0)
 }
 
 test "a cleaning takes out the residue" {
@@ -19,13 +19,13 @@ test "a cleaning takes out the residue" {
   _ = mixer.make_batch(bad)
   expect mixer.clean().grams_of("bad") == 10
   expect mixer.make_batch(good) == [("good", 980)]
-  expect mixer.exposure == :unexposed
+  expect mixer.mix.exposure == :unexposed
 }
 
 test "a mixer with no weighable residue still carries a trace" {
   var mixer = Mixer(0)
   expect mixer.make_batch(bad) == [("bad", 1000)]
-  expect mixer.exposure.is_suspect(0)
+  expect mixer.mix.exposure.is_suspect(0)
 }
 
 test "residue alone isn't a batch" {

@@ -11,18 +11,20 @@ import ./exposure { Exposure }
 import ./finding { Finding }
 import ./floor { Floor }
 import ./layer { Layer, Origin }
-import ./mixer { Output }
+import ./mixer { Mix }
 import ./spelling { is_mistakable, spelled_out }
 import ./weight { Grams }
 
 pub data Batch {
   mixer: Name,
   made_at: Moment,
-  ingredients: Blend,
+  mix: Mix,  // As it left the mixer. Its lots are the likely ingredients.
+  has_bad_lot: Bool,
   unbagged: Blend,
-  finding: Finding,
-  fresh_exposure: Exposure,  // That of what its mixer was given for it, without the residue.
-  reworked: List<Origin>,    // The origins of the rework that was part of that.
+}
+
+pub fn Batch.finding(self) -> Finding {
+  Finding { is_likely: @has_bad_lot, exposure: @mix.exposure }
 }
 
 pub type Plant {
@@ -51,9 +53,9 @@ pub type Plant {
   // A batch is affected just if it was made with a gram of the bad lot, and can't gain one later.
   // Then all of it is suspect, even a part that's reworked without that gram.
   claim every _, batch in @batches {
-    batch.finding.is_likely == (batch.ingredients.grams_of(@bad_lot) > 0)
-      and batch.unbagged.grams_of(@bad_lot) <= batch.ingredients.grams_of(@bad_lot)
-      and (not batch.finding.is_likely or batch.finding.exposure.is_suspect(0))
+    batch.has_bad_lot == (batch.mix.lots.grams_of(@bad_lot) > 0)
+      and batch.unbagged.grams_of(@bad_lot) <= batch.mix.lots.grams_of(@bad_lot)
+      and (not batch.has_bad_lot or batch.mix.exposure.is_suspect(0))
   }
   // The same goes for bags.
   claim every line in @bags.lines() {
@@ -221,22 +223,14 @@ fn Plant.fill(edit self, silo: Str, lot: Str, grams: Amount) {
 fn Plant.make_batch(edit self, name: Str, mixer: Str, made_at: Moment) {
   claim every allowance: Grams {
     if succeeds and (old @floor).is_suspect_mixer(@floor.positions[mixer], allowance) {
-      @batches[name].finding.verdict(allowance) != :clear
+      @batches[name].finding().verdict(allowance) != :clear
     }
   }
 
   if @batches.has(name) { fail refusal("batch {name} was already made") }
-  Output { ingredients, exposure, fresh_exposure, reworked } = take @floor.discharge(mixer)
-  finding = Finding { is_likely: ingredients.grams_of(@bad_lot) > 0, exposure }
-  @batches[name] = Batch {
-    mixer,
-    made_at,
-    ingredients,
-    unbagged: ingredients,
-    finding,
-    fresh_exposure,
-    reworked,
-  }
+  mix = @floor.discharge(mixer)
+  has_bad_lot = mix.lots.grams_of(@bad_lot) > 0
+  @batches[name] = Batch { mixer, made_at, has_bad_lot, unbagged: mix.lots, mix }
 }
 
 // A batch is mixed evenly, so each of its bags shares its finding.
@@ -278,7 +272,7 @@ fn Plant.bag(edit self, numbers: BagRange, portions: [Portion]) {
     prove bagged_from(portion.batch, numbers, portions[..at]) + portion_total(portion, numbers)
       <= bagged_from(portion.batch, numbers, portions)
     contents.absorb(scoop(edit @batches, portion.batch, numbers.count() * portion.grams))
-    finding = finding.combined(@batches[portion.batch].finding)
+    finding = finding.combined(@batches[portion.batch].finding())
   }
 
   batches = portions.map(portion => portion.batch)
@@ -289,7 +283,7 @@ fn Plant.rework(edit self, batch: Str, destination: Str, grams: Amount) {
   @weigh(grams)
   place = @floor.place(destination)
   lots = scoop(edit @batches, batch, grams)
-  layer = Layer.of_rework(lots, Frozen.of(Set.of([batch])), @batches[batch].finding.exposure)
+  layer = Layer.of_rework(lots, Frozen.of(Set.of([batch])), @batches[batch].mix.exposure)
   @floor.send([layer], place)
 }
 

@@ -79,7 +79,7 @@ spec fn Plant.has_changed_floor(self, event: Event, earlier: Plant) -> Bool {
     :start(belt) => @floor.has_switched(belt, true, before)
     :stop(belt) => @floor.has_switched(belt, false, before)
     :batch(name, mixer) =>
-      @batches.get(name) is some(batch) and @floor.has_discharged(mixer, batch.as_output(), before)
+      @batches.get(name) is some(batch) and @floor.has_discharged(mixer, batch.mix, before)
     :rework(name, destination, grams) => any layer: Layer {
       earlier.can_rework_as(layer, name, grams) and @floor.has_been_sent(destination, layer, before)
     }
@@ -92,15 +92,6 @@ spec fn Plant.has_changed_floor(self, event: Event, earlier: Plant) -> Bool {
   }
 }
 
-spec fn Batch.as_output(self) -> Output {
-  Output {
-    ingredients: @ingredients,
-    exposure: @finding.exposure,
-    fresh_exposure: @fresh_exposure,
-    reworked: @reworked,
-  }
-}
-
 // The layer has the batch's remaining lots in proportion, and is suspect just if the batch is.
 spec fn Plant.can_rework_as(self, layer: Layer, name: Str, grams: Grams) -> Bool {
   @batches.get(name) is some(batch)
@@ -109,7 +100,7 @@ spec fn Plant.can_rework_as(self, layer: Layer, name: Str, grams: Grams) -> Bool
     and lots.is_share_of(batch.unbagged)
     and (every other: Name { layer.is_rework_of(other) == (other == name) })
     and every allowance: Grams {
-      layer.exposure.is_suspect(allowance) == (batch.finding.verdict(allowance) != :clear)
+      layer.exposure.is_suspect(allowance) == (batch.finding().verdict(allowance) != :clear)
     }
 }
 
@@ -123,7 +114,7 @@ spec fn Plant.has_kept_suspect(
 ) -> Bool {
   match event {
     :rework(name, destination, _) => @floor.was_given_suspect(destination, allowance)
-      or batches.get(name) is some(batch) and batch.finding.verdict(allowance) == :clear
+      or batches.get(name) is some(batch) and batch.finding().verdict(allowance) == :clear
     :empty(numbers, destination) =>
       @floor.was_given_suspect(destination, allowance) or bags.are_clear(numbers, allowance)
     else => true
@@ -143,7 +134,7 @@ spec fn Plant.has_changed_batches(
         and @batches.get(name) is some(batch)
         and batch.mixer == mixer
         and batch.made_at == moment
-        and identical(batch.unbagged, batch.ingredients)
+        and identical(batch.unbagged, batch.mix.lots)
     } else {
       has_lost(@batches.get(name), taken_from(name, event), before.get(name))
     }
@@ -215,11 +206,11 @@ spec fn unbagged_grams(batches: Map<Name, Batch>, lot: Str) -> Int {
 // Says whether this finding gets the worst of the verdicts on these portions' batches.
 spec fn is_worst_of(finding: Finding, portions: [Portion], batches: Map<Name, Batch>) -> Bool {
   finding.is_likely == (any portion in portions {
-    batches.get(portion.batch) is some(batch) and batch.finding.is_likely
+    batches.get(portion.batch) is some(batch) and batch.has_bad_lot
   })
     and every allowance: Grams {
       finding.exposure.is_suspect(allowance) == any portion in portions {
-        batches.get(portion.batch) is some(batch) and batch.finding.exposure.is_suspect(allowance)
+        batches.get(portion.batch) is some(batch) and batch.mix.exposure.is_suspect(allowance)
       }
     }
 }

@@ -22,5 +22,5 @@ pub fn replay(events: [Str], bad_lot: Str = "bad") -> Plant {
 
 // In the order that the batches were made.
 pub fn verdicts(plant: Plant, allowance: Grams) -> List<Verdict> {
-  plant.batches.map((_, batch) => batch.finding.verdict(allowance))
+  plant.batches.map((_, batch) => batch.finding().verdict(allowance))
 }

@@ -34,9 +34,9 @@ fn bag_row(label: Str, ranges: [BagRange]) -> List<Text> {
 }
 
 fn batch_text(name: Str, batch: Batch, plant: Plant, allowance: Grams) -> Text {
-  whole = batch.ingredients.grams
+  whole = batch.mix.lots.grams
   var rows = List<List<Text>>()
-  for (lot, grams) in batch.ingredients.by_lot.map((lot, grams) => (lot, grams)).sorted() {
+  for (lot, grams) in batch.mix.lots.by_lot.map((lot, grams) => (lot, grams)).sorted() {
     rows.push(["  {lot}", "{kilograms(grams)} kg", percentage(grams, whole)])
   }
 
@@ -47,9 +47,9 @@ fn batch_text(name: Str, batch: Batch, plant: Plant, allowance: Grams) -> Text {
 }
 
 fn rework_text(batch: Batch, plant: Plant) -> Text {
-  if batch.reworked.is_empty() { return "" }
+  if batch.mix.reworked.is_empty() { return "" }
   var names = Set<Name>()
-  for origin in batch.reworked { names.add_all(origin.value) }
+  for origin in batch.mix.reworked { names.add_all(origin.value) }
   in_order_made = names.keys().sorted_by(name => {
     plant.batches.position(name) else panic("only a batch that was made can be reworked")
   })
@@ -60,13 +60,14 @@ fn rework_text(batch: Batch, plant: Plant) -> Text {
 // Nobody knows the mingling exactly, so this says how much the verdict depends on it.
 fn verdict_text(batch: Batch, allowance: Grams) -> Text {
   // A plant may release bags on these words.
-  claim if batch.fresh_exposure.is_suspect(allowance) {
+  claim if batch.mix.exposure_without_residue.is_suspect(allowance) {
     result != "possibly affected, by mixer residue"
   }
 
-  match (batch.finding.verdict(allowance), batch.finding.exposure) {
-    (:possibly_affected, :from_mingling(0)) if batch.fresh_exposure.is_suspect(allowance) =>
-      "possibly affected, even with no mingling"
+  match (batch.finding().verdict(allowance), batch.mix.exposure) {
+    (:possibly_affected, :from_mingling(0))
+      if batch.mix.exposure_without_residue.is_suspect(allowance) =>
+        "possibly affected, even with no mingling"
     (:possibly_affected, :from_mingling(0)) => "possibly affected, by mixer residue"
     (:possibly_affected, :from_mingling(least)) =>
       "possibly affected, if mingling reaches {kilograms(least)} kg"

@@ -124,6 +124,6 @@ test "a batch isn't clear if the lot's only gram is rounded into the residue" {
     "00 batch B from M",
   ])
 
-  expect plant.batches["B"].ingredients.by_lot == Map.of_pairs([("good", 1)])
+  expect plant.batches["B"].mix.lots.by_lot == Map.of_pairs([("good", 1)])
   expect verdicts(plant, 0) == [:possibly_affected]
 }

@@ -538,7 +538,7 @@ test "a last gram that's rounded into the rework makes each batch of a chain aff
 
   plant = replay(events)
   expect verdicts(plant, 0) == List.filled(9, Verdict.affected)
-  expect plant.batches.all((_, batch) => batch.ingredients.grams_of("bad") == 1)
+  expect plant.batches.all((_, batch) => batch.mix.lots.grams_of("bad") == 1)
 }
 
 test "the last table follows each lot through a top-up, a scrap and several emptyings"

@@ -120,9 +120,9 @@ test "agrees with a model that follows every gram" (
   is_exact = allowance == 0 or not has_transfers
   expect plant.batches.keys() == model.batches.keys()
   for name, batch in plant.batches {
-    expect tally(batch.ingredients) == model.batches[name].ingredients
+    expect tally(batch.mix.lots) == model.batches[name].ingredients
     expect tally(batch.unbagged) == model.batches[name].unbagged
-    trial.check_verdict(batch.finding.verdict(allowance), [name], is_exact)
+    trial.check_verdict(batch.finding().verdict(allowance), [name], is_exact)
   }
 
   var listed = List<Int>()
