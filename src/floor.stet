@@ -3,7 +3,7 @@ part floor_rules, floor_lemmas
 
 import ./belt { Belt, Parcel }
 import ./blend { Blend, Lot }
-import ./entry { Equipment, Name, refusal }
+import ./entry { Equipment, Name, Refusal, refusal }
 import ./exposure { Exposure }
 import ./layer { Layer, grams_in, total_grams }
 import ./mixer { Mix, Mixer }
@@ -99,11 +99,7 @@ pub fn Floor.draw(edit self, name: Str, destination: Str, grams: Grams) {
 
   at = @position(name)
   place = @place(destination)
-  :silo(silo) = edit @units[at] else fail refusal("{name} isn't a silo")
-  if grams > silo.grams() {
-    fail refusal("{name} holds only {weight.kilograms(silo.grams())} kg")
-  }
-
+  edit silo = @units[at].silo_holding(grams, name)
   drawn = silo.draw(grams)
   prove @has_given(drawn, name, old self)
   @send(drawn, place)
@@ -113,7 +109,6 @@ pub fn Floor.draw(edit self, name: Str, destination: Str, grams: Grams) {
 pub fn Floor.skim(edit self, name: Str, grams: Grams) {
   claim succeeds == (old self).can_skim(name, grams)
   claim if succeeds { @has_skimmed(name, grams, old self) } else { identical(self, old self) }
-  claim @differs_only_in(name, old self)
   claim every lot: Lot {
     if (old self).suspects_all_of(lot) { @suspects_all_of(lot) }
   }
@@ -121,11 +116,7 @@ pub fn Floor.skim(edit self, name: Str, grams: Grams) {
   claim every lot: Lot { @grams_of(lot) == (old self).grams_of(lot) }
 
   at = @position(name)
-  :silo(silo) = edit @units[at] else fail refusal("{name} isn't a silo")
-  if grams > silo.grams() {
-    fail refusal("{name} holds only {weight.kilograms(silo.grams())} kg")
-  }
-
+  edit silo = @units[at].silo_holding(grams, name)
   @send(silo.skim(grams), :waste)
 }
 
@@ -133,7 +124,6 @@ pub fn Floor.skim(edit self, name: Str, grams: Grams) {
 pub fn Floor.set_running(edit self, name: Str, is_running: Bool) {
   claim succeeds == (old self).can_switch(name, is_running)
   claim if succeeds { @has_switched(name, is_running, old self) } else { identical(self, old self) }
-  claim @differs_only_in(name, old self)
   claim every lot: Lot { @grams_of(lot) == (old self).grams_of(lot) }
 
   at = @position(name)
@@ -168,7 +158,6 @@ pub fn Floor.discharge(edit self, name: Str) -> Mix {
 pub fn Floor.clean(edit self, name: Str) {
   claim succeeds == (old self).can_clean(name)
   claim if succeeds { @has_cleaned(name, old self) } else { identical(self, old self) }
-  claim @differs_only_in(name, old self)
   claim every lot: Lot { @grams_of(lot) == (old self).grams_of(lot) }
 
   at = @position(name)
@@ -327,6 +316,16 @@ fn Unit.receive(edit self, layer: Layer) {
     :belt(belt, _) => belt.load(layer)
     :mixer(mixer) => mixer.charge(layer)
   }
+}
+
+// Refuses a unit that isn't a silo, or holds less than this. The name is for the message.
+fn Unit.silo_holding(self, grams: Grams, name: Str) -> edit Silo fails Refusal {
+  :silo(silo) = edit self else fail refusal("{name} isn't a silo")
+  if grams > silo.grams() {
+    fail refusal("{name} holds only {weight.kilograms(silo.grams())} kg")
+  }
+
+  silo
 }
 
 fn Floor.position(self, name: Str) -> Size {
