@@ -60,21 +60,9 @@ pub fn parse(line: [u8]) -> Entry? {
   // This trims form feeds and CRs too, which printed logs and some exports have around a line.
   text = (line.utf8() else fail refusal("the line isn't UTF-8")).trim()
 
-  // What looks like the next line would otherwise be skipped, if this one ends in a comment.
-  if other_line_breaks.any(line_break => text.contains(line_break)) {
-    fail refusal("the line has a line break that isn't LF or CR LF")
-  }
-
   all_words = text.words().list()
   words = all_words[..(all_words.find_where(word => word.starts_with("#")) else all_words.size)]
-
-  // A control code in a comment can hide an event too. Names are printed in the report, so they
-  // can't have a direction mark either, which could disguise it.
-  if text.chars.any(char => char != '\t' and unicode.category(char) == :control)
-      or words.any(word => word.chars.any(char => char.is_unsafe_to_print())) {
-    fail refusal("the line has a control character")
-  }
-
+  if not text.bytes.all(byte => byte is ' '..='~') { check_characters(text, words) }
   if words.is_empty() { return none }
 
   if words[0][0].is_digit() { return :event(parse_time(words[0]), parse_event(words[1..])) }
@@ -84,6 +72,21 @@ pub fn parse(line: [u8]) -> Entry? {
       :declaration(name, :belt(parse_travel_time(duration), place))
     ["mixer", name, "keeps", residue] => :declaration(name, :mixer(parse_weight(residue)))
     else => fail malformed(words, "expected silo, belt, mixer, or the time of an event")
+  }
+}
+
+// A line that's all printable ASCII would pass, so it can skip this.
+fn check_characters(text: Str, words: [Str]) {
+  // What looks like the next line would otherwise be skipped, if this one ends in a comment.
+  if other_line_breaks.any(line_break => text.contains(line_break)) {
+    fail refusal("the line has a line break that isn't LF or CR LF")
+  }
+
+  // A control code in a comment can hide an event too. Names are printed in the report, so they
+  // can't have a direction mark either, which could disguise it.
+  if text.chars.any(char => char != '\t' and unicode.category(char) == :control)
+      or words.any(word => word.chars.any(char => char.is_unsafe_to_print())) {
+    fail refusal("the line has a control character")
   }
 }
 
