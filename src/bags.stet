@@ -1,6 +1,6 @@
 // The register of filled bags. It keeps them in ranges, as the log does.
 import ./bag_line { BagLine }
-import ./bag_range { BagNumber, BagRange, count_in_both, includes }
+import ./bag_range { BagNumber, BagRange, count_in_both, count_of, includes }
 import ./blend { Blend, Lot }
 import ./entry { Name, refusal }
 import ./exposure { Exposure }
@@ -133,6 +133,7 @@ pub fn Bags.contents(self) -> Blend {
       total.grams_of(lot) == @lines()[..at].sum(line => line.contents.grams_of(lot))
     }
 
+    prove identical(entry.value, @lines()[at])
     total.add_all(entry.value.contents)
   }
 
@@ -236,12 +237,11 @@ pub fn Bags.empty(edit self, numbers: BagRange) -> Layer {
       batches.has(batch) == is_any_filled_from((old self).lines()[..at], numbers, batch)
     }
 
-    next = @line_from(first)?.numbers else panic("every one of the bags is full")
-    edit line = @filled.ending_at(next.last) else panic("that line was just found")
+    line = @line_from(first) else panic("every one of the bags is full")
     last = min(line.numbers.last, numbers.last)
-    lots.absorb(line.empty(BagRange { first, last }))
     batches.extend(line.batches)
     exposure = exposure.combined(line.finding.exposure)
+    lots.absorb(@empty_in_line(line.numbers.last, BagRange { first, last }))
     prove @lines()[at].has_emptied(numbers, (old self).lines()[at].value)
     prove every lot: Lot {
       @grams_of(lot) + lots.grams_of(lot) == (old self).grams_of(lot)
@@ -260,15 +260,39 @@ pub fn Bags.empty(edit self, numbers: BagRange) -> Layer {
   }
 }
 
+// Empties bags that are all in the line that ends with `line_end`, and returns what was in them.
+fn Bags.empty_in_line(edit self, line_end: BagNumber, bags: BagRange) -> Blend {
+  proved require @lines().get(@filled.count_below(bags.first)) is some(line)
+    and line.numbers.last == line_end
+    and line.are_full(bags)
+
+  spec at = (old @filled).count_below(bags.first)
+  claim @lines().size == (old self).lines().size
+    and @lines()[at].has_emptied(bags, (old self).lines()[at].value)
+    and every other, line in (old self).lines() { other == at or identical(@lines()[other], line) }
+  claim result.grams == (old self).lines()[at].grams_each * count_of(bags)
+  claim @grams() + result.grams == (old self).grams()
+  claim every lot: Lot {
+    @grams_of(lot) + result.grams_of(lot) == (old self).grams_of(lot)
+  }
+
+  proof range_map.ending_at_finds(@filled, at)
+  edit line = @filled.ending_at(line_end) else panic("a line is kept under its last bag")
+  line.empty(bags)
+}
+
 // Makes all four lists in one pass, since a million lines don't fit in the processor's cache.
 pub fn Bags.lists(self, allowance: Grams) -> BagLists {
   claim result.are_of(@lines(), allowance)
 
   var lists = BagLists {}
   for at, entry in @filled.iter() {
+    invariant at <= @lines().size
+      and identical(_rest.entries().map(later => later.value), @lines()[at..])
     invariant lists.are_of(@lines()[..at], allowance)
 
     line = entry.value
+    prove identical(line, @lines()[at])
     line.list_full(edit lists.for_verdict(line.finding.verdict(allowance)))
     line.list_emptied(edit lists.emptied)
   }

@@ -42,7 +42,7 @@ pub fn RangeMap.new<V: Numbered>() -> RangeMap<V> {
   RangeMap {}
 }
 
-pub fn RangeMap.iter<V: Numbered>(self) -> sorted.Iter<BagNumber, V> { @by_last.iter() }
+pub inline fn RangeMap.iter<V: Numbered>(self) -> sorted.Iter<BagNumber, V> { @by_last.iter() }
 
 // The value whose range has this bag, or else the next one above it.
 pub fn RangeMap.first_from<V: Numbered>(self, bag: BagNumber) -> read V? {
@@ -53,6 +53,13 @@ pub fn RangeMap.first_from<V: Numbered>(self, bag: BagNumber) -> read V? {
 
 // Whoever edits the value has to prove that its range is the same.
 pub fn RangeMap.ending_at<V: Numbered>(self, last: BagNumber) -> edit V? { @by_last.get(last) }
+
+// Tells a proof which value `ending_at` finds.
+pub proof fn ending_at_finds<V: Numbered>(map: RangeMap<V>, at: Int) {
+  require 0 <= at < map.all().size
+
+  claim sorted.index_of(map.by_last.entries(), map.all()[at].range().last) == at
+}
 
 // The lowest of these bags that's in any of the ranges.
 pub fn RangeMap.lowest_of<V: Numbered>(self, bags: BagRange) -> BagNumber? {
