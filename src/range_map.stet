@@ -1,6 +1,6 @@
 // Keeps values that each stand for a range of bags. They come in any order, and are kept in the
 // order of their bags.
-import sorted { Entry, SortedMap }
+import sorted { SortedMap }
 import ./bag_range { BagNumber, BagRange }
 
 pub trait Numbered { range(self) -> BagRange }
@@ -42,6 +42,7 @@ pub fn RangeMap.new<V: Numbered>() -> RangeMap<V> {
   RangeMap {}
 }
 
+// This is inline so that the proof of a loop knows which values it goes through.
 pub inline fn RangeMap.iter<V: Numbered>(self) -> sorted.Iter<BagNumber, V> { @by_last.iter() }
 
 // The value whose range has this bag, or else the next one above it.
