@@ -30,8 +30,8 @@ Powder and time:
 - What reaches the end of a belt at the very time of a line lands before that line takes effect. Lines
   with the same time take effect in the order they're written. The trace ends at the log's last event,
   even if a belt is still running.
-- Mingling is measured across a skim's cut with no gap. It goes on from earlier powder into later fills
-  while one gram is left in the silo, and ends when that's drawn or skimmed to exactly nothing.
+- Mingling is measured across a skim's cut with no gap. A silo is only empty once it's drawn or skimmed
+  to exactly nothing, so if one gram is left, earlier powder can mingle into later fills.
 - A mixer that `keeps 0g` still carries a trace until it's cleaned.
 - "With rework of" follows the likely ingredients, even where heaps landed at once. It names every
   batch of an `empty` line, even for one gram of it.
@@ -45,8 +45,8 @@ Names and numbers:
 - Bag numbers are numbers, so `007` is bag 7. The report gives times in UTC.
 
 Refusals:
-- The command traces one lot, and refuses an option that's given twice. `--mingling` has no default,
-  since a guess that's too small would clear bad bags.
+- The command traces one lot, and refuses an option that's given twice. It's refused without
+  `--mingling` too, since a default that's too small would clear bad bags.
 - A log is refused if it draws, skims, bags, scraps or reworks nothing or more than there is, makes a
   batch of no more than the residue, starts a running belt or stops a stopped one, goes back in time,
   or uses an equipment name, a batch name or a bag number twice. So is one whose fills, draws, rework

@@ -2,7 +2,19 @@
 import server/scenarios
 import ./tool { morning_log, morning_report, refused, reported, run_tool }
 
-test "the example is traced from a file, or from standard input" with scenarios {
+const readme: Str = embed "../README.md"
+const first_log: Str = embed "../examples/first.log"
+const first_report: Str = embed "../examples/first.report"
+
+test "the README's example runs as shown" with scenarios {
+  options = "--lot BC-102 --mingling 200kg"
+  expect run_tool("plant.log {options}", first_log) == reported(first_report)
+  for shown in [first_log, "examples/first.log {options}", first_report] {
+    expect readme.contains(shown)
+  }
+}
+
+test "the morning's log is traced from a file, or from standard input" with scenarios {
   traced = reported(morning_report)
   options = "--lot BC-102 --mingling 200kg"
   expect run_tool("plant.log {options}", morning_log) == traced
